@@ -1,0 +1,69 @@
+// Counts the years, which are whole trips westward around the planet's axis.
+
+// Angles are whole thousandths of a degree, so that no rounding builds up over a long voyage.
+pub const full_turn = 360_000
+const half_turn = full_turn / 2
+
+// How far west a place is of the meridian where every voyage begins.
+pub type Longitude = Int where 0 <= it < full_turn
+
+// `progress` is the angle traveled west less the angle traveled east, and `farthest` is the most
+// that it has ever been.
+pub type Calendar { pub readonly progress: Int = 0, pub readonly farthest: Int = 0 }
+  claim @farthest >= @progress and @farthest >= 0
+
+pub fn Calendar.new() -> Calendar {
+  claim result.progress == 0 and result.years() == 0
+
+  Calendar {}
+}
+
+pub fn Calendar.years(self) -> Int { @farthest / full_turn }
+
+pub fn Calendar.longitude(self) -> Longitude { @progress.floor_mod(full_turn) }
+
+// How much of this year's trip is behind the village. It shrinks as the village doubles back.
+pub fn Calendar.percent(self) -> Int {
+  claim 0 <= result < 100
+
+  max(@progress - @years() * full_turn, 0) * 100 / full_turn
+}
+
+// Takes the short way round. A step right over a pole has no short way, and is taken on the side
+// that doesn't cross the first meridian, so that the step back undoes it.
+pub fn Calendar.moved_to(self, longitude: Longitude) -> Calendar {
+  claim result.longitude() == longitude
+  claim -half_turn <= result.progress - @progress <= half_turn
+  claim result.farthest == max(@farthest, result.progress)
+
+  // A year is added just when one more full turn has been made, and is never taken away.
+  spec is_round = result.progress >= (@years() + 1) * 360_000
+  claim result.years() == @years() + (if is_round { 1 } else { 0 })
+
+  var step: Int = longitude - @longitude()
+  if step > half_turn { step -= full_turn }
+  if step < -half_turn { step += full_turn }
+  progress = @progress + step
+  Calendar { progress, farthest: max(@farthest, progress) }
+}
+
+spec fn followed(start: Calendar, route: [Longitude]) -> Calendar {
+  next = route.first() else return start
+  followed(start.moved_to(next), route[1..])
+}
+
+spec fn followed_and_retraced(start: Calendar, route: [Longitude]) -> Calendar {
+  next = route.first() else return start
+  followed_and_retraced(start.moved_to(next), route[1..]).moved_to(start.longitude())
+}
+
+// Retracing any route adds no year, and gives back all the progress that the route made.
+pub proof fn doubling_back_adds_nothing(start: Calendar, route: [Longitude]) {
+  // This only keeps the count within an Int, which has room for trillions of years.
+  require max(start.progress, -start.progress) + (route.size + 1) * half_turn < Int.max_value()
+  claim followed_and_retraced(start, route).progress == start.progress
+  claim followed_and_retraced(start, route).farthest == followed(start, route).farthest
+  claim followed(start, route).farthest >= start.farthest
+
+  if route.first() is some(next) { doubling_back_adds_nothing(start.moved_to(next), route[1..]) }
+}
