@@ -1,0 +1,59 @@
+// How the people aboard are faring.
+import ./ground { coldest_safe, hottest_safe }
+
+// A meter counts thousandths of a percent, so one unit a millisecond is one percent a second.
+pub const full = 100_000
+pub type Meter = Int where 0 <= it <= full
+
+// The length of one step of the simulation, in milliseconds.
+pub const longest_step = 25
+pub type Step = Int where 1 <= it <= longest_step
+
+// These are in percent a second.
+const recovery = 2
+const hunger_harm = 3
+const wading_harm = 6
+
+pub const harvest_percent = 15
+
+pub type Peril = heat | cold | wading | hunger
+
+pub data Village { health: Meter = full, stores: Meter = full }
+
+// It's rounded up, so that only an empty meter shows 0.
+pub fn percent(meter: Meter) -> Int { meter.ceil_div(1000) }
+
+// The most pressing of the things that are harming the village.
+pub fn Village.peril(self, degrees: Int, is_borne: Bool) -> Peril? {
+  if degrees > hottest_safe { return :heat }
+  if degrees < coldest_safe { return :cold }
+  if not is_borne { return :wading }
+  if @stores == 0 { :hunger } else { none }
+}
+
+// Just outside the band the harm is slight, so a quick dash is worth the risk.
+fn exposure(degrees: Int) -> Int {
+  excess = max(degrees - hottest_safe, coldest_safe - degrees)
+  if excess > 0 { 1 + excess / 4 } else { 0 }
+}
+
+pub fn Village.endure(edit self, degrees: Int, is_borne: Bool, ms: Step) {
+  // A fed village on firm ground in the twilight comes to no harm, and any other village does.
+  spec is_safe = -10 <= degrees <= 40 and is_borne and old @stores > 0
+  claim if is_safe {
+    @health > old @health or @health == full
+  } else {
+    @health < old @health or @health == 0
+  }
+
+  claim is_safe == ((old self).peril(degrees, is_borne) is none)
+
+  var harm = exposure(degrees)
+  if not is_borne { harm += wading_harm }
+  if @stores == 0 { harm += hunger_harm }
+  change = if harm > 0 { -harm } else { recovery }
+  @health = (@health + change * ms).clamp(0, full)
+  @stores = max(@stores - ms, 0)
+}
+
+pub fn Village.take_in_harvest(edit self) { @stores = min(@stores + harvest_percent * 1000, full) }
