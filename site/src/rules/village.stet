@@ -25,6 +25,8 @@ pub fn percent(meter: Meter) -> Int { meter.ceil_div(1000) }
 
 // The most pressing of the things that are harming the village.
 pub fn Village.peril(self, degrees: Int, is_borne: Bool) -> Peril? {
+  claim (result is none) == (-10 <= degrees <= 40 and is_borne and @stores > 0)
+
   if degrees > hottest_safe { return :heat }
   if degrees < coldest_safe { return :cold }
   if not is_borne { return :wading }
@@ -45,8 +47,6 @@ pub fn Village.endure(edit self, degrees: Int, is_borne: Bool, ms: Step) {
   } else {
     @health < old @health or @health == 0
   }
-
-  claim is_safe == ((old self).peril(degrees, is_borne) is none)
 
   var harm = exposure(degrees)
   if not is_borne { harm += wading_harm }
