@@ -1,0 +1,25 @@
+// The tracks that the crawler leaves, which are roads whenever it comes that way again.
+import ./globe { TileId }
+import ./sphere { Vector }
+
+// `place` is where the crawler first came onto the tile, and `links` has the tiles that it has come
+// from. So the roads take no more room after a hundred laps of a route than after one.
+pub data Rut { place: Vector, links: List<TileId> = [] }
+
+pub type Roads { pub readonly ruts: Map<TileId, Rut> }
+
+pub fn Roads.new(tile: TileId, place: Vector) -> Roads {
+  var ruts = Map<TileId, Rut>()
+  ruts[tile] = Rut { place }
+  Roads { ruts }
+}
+
+pub fn Roads.has(self, tile: TileId) -> Bool { @ruts.has(tile) }
+
+pub fn Roads.lay(edit self, from: TileId, to: TileId, place: Vector) {
+  // The tile becomes a road, no other does, and no road is ever lost.
+  claim every tile: TileId { @has(tile) == (tile == to or old @has(tile)) }
+
+  edit rut = @ruts.get_or_insert(to, Rut { place })
+  if not rut.links.has(from) { rut.links.push(from) }
+}

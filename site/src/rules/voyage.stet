@@ -1,0 +1,101 @@
+// One village's voyage. This is all that changes as the game is played, since the planet doesn't.
+import ./atlas { Atlas, Stretch }
+import ./crawler { Crawler }
+import ./globe { TileId }
+import ./ground { Ground }
+import ./landmark { Landmark }
+import ./planet { Planet, start }
+import ./roads { Roads }
+import ./sphere { Vector }
+import ./sun
+import ./village { Peril, Step, Village, longest_step }
+
+// How near the crawler has to come to a landmark to chart it.
+pub const charting_range = 0.05
+
+const ripening_ms = sun.day_ms / 2
+
+pub type Event = harvested(TileId) | charted(Landmark) | new_year
+
+pub data Voyage {
+  seed: u32,
+  elapsed_ms: Size = 0,
+  crawler: Crawler,
+  village: Village = Village {},
+  atlas: Atlas,
+  roads: Roads,
+
+  // Whether the crawler's tile was a road before the crawler came onto it.
+  is_on_road: Bool = false,
+
+  // When each grove was last picked.
+  picked: Map<TileId, Size> = Map(),
+  lost_to: Peril? = none,
+}
+
+pub fn Voyage.new(planet: Planet) -> Voyage {
+  crawler = Crawler(planet, start, sun.position(0))
+  Voyage { seed: planet.seed, crawler, atlas: Atlas(start), roads: Roads(crawler.tile, start) }
+}
+
+pub fn Voyage.sun(self) -> Vector { sun.position(@elapsed_ms) }
+
+pub fn Voyage.degrees(self) -> Int { sun.degrees_at(@crawler.place, @sun()) }
+
+pub fn Voyage.ground(self, planet: Planet) -> Ground { planet.ground(@crawler.tile, @sun()) }
+
+pub fn Voyage.peril(self, planet: Planet) -> Peril? {
+  @village.peril(@degrees(), @ground(planet).bears())
+}
+
+pub fn Voyage.is_ripe(self, planet: Planet, tile: TileId) -> Bool {
+  if not planet.terrain[tile].has_grove { return false }
+  picked_at = @picked.get(tile) else return true
+  @elapsed_ms - picked_at >= ripening_ms
+}
+
+// Time passes in short steps however slow the frames are, so that the crawler can't skip a tile.
+pub fn Voyage.advance(edit self, planet: Planet, wish: Vector, ms: Int) -> List<Event> {
+  var events = List<Event>(), left = ms
+  while left > 0 and @lost_to is none {
+    step: Step = min(left, longest_step)
+    left -= step
+    @elapsed_ms += step
+    @travel(planet, wish, step, edit events)
+    @harvest(planet, edit events)
+    @survey(planet, edit events)
+    @village.endure(@degrees(), @ground(planet).bears(), step)
+    if @village.health == 0 { @lost_to = @peril(planet) }
+  }
+
+  events
+}
+
+fn Voyage.travel(edit self, planet: Planet, wish: Vector, ms: Step, edit events: List<Event>) {
+  (from, from_tile, years) = (@crawler.place, @crawler.tile, @atlas.lines.size)
+  @crawler.drive(planet, @sun(), wish, @is_on_road, F64(ms) / 1000.0)
+  if @crawler.tile != from_tile {
+    @is_on_road = @roads.has(@crawler.tile)
+    @roads.lay(from_tile, @crawler.tile, @crawler.place)
+  }
+
+  @atlas.record(Stretch { from, to: @crawler.place, ground: @ground(planet), is_road: @is_on_road })
+  if @atlas.lines.size > years { events.push(:new_year) }
+}
+
+fn Voyage.harvest(edit self, planet: Planet, edit events: List<Event>) {
+  for tile in planet.globe.tiles[@crawler.tile].neighbors + [@crawler.tile] {
+    if not @is_ripe(planet, tile) { continue }
+    @picked[tile] = @elapsed_ms
+    @village.take_in_harvest()
+    events.push(:harvested(tile))
+  }
+}
+
+fn Voyage.survey(edit self, planet: Planet, edit events: List<Event>) {
+  for site in planet.sites {
+    if sphere.arc(site.place, @crawler.place) < charting_range and @atlas.chart(site.landmark) {
+      events.push(:charted(site.landmark))
+    }
+  }
+}

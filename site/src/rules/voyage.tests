@@ -1,0 +1,99 @@
+import ./fixtures { belted, paved }
+import ./ground { Material }
+import ./planet { home_seed }
+
+// Follows the parallel at 20 degrees north, and waits whenever it's warmer than `degrees`.
+fn Voyage.follow_dusk(edit self, planet: Planet, degrees: Int, seconds: Int) -> List<Event> {
+  var events = List<Event>()
+  for _ in 0..seconds * 10 {
+    ahead = sphere.place_at(20.0, sphere.longitude_of(@crawler.place) + 2.0)
+    throttle = if @degrees() < degrees { 1.0 } else { 0.0 }
+    events.append(@advance(planet, sphere.tangent(@crawler.place, ahead) * throttle, 100))
+  }
+
+  events
+}
+
+test "a village that keeps up with dusk makes a year in a day, unharmed" {
+  planet = paved(_ => :meadow)
+  var voyage = Voyage(planet), new_years = List<Int>()
+  for second in 1..=370 {
+    voyage.village.take_in_harvest()
+    if voyage.follow_dusk(planet, 14, 1).has(:new_year) { new_years.push(second) }
+  }
+
+  expect new_years == [181, 361]
+  expect voyage.village.health == 100_000
+
+  // The parallel is 1,181 km long, and the second lap is made in the tracks of the first.
+  expect voyage.atlas.lines.all(line => line.km.is_near(1181.0, 2.0))
+  expect voyage.atlas.lines[0].road_km < 10.0 and voyage.atlas.lines[1].road_km > 1170.0
+}
+
+test "a road is faster than the meadow that it crosses" {
+  planet = paved(_ => :meadow)
+  var first = Voyage(planet), second = Voyage(planet)
+  _ = first.follow_dusk(planet, 99, 8)
+  second.roads = first.roads
+  _ = second.follow_dusk(planet, 99, 5)
+  expect first.crawler.speed.is_near(0.064, 0.001)
+  expect second.crawler.speed.is_near(0.064 * 1.45, 0.002)
+}
+
+test "a village that stands still freezes, and then nothing more happens" {
+  planet = Planet(home_seed)
+  var voyage = Voyage(planet)
+  _ = voyage.advance(planet, Vector.zero(), 25_000)
+  expect voyage.lost_to == :cold
+  lost = voyage
+  expect voyage.follow_dusk(planet, 15, 1).is_empty() and voyage == lost
+}
+
+test "a village that outruns the dusk burns" {
+  planet = paved(_ => :meadow)
+  var voyage = Voyage(planet)
+  _ = voyage.follow_dusk(planet, 200, 30)
+  expect voyage.lost_to == :heat
+}
+
+test "a village that shelters at a pole starves" {
+  planet = Planet(home_seed)
+  var voyage = Voyage(planet)
+  voyage.crawler = Crawler(planet, sphere.north_pole, start)
+  expect voyage.advance(planet, Vector.zero(), 140_000) == [:charted(:north_spindle)]
+  expect voyage.lost_to == :hunger
+}
+
+test "mud is crossed unharmed at the warm edge of the band, and a lake at the cold edge" {
+  (material, degrees) = each((Material.mud, 37), (Material.lake, -6))
+  planet = belted(material)
+  var voyage = Voyage(planet)
+  for _ in 0..32 {
+    _ = voyage.follow_dusk(planet, degrees, 1)
+    expect voyage.village.health == 100_000
+  }
+
+  expect sphere.longitude_of(voyage.crawler.place) > 52.0
+}
+
+test "baked mud gives way under a village that lingers" {
+  planet = belted(:mud)
+  var voyage = Voyage(planet)
+  _ = voyage.follow_dusk(planet, 37, 15)
+  expect voyage.ground(planet).label() == "Baked mud"
+  _ = voyage.advance(planet, Vector.zero(), 4000)
+  expect voyage.peril(planet) == :wading and voyage.village.health < 100_000
+}
+
+test "a grove is picked once, and ripens again in half a day" {
+  var planet = paved(_ => :meadow), voyage = Voyage(planet)
+  grove = planet.globe.tiles[voyage.crawler.tile].neighbors[0]
+  planet.terrain[grove].has_grove = true
+  voyage.village.stores = 50_000
+  expect voyage.advance(planet, Vector.zero(), 1000) == [:harvested(grove)]
+  expect voyage.village.stores == 64_000
+  voyage.elapsed_ms = 89_000
+  expect not voyage.is_ripe(planet, grove)
+  voyage.elapsed_ms = 91_000
+  expect voyage.is_ripe(planet, grove)
+}
