@@ -19,6 +19,13 @@ pub fn degrees_at(place: Vector, sun: Vector) -> Int {
   (degrees_at_sunset + degrees_gained_by_noon * place.dot(sun)).round().to_int_clamped()
 }
 
+// How far from the sun's position the ground has this temperature.
+pub fn distance_for(degrees: Int) -> F64 {
+  ((F64(degrees) - degrees_at_sunset) / degrees_gained_by_noon).acos()
+}
+
+expect degrees_at(sphere.place_at(0.0, 90.0 - distance_for(40).to_degrees()), position(0)) == 40
+
 test "it's mild at sunset, scorching at noon and frozen at midnight" {
   degrees =
     [0.0, 30.0, 90.0, 180.0, 270.0].map(west => degrees_at(sphere.place_at(0.0, west), position(0)))

@@ -1,0 +1,13 @@
+// The main picture, from the back to the front.
+import ../rules/planet { Planet }
+import ../rules/voyage { Voyage }
+import ./land
+import ./scene { Scene }
+import ./sky
+
+pub fn draw(scene: Scene, planet: Planet, voyage: Voyage) {
+  patches = land.patches_in_view(scene, planet)
+  sky.draw(scene, voyage.crawler.place)
+  land.draw(scene, planet, patches)
+  land.draw_edges(scene)
+}
