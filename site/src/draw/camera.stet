@@ -75,6 +75,12 @@ pub fn Camera.project(self, point: Vector) -> Point {
 // This is positive for a place on the near side of the horizon, and negative beyond it.
 pub fn Camera.clearance(self, place: Vector) -> F64 { place.dot(@out) - 1.0 / @shot.distance }
 
+// Things grow from 0 to their full size of 1 as they come over the horizon, so they don't pop up.
+pub fn Camera.emergence(self, place: Vector) -> F64 { (@clearance(place) * 14.0).clamp(0.0, 1.0) }
+
+// Whether the camera is near enough to the ground for small things to be worth drawing.
+pub fn Camera.is_close(self) -> Bool { @shot.distance < 2.0 }
+
 // Whether any of the tile at `place`, or of what stands on it, could be in the picture.
 pub fn Camera.sees(self, place: Vector) -> Bool {
   if @clearance(place) < 0.0 { return false }

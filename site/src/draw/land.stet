@@ -77,14 +77,18 @@ fn draw_grout(scene: Scene) {
 
 // Dashes the two edges of the twilight band.
 pub fn draw_edges(scene: Scene) {
+  scene.pen.save()
+  scene.pen.set_line_dash([7.0, 7.0])
   for (degrees, style) in [
     (coldest_safe, "rgba(170,215,255,0.8)"),
     (hottest_safe, "rgba(190,50,30,0.75)"),
   ] {
     scene.pen.begin_path()
     trace_isotherm(scene, degrees)
-    scene.stroke(style, 1.0 + scene.camera.shot.radius / 800.0, dashes: [7.0, 7.0])
+    scene.stroke(style, 1.0 + scene.camera.shot.radius / 800.0)
   }
+
+  scene.pen.restore()
 }
 
 fn trace_isotherm(scene: Scene, degrees: Int) {

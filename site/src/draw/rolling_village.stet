@@ -1,5 +1,4 @@
 // The crawler, and the village on its back.
-import browser
 import ../rules/voyage { Voyage }
 import ./blocks { Block, Stand, Triple, box, roof, room, tower }
 import ./color { rgb }
@@ -46,9 +45,6 @@ pub fn draw(scene: Scene, voyage: Voyage) {
   stand = Stand { place: voyage.crawler.place, forward: voyage.crawler.heading, unit: 0.0042 }
   built = plots[..min(3 + voyage.atlas.lines.size, plots.size)]
 
-  scene.pen.begin_path()
-  blocks.trace_shadow(scene, stand.place, 0.044, 0.034)
-  blocks.fill_shadows(scene)
   scene.glow(
     scene.camera.project(stand.place),
     0.075 * scene.camera.scale_at(stand.place),

@@ -24,10 +24,9 @@ pub fn Scene.fill(self, corners: [Vector], style: Str) {
 }
 
 // Strokes the path that has been traced.
-pub fn Scene.stroke(self, style: Str, width: F64, dashes: [F64] = []) {
+pub fn Scene.stroke(self, style: Str, width: F64) {
   @pen.stroke_style = style
   @pen.line_width = width
-  @pen.set_line_dash(dashes)
   @pen.stroke()
 }
 
@@ -45,4 +44,15 @@ pub fn Scene.glow(self, at: Point, radius: F64, color: Color, opacity: F64) {
   light.add_color_stop(1, color.faded(0.0))
   @pen.fill_style = light
   @pen.fill_rect(at.x - radius, at.y - radius, radius * 2.0, radius * 2.0)
+}
+
+// Writes outlined text, centered on a point.
+pub fn write(pen: CanvasRenderingContext2D, text: Str, at: Point, style: Str) {
+  pen.font = "italic 15px Georgia, serif"
+  pen.text_align = :center
+  pen.stroke_style = "rgba(24,16,48,0.85)"
+  pen.line_width = 4
+  pen.stroke_text(text, at.x, at.y)
+  pen.fill_style = style
+  pen.fill_text(text, at.x, at.y)
 }

@@ -1,17 +1,85 @@
 // The main picture, from the back to the front.
-import ../rules/planet { Planet }
+import browser
+import ../rules/globe { TileId }
+import ../rules/planet { Planet, Site }
+import ../rules/sphere { Vector }
 import ../rules/voyage { Voyage }
-import ./land
+import ./blocks
+import ./land { Patch }
+import ./monuments
 import ./rolling_village
 import ./scene { Scene }
+import ./scenery
 import ./sky
 import ./tracks
 
+type Kind = crag(TileId) | grove(TileId) | monument(Site) | village
+
+// Something that stands up from the ground, and so casts a shadow and hides what's behind it.
+data Figure { kind: Kind, place: Vector, width: F64, height: F64 }
+
 pub fn draw(scene: Scene, planet: Planet, voyage: Voyage) {
   patches = land.patches_in_view(scene, planet)
+  uncharted = planet.sites.filter(site => not voyage.atlas.has_charted(site.landmark))
+
   sky.draw(scene, voyage.crawler.place)
+  for site in uncharted {
+    if scene.camera.clearance(site.place) < 0.0 { monuments.draw_beam(scene, site) }
+  }
+
   land.draw(scene, planet, patches)
+  if scene.camera.is_close() { scenery.draw_textures(scene, planet, patches) }
   tracks.draw(scene, planet, voyage)
   land.draw_edges(scene)
-  rolling_village.draw(scene, voyage)
+  for site in uncharted {
+    if scene.camera.sees(site.place) { monuments.draw_beam(scene, site) }
+  }
+
+  draw_figures(scene, planet, voyage, figures_in_view(scene, planet, voyage, patches))
+  for site in planet.sites {
+    if scene.camera.is_close() and scene.camera.sees(site.place) {
+      monuments.draw_name(scene, site, voyage.atlas.has_charted(site.landmark))
+    }
+  }
+}
+
+// The farthest come first.
+fn figures_in_view(scene: Scene, planet: Planet, voyage: Voyage, patches: [Patch]) -> List<Figure> {
+  var figures = patches.filter_map(patch => figure_on(planet, patch.id))
+  for site in planet.sites {
+    if not scene.camera.sees(site.place) { continue }
+    figures.push(Figure { kind: :monument(site), place: site.place, width: 0.026, height: 0.045 })
+  }
+
+  figures.push(Figure { kind: :village, place: voyage.crawler.place, width: 0.044, height: 0.036 })
+  figures.sort_by(figure => figure.place.dot(scene.camera.out))
+  figures
+}
+
+fn figure_on(planet: Planet, id: TileId) -> Figure? {
+  (terrain, place) = (planet.terrain[id], planet.globe.tiles[id].center)
+  if terrain.material == :crag {
+    Figure { kind: :crag(id), place, width: 0.034, height: scenery.crag_height(terrain.variety) }
+  } else if terrain.has_grove {
+    Figure { kind: :grove(id), place, width: 0.012, height: scenery.tree_height }
+  } else {
+    none
+  }
+}
+
+fn draw_figures(scene: Scene, planet: Planet, voyage: Voyage, figures: [Figure]) {
+  scene.pen.begin_path()
+  for figure in figures {
+    blocks.trace_shadow(scene, figure.place, figure.width, figure.height)
+  }
+
+  blocks.fill_shadows(scene)
+  for figure in figures {
+    match figure.kind {
+      :crag(id) => scenery.draw_crag(scene, planet.globe.tiles[id], planet.terrain[id].variety)
+      :grove(id) => scenery.draw_grove(scene, figure.place, voyage.is_ripe(planet, id))
+      :monument(site) => monuments.draw(scene, site)
+      :village => rolling_village.draw(scene, voyage)
+    }
+  }
 }
