@@ -2,11 +2,25 @@
 
 @palette { color: #ffb15e }
 
+:root {
+  --serif: "Iowan Old Style", "Palatino Linotype", Palatino, Georgia, "Liberation Serif", serif;
+  --font-heading: var(--serif);
+  --night: #100e26;
+  --panel: #1d1838;
+  --glass: rgb(20 15 44 / 0.78);
+  --cream: #fff1dc;
+  --dim: #c9bcd8;
+  --amber: #ffb15e;
+  --beam: #a8ffee;
+  --rule: rgb(255 241 220 / 0.16);
+}
+
 main {
   position: fixed;
   inset: 0;
   overflow: hidden;
-  background: #100e26;
+  background: var(--night);
+  color: var(--cream);
 }
 
 .stage {
@@ -15,4 +29,19 @@ main {
   width: 100%;
   height: 100%;
   touch-action: none;
+  user-select: none;
+}
+
+button.primary {
+  background: var(--amber);
+  color: #2a1424;
+}
+
+dialog {
+  border: 1px solid var(--rule);
+  background: var(--panel);
+  color: var(--cream);
+
+  h2 { font: italic 1.9rem/1.15 var(--serif); }
+  p { color: var(--dim); }
 }

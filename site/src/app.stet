@@ -1,5 +1,35 @@
+import widgets/dialog
+import widgets/shortcuts { Command }
+import ./controls
+import ./game { Phase }
 import ./stage { Stage }
+import ./views/menus
+
+const commands = [
+  Command { id: Phase.paused, label: "Pause", keys: "escape" },
+  Command { id: Phase.paused, label: "Pause", keys: "p" },
+]
+
+var listener = shortcuts.Listener()
+
+fn press_key(event: KeyEvent) {
+  if game.phase is not (:waiting | :driving) { return }
+  if @listener.press(event, commands) is some(phase) {
+    game.show(phase)
+  } else {
+    controls.press_key(event)
+  }
+}
 
 view Page() {
-  <main class="dark"><Stage/></main>
+  <main class="dark" on.keydown={press_key(event)} on.keyup={controls.lift_key(event)}>
+    <Stage/>
+    match game.phase {
+      :title => <menus.Title/>
+      :waiting | :driving => {}
+      :paused => <menus.Paused/>
+      :lost => if game.voyage.lost_to is some(peril) { <menus.Lost peril={peril}/> }
+    }
+    <dialog.ConfirmDialog/>
+  </main>
 }

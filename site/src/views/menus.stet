@@ -1,0 +1,77 @@
+// The title, and the dialogs that stop the game.
+import widgets/dialog { AlertDialog, Dialog }
+import ../game
+import ../rules/ground { baking_point, freezing_point }
+import ../rules/landmark { Landmark }
+import ../rules/village { Peril }
+
+pub view Title() {
+  <section class="title">
+    <h1>"Keeping Up " <span>"with Dusk"</span></h1>
+    <p class="lede">
+      "The day scorches and the night freezes, so the village rolls west forever, in the twilight between. Chart the planet's {Landmark.all.size} landmarks, and don't let the sunset get away."
+    </p>
+    <button class="primary" autofocus on.click={game.resume()}>"Set out"</button>
+    <Primer/>
+  </section>
+}
+
+view Primer() {
+  <ul class="primer">
+    <li class="ice">
+      <b>"Lakes"</b> " freeze solid at {freezing_point} °C, so hang back to cross one."
+    </li>
+    <li class="clay"><b>"Mud"</b> " bakes firm at {baking_point} °C, so run ahead to cross it."</li>
+    <li class="fruit"><b>"Fruit trees"</b> " fill your stores as you pass close by."</li>
+    <li class="road"><b>"Your tracks"</b> " are fast roads on the next lap."</li>
+    <li class="stone"><b>"The poles"</b> " are the short way round, but rough and bare."</li>
+  </ul>
+}
+
+pub view Paused() {
+  <Dialog aria-label="Paused" on.close={game.resume()}>
+    <h2>"The sun is waiting"</h2>
+    <p>
+      "Steer with the arrow keys or W, A, S and D, or hold the pointer where you want to go. Stay between the dashed lines."
+    </p>
+    <Primer/>
+    <footer>
+      <button on.click={await abandon_planet()}>"New planet"</button>
+      <button class="primary" autofocus on.click={game.resume()}>"Roll on"</button>
+    </footer>
+  </Dialog>
+}
+
+fn abandon_planet() {
+  is_sure = await dialog.confirm(
+    "Leave this planet?",
+    detail: "Its roads and its atlas will be lost.",
+    accept: "Leave",
+    decline: "Stay",
+    is_destructive: true,
+  )
+  if is_sure { game.settle_new_planet() }
+}
+
+table epitaph(peril: Peril) -> Str {
+  :heat   => "You caught up with the day"
+  :cold   => "The sunset got away"
+  :wading => "The ground gave way"
+  :hunger => "The stores ran out"
+}
+
+pub view Lost(peril: Peril) {
+  live years = game.voyage.atlas.lines.size.with_noun("full year", "full years")
+
+  <AlertDialog aria-label="The village is lost" on.close={}>
+    <h2>{epitaph(peril)}</h2>
+    <p>
+      "The village lasted {@years}, and charted {game.voyage.atlas.charted_count()} of {Landmark.all.size} landmarks."
+    </p>
+    <p>"Its tracks remain, as roads for whoever sets out next."</p>
+    <footer>
+      <button on.click={await abandon_planet()}>"New planet"</button>
+      <button class="primary" autofocus on.click={game.set_out_again()}>"Set out again"</button>
+    </footer>
+  </AlertDialog>
+}
