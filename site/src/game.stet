@@ -1,8 +1,11 @@
 // The state of the game, and all the ways in which it changes.
+import storage
 import ./controls
 import ./rules/planet { Planet, home_seed }
 import ./rules/sphere { Vector }
-import ./rules/voyage { Voyage }
+import ./rules/voyage { Voyage, read_saved }
+
+const ms_between_saves = 5000
 
 // Time passes only while driving. After any break, the game is `waiting` until the player steers.
 pub type Phase = title | waiting | driving | paused | lost
@@ -11,8 +14,22 @@ pub var planet = Planet(home_seed)
 pub var voyage = Voyage(@planet)
 pub var phase = Phase.title
 
+live saved =
+  storage.slot("voyage", Voyage(@planet), from_text: read_saved, on.outside_change: load())
+
+task load_at_start { load() }
+
+// This also follows another tab, which would otherwise lose its progress when this one next saved.
+fn load() {
+  @voyage = @saved.found else return
+  if @planet.seed != @voyage.seed { @planet = Planet(@voyage.seed) }
+  controls.let_go()
+  @phase = :title
+}
+
 // A key that's let go in a dialog is never reported, so each break lets go of them all.
 pub fn show(next: Phase) {
+  if @phase == :driving { @saved.set(@voyage) }
   controls.let_go()
   @phase = next
 }
@@ -23,7 +40,7 @@ pub fn resume() {
 
 task wait_while_away {
   loop {
-    await Window.wait_for(["blur"])
+    await Window.wait_for(["blur", "visibilitychange", "pagehide"])
     if @phase == :driving { show(:waiting) }
   }
 }
@@ -33,17 +50,23 @@ pub fn advance(wish: Vector, ms: Int) {
   if @phase != :driving { return }
 
   _ = @voyage.advance(@planet, wish, ms)
-  if @voyage.lost_to is not none { show(:lost) }
+  if @voyage.lost_to is not none {
+    show(:lost)
+  } else if @voyage.elapsed_ms % ms_between_saves < ms {
+    @saved.set(@voyage)
+  }
+}
+
+fn begin(take next: Voyage) {
+  @voyage = next
+  @saved.set(@voyage)
+  resume()
 }
 
 // A new village follows in the tracks of the old.
-pub fn set_out_again() {
-  @voyage = Voyage { ..Voyage(@planet), roads: @voyage.roads }
-  resume()
-}
+pub fn set_out_again() { begin(Voyage { ..Voyage(@planet), roads: @voyage.roads }) }
 
 pub fn settle_new_planet() {
   @planet = Planet(u32(Random.below(1 << 32)))
-  @voyage = Voyage(@planet)
-  resume()
+  begin(Voyage(@planet))
 }

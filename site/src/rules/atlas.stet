@@ -1,4 +1,5 @@
 // The village's record of where it has been, with a line for each year.
+import json { Json }
 import ./calendar { Calendar, Longitude, full_turn }
 import ./ground { Ground }
 import ./landmark { Landmark }
@@ -8,7 +9,7 @@ import ./sphere { Vector }
 const route_spacing = 0.03
 
 // What's known of one trip round the planet.
-pub data Line {
+pub data Line is Json {
   route: List<Vector>,
   km: F64 = 0.0,
   road_km: F64 = 0.0,
@@ -24,6 +25,8 @@ pub type Atlas {
   pub readonly draft: Line,
 }
   claim @lines.size == @calendar.years()
+
+pub Atlas is Json
 
 // `start` is on the first meridian, where the calendar begins.
 pub fn Atlas.new(start: Vector) -> Atlas {

@@ -1,4 +1,5 @@
 // Counts the years, which are whole trips westward around the planet's axis.
+import json { Json }
 
 // Angles are whole thousandths of a degree, so that no rounding builds up over a long voyage.
 pub const full_turn = 360_000
@@ -11,6 +12,8 @@ pub type Longitude = Int where 0 <= it < full_turn
 // that it has ever been.
 pub type Calendar { pub readonly progress: Int = 0, pub readonly farthest: Int = 0 }
   claim @farthest >= @progress and @farthest >= 0
+
+pub Calendar is Json
 
 pub fn Calendar.new() -> Calendar {
   claim result.progress == 0 and result.years() == 0

@@ -1,4 +1,5 @@
 // The crawler that carries the village. It's heavy, so it's slow to turn, to start and to stop.
+import json { Json }
 import ./globe { TileId }
 import ./ground
 import ./planet { Planet, start }
@@ -15,7 +16,7 @@ const seconds_to_respond = 0.55
 // that's open.
 const glancing_angles = [0.0, 0.35, -0.35, 0.7, -0.7, 1.05, -1.05, 1.35, -1.35]
 
-pub data Crawler { place: Vector, tile: TileId, heading: Vector, speed: F64 = 0.0 }
+pub data Crawler is Json { place: Vector, tile: TileId, heading: Vector, speed: F64 = 0.0 }
 
 pub fn Crawler.new(planet: Planet, place: Vector, facing: Vector) -> Crawler {
   Crawler { place, tile: planet.globe.tile_at(place), heading: sphere.tangent(place, facing) }

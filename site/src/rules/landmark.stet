@@ -1,4 +1,5 @@
 // The places that the village sets out to chart. Every planet has them all, at these latitudes.
+import json { Json }
 import ./ground { Material }
 
 // `setting` is what lies round the landmark. So some can be reached only over ice, and some only
@@ -14,6 +15,8 @@ pub table Landmark | title: Str            | latitude: F64 | setting: Material {
   north_spindle    | "North Spindle"       | 90.0          | :scree
   south_spindle    | "South Spindle"       | -90.0         | :scree
 }
+
+pub Landmark is Json
 
 // What the atlas says of a landmark, once it's charted.
 pub table note(landmark: Landmark) -> Str {

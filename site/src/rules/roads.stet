@@ -1,12 +1,15 @@
 // The tracks that the crawler leaves, which are roads whenever it comes that way again.
+import json { Json }
 import ./globe { TileId }
 import ./sphere { Vector }
 
 // `place` is where the crawler first came onto the tile, and `links` has the tiles that it has come
 // from. So the roads take no more room after a hundred laps of a route than after one.
-pub data Rut { place: Vector, links: List<TileId> = [] }
+pub data Rut is Json { place: Vector, links: List<TileId> = [] }
 
 pub type Roads { pub readonly ruts: Map<TileId, Rut> }
+
+pub Roads is Json
 
 pub fn Roads.new(tile: TileId, place: Vector) -> Roads {
   var ruts = Map<TileId, Rut>()

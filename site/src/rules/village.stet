@@ -1,4 +1,5 @@
 // How the people aboard are faring.
+import json { Json }
 import ./ground { coldest_safe, hottest_safe }
 
 // A meter counts thousandths of a percent, so one unit a millisecond is one percent a second.
@@ -17,8 +18,9 @@ const wading_harm = 6
 pub const harvest_percent = 15
 
 pub type Peril = heat | cold | wading | hunger
+pub Peril is Json
 
-pub data Village { health: Meter = full, stores: Meter = full }
+pub data Village is Json { health: Meter = full, stores: Meter = full }
 
 // It's rounded up, so that only an empty meter shows 0.
 pub fn percent(meter: Meter) -> Int { meter.ceil_div(1000) }

@@ -1,4 +1,5 @@
 // One village's voyage. This is all that changes as the game is played, since the planet doesn't.
+import json { Json }
 import ./atlas { Atlas, Stretch }
 import ./crawler { Crawler }
 import ./globe { TileId }
@@ -17,7 +18,7 @@ const ripening_ms = sun.day_ms / 2
 
 pub type Event = harvested(TileId) | charted(Landmark) | new_year
 
-pub data Voyage {
+pub data Voyage is Json {
   seed: u32,
   elapsed_ms: Size = 0,
   crawler: Crawler,
@@ -36,6 +37,14 @@ pub data Voyage {
 pub fn Voyage.new(planet: Planet) -> Voyage {
   crawler = Crawler(planet, start, sun.position(0))
   Voyage { seed: planet.seed, crawler, atlas: Atlas(start), roads: Roads(crawler.tile, start) }
+}
+
+// Saved text may have been damaged. Reading it checks the types' rules, which leaves the geometry.
+pub fn read_saved(text: Str) -> Voyage? {
+  voyage = try json.try_decode<Voyage>(text)
+  is_sound =
+    [voyage.crawler.place, voyage.crawler.heading].all(vector => vector.length().is_near(1.0, 1e-6))
+  if is_sound { voyage } else { none }
 }
 
 pub fn Voyage.sun(self) -> Vector { sun.position(@elapsed_ms) }

@@ -97,3 +97,15 @@ test "a grove is picked once, and ripens again in half a day" {
   voyage.elapsed_ms = 91_000
   expect voyage.is_ripe(planet, grove)
 }
+
+test "a saved voyage reads back, unless it has been tampered with" {
+  planet = Planet(home_seed)
+  var voyage = Voyage(planet)
+  fresh = json.encode(voyage)
+  expect read_saved(fresh.replace(`"farthest":0`, `"farthest":360000`)) is none
+
+  _ = voyage.follow_dusk(planet, 15, 10)
+  expect read_saved(json.encode(voyage)) == voyage
+  voyage.crawler.place = Vector.zero()
+  expect read_saved(json.encode(voyage)) is none
+}

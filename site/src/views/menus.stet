@@ -11,7 +11,9 @@ pub view Title() {
     <p class="lede">
       "The day scorches and the night freezes, so the village rolls west forever, in the twilight between. Chart the planet's {Landmark.all.size} landmarks, and don't let the sunset get away."
     </p>
-    <button class="primary" autofocus on.click={game.resume()}>"Set out"</button>
+    <button class="primary" autofocus on.click={game.resume()}>
+      if game.voyage.elapsed_ms == 0 { "Set out" } else { "Continue the voyage" }
+    </button>
     <Primer/>
   </section>
 }

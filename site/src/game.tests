@@ -1,0 +1,48 @@
+import test_tabs { BrowserTab, open_blank_tab, open_tab, wait }
+import ./helpers { hold, set_out }
+
+with test_tabs
+
+fn saved_voyage(tab: BrowserTab) -> Voyage {
+  read_saved(tab.stored(:local, "voyage") else "") else panic("no voyage was saved")
+}
+
+test "a voyage goes on from where it was after a reload" {
+  tab = set_out()
+  hold(tab, "up", 2s)
+  tab.press("p")
+  expect saved_voyage(tab).elapsed_ms == 2000
+  tab.reload()
+  tab.click("Continue the voyage")
+  hold(tab, "up", 4s)
+  expect 5000 <= saved_voyage(tab).elapsed_ms < 5250
+}
+
+test "a second tab follows the first one's voyage" {
+  idle = open_tab("/")
+  tab = set_out()
+  expect idle.is_visible("Set out")
+  hold(tab, "up", 1s)
+  tab.press("p")
+  wait(100ms)
+  expect idle.is_visible("Continue the voyage")
+}
+
+test "a save that can't be read gives a new voyage" {
+  tab = open_blank_tab()
+  tab.store(:local, "voyage", `{"seed": 1, "crawler": 7}`)
+  tab.visit("/")
+  expect tab.is_visible("Set out")
+}
+
+test "leaving for a new planet has to be confirmed" {
+  tab = set_out()
+  hold(tab, "up", 2s)
+  tab.press("escape")
+  tab.click("New planet")
+  tab.click("Stay")
+  expect saved_voyage(tab).seed == home_seed and saved_voyage(tab).roads.ruts.size > 1
+  tab.click("New planet")
+  tab.click("Leave")
+  expect saved_voyage(tab).seed != home_seed and saved_voyage(tab).roads.ruts.size == 1
+}
