@@ -1,0 +1,85 @@
+// What the village's lookout can tell the driver.
+import ./planet { Planet, Site }
+import ./sphere { Vector }
+import ./village
+import ./voyage { Voyage }
+
+const sight = 0.045
+const low_stores_percent = 25
+
+// A landmark that's this many degrees behind is still worth turning back for.
+const turning_back = 10.0
+
+pub table Warning | text: Str {
+  heat            | "Too hot! Stop, or drive away from the sun."
+  cold            | "Too cold! Drive toward the sun."
+  wading          | "The ground has given way! Wade to firm ground."
+  hunger          | "The village is starving! Find a fruit tree."
+  water_ahead     | "Open water ahead. Wait for the ice, or go round."
+  mud_ahead       | "Soft mud ahead. Go round, and meet it earlier next lap."
+  crag_ahead      | "A crag is in the way. Go round."
+  low_stores      | "Stores are low. Pass close to a fruit tree."
+  dawn            | "This is the dawn side, where the sun chases you."
+}
+
+// The most urgent warning, if there's any.
+pub fn warning(planet: Planet, voyage: Voyage) -> Warning? {
+  if voyage.peril(planet) is some(peril) {
+    return match peril {
+      :heat => :heat
+      :cold => :cold
+      :wading => :wading
+      :hunger => :hunger
+    }
+  }
+
+  if obstacle(planet, voyage) is some(found) { return found }
+  if village.percent(voyage.village.stores) <= low_stores_percent { return :low_stores }
+
+  // The margin keeps this quiet at a pole, which is on neither side.
+  is_sun_in_the_east = voyage.crawler.place.cross(voyage.sun()).z > 0.1
+  if is_sun_in_the_east { :dawn } else { none }
+}
+
+fn obstacle(planet: Planet, voyage: Voyage) -> Warning? {
+  ahead = sphere.moved(voyage.crawler.place, voyage.crawler.heading, sight)
+  ground = planet.ground(planet.globe.tile_at(ahead, near: voyage.crawler.tile), voyage.sun())
+  if ground.bears() { return none }
+  match ground.material {
+    :lake => :water_ahead
+    :mud => :mud_ahead
+    :crag => :crag_ahead
+    :meadow | :scree => none
+  }
+}
+
+// The first uncharted landmark to the west. A pole is on every meridian, so the poles come last,
+// unless the village is near one.
+pub fn next_site(planet: Planet, voyage: Voyage) -> Site? {
+  here = voyage.crawler.place
+  uncharted = planet.sites.filter(site => not voyage.atlas.has_charted(site.landmark))
+  uncharted.min_by(site => {
+    if site.landmark.latitude.abs() < 90.0 {
+      return (sphere.longitude_of(site.place) - sphere.longitude_of(here) + turning_back).floor_mod(
+        360.0
+      )
+    }
+
+    away = sphere.arc(here, site.place).to_degrees()
+    if away < 30.0 { -1.0 } else { 360.0 + away }
+  })
+}
+
+pub fn km_to(site: Site, voyage: Voyage) -> Int {
+  (sphere.arc(voyage.crawler.place, site.place) * sphere.radius_km).round().to_int_clamped()
+}
+
+pub fn latitude_label(place: Vector) -> Text {
+  degrees = sphere.latitude_of(place).round().to_int_clamped()
+  if degrees == 0 { "0°" } else if degrees > 0 { "{degrees}° N" } else { "{-degrees}° S" }
+}
+
+pub fn ground_label(planet: Planet, voyage: Voyage) -> Text {
+  ground = voyage.ground(planet)
+  if voyage.is_on_road and ground.bears() { "{ground.label()} road" } else { "{ground.label()}" }
+}

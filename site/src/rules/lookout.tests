@@ -1,0 +1,57 @@
+import ./crawler { Crawler }
+import ./fixtures { belted, paved }
+import ./planet { home_seed }
+
+// A voyage that faces west from here, when it's sunset at 18 degrees west.
+fn voyage_at(planet: Planet, latitude: F64, longitude: F64) -> Voyage {
+  place = sphere.place_at(latitude, longitude)
+  crawler = Crawler(planet, place, sphere.place_at(0.0, longitude + 90.0))
+  Voyage { ..Voyage(planet), crawler, elapsed_ms: 9000 }
+}
+
+fn warning_at(planet: Planet, longitude: F64) -> Warning? {
+  warning(planet, voyage_at(planet, 0.0, longitude))
+}
+
+test "the lookout names what's in the way" {
+  expect warning_at(belted(:lake), 19.0) == :water_ahead
+  expect warning_at(belted(:mud), 19.0) == :mud_ahead
+  expect warning_at(belted(:crag), 19.0) == :crag_ahead
+  expect warning_at(belted(:scree), 19.0) is none
+  expect warning_at(belted(:lake), 23.0) == :wading
+}
+
+test "mud that's still baked isn't in the way" {
+  planet = belted(:mud)
+  expect warning(planet, Voyage { ..voyage_at(planet, 0.0, 19.0), elapsed_ms: 7000 }) is none
+}
+
+test "the lookout warns of the day, the night and the dawn" {
+  planet = paved(_ => :meadow)
+  expect warning_at(planet, 30.0) == :heat
+  expect warning_at(planet, 0.0) == :cold
+  expect warning_at(planet, 195.0) == :dawn
+}
+
+test "the lookout warns before the stores run out" {
+  planet = paved(_ => :meadow)
+  var voyage = voyage_at(planet, 0.0, 15.0)
+  voyage.village.stores = 25_000
+  expect warning(planet, voyage) == :low_stores
+  voyage.village.stores = 0
+  expect warning(planet, voyage) == :hunger
+}
+
+test "the next landmark is the first uncharted one to the west, or a pole that's near" {
+  planet = Planet(home_seed)
+  expect next_site(planet, voyage_at(planet, 0.0, 60.0))?.landmark == :bell
+  expect next_site(planet, voyage_at(planet, -70.0, 60.0))?.landmark == :south_spindle
+  var voyage = voyage_at(planet, 0.0, 355.0)
+  expect next_site(planet, voyage)?.landmark == :landfall
+  for site in planet.sites { _ = voyage.atlas.chart(site.landmark) }
+
+  expect next_site(planet, voyage) is none
+}
+
+expect [-41.6, -0.2, 90.0].map(north => latitude_label(sphere.place_at(north, 7.0)))
+  == ["42° S", "0°", "90° N"]
