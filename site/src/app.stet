@@ -1,8 +1,10 @@
 import widgets/dialog
 import widgets/shortcuts { Command }
+import widgets/tooltips
 import ./controls
 import ./game { Phase }
 import ./stage { Stage }
+import ./views/dashboard { Dashboard }
 import ./views/menus
 
 const commands = [
@@ -24,6 +26,7 @@ fn press_key(event: KeyEvent) {
 view Page() {
   <main class="dark" on.keydown={press_key(event)} on.keyup={controls.lift_key(event)}>
     <Stage/>
+    if game.phase != :title { <Dashboard/> }
     match game.phase {
       :title => <menus.Title/>
       :waiting | :driving => {}
@@ -31,5 +34,6 @@ view Page() {
       :lost => if game.voyage.lost_to is some(peril) { <menus.Lost peril={peril}/> }
     }
     <dialog.ConfirmDialog/>
+    <tooltips.Tooltips/>
   </main>
 }

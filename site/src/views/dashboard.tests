@@ -1,0 +1,35 @@
+import test_tabs { css, wait }
+import ../helpers { hold, set_out, text_of }
+
+with test_tabs
+
+test "the dashboard shows a new voyage, for which the sun waits" {
+  tab = set_out()
+  wait(20s)
+  expect text_of(tab, "h1") == "Year 1"
+  expect text_of(tab, ".gauge b") == "0% | 100% | 100%"
+  expect text_of(tab, ".thermometer p") == "15 °C | Meadow | 20° N"
+  expect tab.attribute(css(".needle"), "style") == "bottom: 50%;"
+
+  // The landmark is at 14° N, 35° W, which is 0.591 radians from the start.
+  expect text_of(tab, ".goal > *")
+    == "0 of 9 landmarks charted | Next: First Landfall | 118 km away, at 14° N"
+  expect tab.has_text(css(".advice"), "The sun waits until you steer.")
+}
+
+test "a village that stands still is warned of the cold, and harmed by it" {
+  tab = set_out()
+  tab.key_down("down")
+  hold(tab, "up", 5s)
+  tab.key_up("down")
+  expect text_of(tab, ".advice p") == "" and tab.count(css(".vignette")) == 0
+
+  // In 8 seconds the sun moves 16 degrees, and 15 - 130 sin 16° cos 20° is -19. The village has
+  // then had 0.7 seconds of harm at 1% a second, 1 at 2% and 0.3 at 3%.
+  wait(3s)
+  expect text_of(tab, ".degrees") == "-19 °C"
+  expect tab.attribute(css(".needle"), "style") == "bottom: 7.5%;"
+  expect text_of(tab, ".gauge b") == "0% | 97% | 92%"
+  expect text_of(tab, ".advice p") == "Too cold! Drive toward the sun."
+  expect tab.count(css(".vignette.cold")) == 1
+}
