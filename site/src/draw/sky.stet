@@ -1,5 +1,6 @@
 // The stars, the sun and the air round the planet.
 import browser
+import math { tau }
 import random
 import vectors { vec2 }
 import ../rules/sphere { Vector }
@@ -28,10 +29,22 @@ pub fn draw(scene: Scene, viewpoint: Vector) {
 
   height = viewpoint.dot(scene.sun).clamp(-0.5, 0.4)
   sun = shot.center - vec2(0.0, shot.radius * (1.01 + height * 0.42))
+  pen.save()
+  clip_to_sky(scene)
   draw_air(scene)
   scene.glow(sun, shot.radius * 0.85, rgb(0xff8a4c), 0.9 + height * 1.6)
   scene.glow(sun, shot.radius * 0.24, rgb(0xffe2a0), 1.0 + height * 2.0)
   scene.disc(sun, shot.radius * 0.07, "#fff6dc")
+  pen.restore()
+}
+
+// Large gradients are slow without a GPU, so they're kept from where the planet will cover them.
+fn clip_to_sky(scene: Scene) {
+  (pen, size, shot) = (scene.pen, scene.camera.size, scene.camera.shot)
+  pen.begin_path()
+  pen.arc(shot.center.x, shot.center.y, shot.radius * 0.99, 0, tau)
+  pen.rect(0, 0, size.x, size.y)
+  pen.clip(fill_rule: :evenodd)
 }
 
 fn draw_air(scene: Scene) {
