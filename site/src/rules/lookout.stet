@@ -59,7 +59,7 @@ pub fn next_site(planet: Planet, voyage: Voyage) -> Site? {
   here = voyage.crawler.place
   uncharted = planet.sites.filter(site => not voyage.atlas.has_charted(site.landmark))
   uncharted.min_by(site => {
-    if site.landmark.latitude.abs() < 90.0 {
+    if not site.landmark.is_pole() {
       return (sphere.longitude_of(site.place) - sphere.longitude_of(here) + turning_back).floor_mod(
         360.0
       )

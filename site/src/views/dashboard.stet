@@ -5,6 +5,7 @@ import ../rules/ground { baking_point, coldest_safe, freezing_point, hottest_saf
 import ../rules/landmark { Landmark }
 import ../rules/lookout
 import ../rules/village { percent }
+import ./maps { StripMap }
 
 // How many degrees the thermometer shows beyond each edge of the band.
 const scale_margin = 15
@@ -27,6 +28,7 @@ pub view Dashboard() {
     </nav>
     <Goal/>
     <Thermometer/>
+    <StripMap/>
     <Advice/>
   </div>
 }

@@ -1,4 +1,4 @@
-import test_tabs { css, wait }
+import test_tabs { TestColor, css, wait }
 import ../helpers { hold, set_out, text_of }
 
 with test_tabs
@@ -32,4 +32,15 @@ test "a village that stands still is warned of the cold, and harmed by it" {
   expect text_of(tab, ".gauge b") == "0% | 97% | 92%"
   expect text_of(tab, ".advice p") == "Too cold! Drive toward the sun."
   expect tab.count(css(".vignette.cold")) == 1
+}
+
+test "the map of the way ahead has west at the top and north to the right" {
+  tab = set_out()
+
+  // A degree is 150 / 180 of a pixel. The village is at 20° N, and the Drowned Bell at 30° N, 82°
+  // W.
+  expect tab.color_at(css(".strip canvas"), 91.0, 159.0)
+    == TestColor { r: 255, g: 255, b: 255, a: 255 }
+  expect tab.color_at(css(".strip canvas"), 100.0, 91.0)
+    == TestColor { r: 92, g: 255, b: 224, a: 255 }
 }

@@ -1,0 +1,70 @@
+// The two canvases that show the chart: all of it in the atlas, and the way ahead while driving.
+import browser
+import math { pi }
+import vectors { vec2 }
+import ../draw/chart
+import ../game
+import ../stage { fit }
+
+const strip_size = vec2(150.0, 190.0)
+const ms_between_strips = 250
+
+// The painted land, and the seed of its planet.
+var sheet: (u32, OffscreenCanvas)? = none
+
+fn current_sheet() -> OffscreenCanvas {
+  if @sheet is some((seed, kept)) and seed == game.planet.seed { return kept }
+  painted = chart.paint_sheet(game.planet)
+  @sheet = (game.planet.seed, painted)
+  painted
+}
+
+fn paint_whole(canvas: HTMLCanvasElement) {
+  pen = fit(canvas, vec2(chart.width, chart.height)) else return
+  chart.draw_land(pen, current_sheet(), game.voyage)
+  chart.draw_marks(pen, game.planet, game.voyage, 3.0, chart.width / 2.0)
+  chart.draw_names(pen, game.planet)
+}
+
+pub view WholeMap() {
+  <canvas class="whole-map" role="img" aria-label="The planet's map, with a line for each year" on.mount={paint_whole(element)}></canvas>
+}
+
+// The strip is turned to match the main picture, with west at the top.
+fn paint_strip(canvas: HTMLCanvasElement) {
+  pen = fit(canvas, strip_size) else return
+  here = chart.point_of(game.voyage.crawler.place)
+  pen.translate(strip_size.x, strip_size.y * 0.84)
+  pen.rotate(pi / 2.0)
+  pen.scale(strip_size.x / chart.height, strip_size.x / chart.height)
+  pen.translate(-here.x, 0)
+  land = current_sheet()
+  repeat_sideways(pen, () => chart.draw_land(pen, land, game.voyage))
+  repeat_sideways(pen, () => chart.draw_marks(pen, game.planet, game.voyage, 6.5, here.x))
+}
+
+fn repeat_sideways(pen: CanvasRenderingContext2D, draw: fn()) {
+  for shift in [-chart.width, 0.0, chart.width] {
+    pen.save()
+    pen.translate(shift, 0)
+    draw()
+    pen.restore()
+  }
+}
+
+live strip_key = (game.planet.seed, game.voyage.elapsed_ms / ms_between_strips)
+
+fn follow_village(canvas: HTMLCanvasElement) {
+  loop {
+    painted = @strip_key
+    paint_strip(canvas)
+    await until @strip_key != painted
+  }
+}
+
+pub view StripMap() {
+  <figure class="strip">
+    <canvas role="img" aria-label="The way ahead" on.mount={await follow_village(element)}></canvas>
+    <figcaption><span>"← S"</span><span>"↑ West"</span><span>"N →"</span></figcaption>
+  </figure>
+}
