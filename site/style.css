@@ -44,4 +44,21 @@ dialog {
 
   h2 { font: italic 1.9rem/1.15 var(--serif); }
   p { color: var(--dim); }
+  footer button:not(.primary, .danger) { background: var(--rule); }
+}
+
+/* News goes in the sky, where it hides none of the ground. */
+.toasts {
+  --toasts-inset: 0.7rem 0 auto;
+  margin-inline: auto;
+}
+
+/* On a phone, it would cover a dialog's buttons. */
+:root:has(:modal) .toasts { visibility: hidden; }
+
+.toast {
+  border-color: var(--amber);
+  background: var(--panel);
+  color: var(--cream);
+  font: 1.05rem/1.35 var(--serif);
 }

@@ -1,15 +1,18 @@
 import widgets/dialog
 import widgets/shortcuts { Command }
+import widgets/toasts
 import widgets/tooltips
 import ./controls
 import ./game { Phase }
 import ./stage { Stage }
+import ./views/atlas_page { AtlasPage }
 import ./views/dashboard { Dashboard }
 import ./views/menus
 
 const commands = [
   Command { id: Phase.paused, label: "Pause", keys: "escape" },
   Command { id: Phase.paused, label: "Pause", keys: "p" },
+  Command { id: Phase.atlas, label: "Atlas", keys: "m" },
 ]
 
 var listener = shortcuts.Listener()
@@ -17,7 +20,7 @@ var listener = shortcuts.Listener()
 fn press_key(event: KeyEvent) {
   if game.phase is not (:waiting | :driving) { return }
   if @listener.press(event, commands) is some(phase) {
-    game.show(phase)
+    if not event.repeat { game.show(phase) }
   } else {
     controls.press_key(event)
   }
@@ -31,9 +34,11 @@ view Page() {
       :title => <menus.Title/>
       :waiting | :driving => {}
       :paused => <menus.Paused/>
+      :atlas => <AtlasPage/>
       :lost => if game.voyage.lost_to is some(peril) { <menus.Lost peril={peril}/> }
     }
     <dialog.ConfirmDialog/>
+    <toasts.ToastList/>
     <tooltips.Tooltips/>
   </main>
 }

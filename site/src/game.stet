@@ -1,14 +1,16 @@
 // The state of the game, and all the ways in which it changes.
 import storage
+import widgets/toasts
 import ./controls
+import ./rules/landmark { note }
 import ./rules/planet { Planet, home_seed }
 import ./rules/sphere { Vector }
-import ./rules/voyage { Voyage, read_saved }
+import ./rules/voyage { Event, Voyage, read_saved }
 
 const ms_between_saves = 5000
 
 // Time passes only while driving. After any break, the game is `waiting` until the player steers.
-pub type Phase = title | waiting | driving | paused | lost
+pub type Phase = title | waiting | driving | paused | atlas | lost
 
 pub var planet = Planet(home_seed)
 pub var voyage = Voyage(@planet)
@@ -49,11 +51,24 @@ pub fn advance(wish: Vector, ms: Int) {
   if @phase == :waiting and controls.is_steering { @phase = :driving }
   if @phase != :driving { return }
 
-  _ = @voyage.advance(@planet, wish, ms)
+  events = @voyage.advance(@planet, wish, ms)
+  for event in events { announce(event) }
+
   if @voyage.lost_to is not none {
     show(:lost)
   } else if @voyage.elapsed_ms % ms_between_saves < ms {
     @saved.set(@voyage)
+  }
+}
+
+fn announce(event: Event) {
+  match event {
+    :harvested(_) => {}
+    :charted(_) if @voyage.atlas.is_complete() => show(:atlas)
+    :charted(landmark) => toasts.show("{landmark.title} is charted. {note(landmark)}", duration: 7s)
+    :new_year => if @voyage.atlas.lines.last() is some(line) {
+      toasts.show("{line.title()} goes into the atlas: {line.summary()}", duration: 7s)
+    }
   }
 }
 

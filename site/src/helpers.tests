@@ -1,10 +1,44 @@
-import test_tabs { BrowserTab, css, open_tab, wait }
+import json
+import test_tabs { BrowserTab, css, open_blank_tab, open_tab, wait }
+import ./rules/atlas { Stretch }
+import ./rules/crawler { Crawler }
+import ./rules/ground { Ground }
+import ./rules/planet { Planet, home_seed }
+import ./rules/sphere
+import ./rules/voyage { Voyage }
 
 // Opens the page, and waits for the camera to come down to the village.
 pub fn set_out() -> BrowserTab {
   tab = open_tab("/")
   tab.set_frame_rate(4)
   tab.click("Set out")
+  wait(2s)
+  tab
+}
+
+// A voyage that has come `west` degrees over meadow, and is at this latitude at sunset. It kept to
+// 20° N until its last degree.
+pub fn voyage_to(latitude: F64, west: Size) -> Voyage {
+  planet = Planet(home_seed)
+  var voyage = Voyage { ..Voyage(planet), elapsed_ms: west * 500 }
+  var from = voyage.crawler.place
+  for degree in 1..=west {
+    to = sphere.place_at(if degree == west { latitude } else { 20.0 }, F64(degree % 360))
+    voyage.atlas.record(Stretch { from, to, ground: Ground { material: :meadow, degrees: 15 }, is_road: false })
+    from = to
+  }
+
+  voyage.crawler = Crawler(planet, from, voyage.sun())
+  voyage
+}
+
+// Opens the page on a voyage that was saved earlier.
+pub fn take_up(voyage: Voyage) -> BrowserTab {
+  tab = open_blank_tab()
+  tab.store(:local, "voyage", json.encode(voyage))
+  tab.visit("/")
+  tab.set_frame_rate(4)
+  tab.click("Continue the voyage")
   wait(2s)
   tab
 }

@@ -91,7 +91,7 @@ pub fn draw_marks(
 pub fn draw_land(pen: CanvasRenderingContext2D, sheet: OffscreenCanvas, voyage: Voyage) {
   pen.draw_image(sheet, 0, 0, width, height)
   dusk = x_of(sun.dusk_longitude(voyage.elapsed_ms))
-  pen.fill_style = "rgba(40,36,110,0.26)"
+  pen.fill_style = "rgba(40,36,110,0.2)"
   pen.fill_rect(dusk, 0, min(width / 2.0, width - dusk), height)
   pen.fill_rect(0, 0, max(dusk - width / 2.0, 0.0), height)
 }

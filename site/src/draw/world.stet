@@ -37,7 +37,8 @@ pub fn draw(scene: Scene, planet: Planet, voyage: Voyage) {
 
   draw_figures(scene, planet, voyage, figures_in_view(scene, planet, voyage, patches))
   for site in planet.sites {
-    if scene.camera.is_close() and scene.camera.sees(site.place) {
+    would_hide_village = (site.place - voyage.crawler.place).length() < 0.1
+    if scene.camera.is_close() and scene.camera.sees(site.place) and not would_hide_village {
       monuments.draw_name(scene, site, voyage.atlas.has_charted(site.landmark))
     }
   }

@@ -17,6 +17,7 @@ pub view Dashboard() {
     if @peril is some(peril) { <div class="vignette {peril.name}"></div> }
     <Fortunes/>
     <nav aria-label="Game">
+      <button data-tip="Open the atlas" data-tip-keys="M" on.click={game.show(:atlas)}><Icon name={icons.map}/>"Atlas"</button>
       <button
         aria-label="Pause"
         data-tip="Pause and help"

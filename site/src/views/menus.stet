@@ -31,7 +31,7 @@ view Primer() {
 }
 
 pub view Paused() {
-  <Dialog aria-label="Paused" on.close={game.resume()}>
+  <Dialog aria-label="Paused" on.close={game.resume()} on.keydown={if event.key == "p" and not event.repeat { game.resume() }}>
     <h2>"The sun is waiting"</h2>
     <p>
       "Steer with the arrow keys or W, A, S and D, or hold the pointer where you want to go. Stay between the dashed lines."
@@ -73,6 +73,7 @@ pub view Lost(peril: Peril) {
     <p>"Its tracks remain, as roads for whoever sets out next."</p>
     <footer>
       <button on.click={await abandon_planet()}>"New planet"</button>
+      <button on.click={game.show(:atlas)}>"Read its atlas"</button>
       <button class="primary" autofocus on.click={game.set_out_again()}>"Set out again"</button>
     </footer>
   </AlertDialog>

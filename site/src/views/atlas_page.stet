@@ -1,0 +1,88 @@
+// The village's atlas: the map, a line for each year, and the landmarks.
+import extra/zoomable { Zoomable }
+import widgets/dialog { Dialog }
+import ../draw/chart
+import ../game
+import ../rules/atlas { Line }
+import ../rules/ground { Material }
+import ../rules/landmark { note }
+import ../rules/lookout
+import ./maps { WholeMap }
+
+pub view AtlasPage() {
+  <Dialog
+    class="atlas"
+    aria-label="The atlas"
+    on.close={game.resume()}
+    on.keydown={if event.key == "m" and not event.repeat { game.resume() }}
+  >
+    <header>
+      <h2>
+        if game.voyage.atlas.is_complete() { "The atlas is complete" } else { "The village atlas" }
+      </h2>
+      <button class="primary" autofocus on.click={game.resume()}>"Close"</button>
+    </header>
+    if game.voyage.atlas.is_complete() {
+      <p class="triumph">
+        "Every landmark is charted, and the village will tell of you for as long as it rolls. The sunset still needs following, if you'd like to go on."
+      </p>
+    }
+    <Zoomable class="map" label="Map" most={4.0}><WholeMap/></Zoomable>
+    <p class="key">
+      "The white dot is the village, and the shaded half is the night. Lakes are blue, mud is brown and crags are purple."
+    </p>
+    <div class="pages"><Years/><Landmarks/></div>
+  </Dialog>
+}
+
+view Years() {
+  <section>
+    <h3>"Years"</h3>
+    <ol class="years">
+      for year, line in game.voyage.atlas.lines key year {
+        <Year year={year} line={line} title={line.title()}/>
+      }
+      <Year
+        year={game.voyage.atlas.lines.size}
+        line={game.voyage.atlas.draft}
+        title={if game.voyage.lost_to is none { "Under way" } else { "Never finished" }}
+      />
+    </ol>
+  </section>
+}
+
+view Year(year: Int, line: Line, title: Str) {
+  <li style.border-color={chart.ink(year)}>
+    <b>"Year {year + 1}: {title}"</b>
+    <small>{line.summary()}</small>
+    if not line.landmarks.is_empty() {
+      <small>"Charted: {line.landmarks.map(landmark => landmark.title).join(", ")}"</small>
+    }
+  </li>
+}
+
+table approach(setting: Material) -> Str {
+  :meadow         => "In open meadow."
+  :scree or :crag => "Out on the scree. Bring full stores."
+  :mud            => "Ringed by mud. Come early, at the warm edge."
+  :lake           => "On an island. Come late, at the cold edge."
+}
+
+view Landmarks() {
+  <section>
+    <h3>"Landmarks"</h3>
+    <ul class="landmarks">
+      for site in game.planet.sites key site.tile {
+        is_charted = game.voyage.atlas.has_charted(site.landmark)
+        <li class.charted={is_charted}>
+          <b>
+            "{site.landmark.title}, {lookout.latitude_label(site.place)}" if is_charted { " ✓" }
+          </b>
+          <small>
+            if is_charted { "{note(site.landmark)}" } else { "{approach(site.landmark.setting)}" }
+          </small>
+        </li>
+      }
+    </ul>
+  </section>
+}

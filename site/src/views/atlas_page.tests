@@ -1,0 +1,75 @@
+import test_tabs { BrowserTab, css, wait }
+import ../helpers { hold, set_out, take_up, text_of, voyage_to }
+import ../rules/landmark { Landmark }
+
+with test_tabs
+
+fn is_red_at(tab: BrowserTab, north: F64, west: F64) -> Bool {
+  map = tab.bounding_box(css(".whole-map"))
+  color = tab.color_at(
+    css(".whole-map"),
+    map.width * (1.0 - west / 360.0),
+    map.height * (90.0 - north) / 180.0,
+  )
+  color.r > 180 and color.g < 80
+}
+
+test "a circuit adds a line to the atlas, and doubling back over its end adds no other" {
+  set_time_limit(2m)
+  tab = take_up(voyage_to(20.0, 357))
+  expect text_of(tab, "h1") == "Year 1" and text_of(tab, ".circuit b") == "99%"
+  hold(tab, "up", 2s)
+  expect text_of(tab, "h1") == "Year 2"
+
+  // The tile where the voyage began is a road.
+  expect tab.is_visible("The Steady Year goes into the atlas: 1,181 km · 2 on road")
+
+  hold(tab, "down", 3s)
+  hold(tab, "up", 4s)
+  tab.click("Atlas")
+  expect text_of(tab, ".years b") == "Year 1: The Steady Year | Year 2: Under way"
+  expect text_of(tab, ".years li:first-child small") == "1,181 km · 2 on road"
+  expect is_red_at(tab, 20.0, 100.0) and not is_red_at(tab, -20.0, 100.0)
+}
+
+test "the year that's under way is drawn as far as the village has come" {
+  tab = take_up(voyage_to(20.0, 35))
+  tab.press("m")
+  expect is_red_at(tab, 20.0, 10.0) and not is_red_at(tab, 20.0, 350.0)
+}
+
+test "reaching a landmark charts it, and the next one is named" {
+  tab = take_up(voyage_to(14.0, 30))
+  hold(tab, "up", 2s)
+  expect tab.has_text(css(".toasts"), "First Landfall is charted.")
+  expect text_of(tab, ".tally") == "1 of 9 landmarks charted"
+    and tab.is_visible("Next: Drowned Bell")
+  tab.press("m")
+  expect text_of(tab, ".charted b") == "First Landfall, 14° N ✓"
+  expect tab.is_visible("Charted: First Landfall") and tab.count(css(".landmarks li")) == 9
+}
+
+test "the last landmark completes the atlas, and the village can roll on" {
+  var voyage = voyage_to(14.0, 30)
+  for landmark in Landmark.all[1..] { _ = voyage.atlas.chart(landmark) }
+
+  tab = take_up(voyage)
+  hold(tab, "up", 2s)
+  expect tab.is_visible("The atlas is complete")
+  tab.click("Close")
+  hold(tab, "up", 1s)
+  expect not tab.is_visible("The atlas is complete")
+  expect text_of(tab, ".goal > *") == "9 of 9 landmarks charted"
+}
+
+test "the sun waits while the atlas is open, and a key let go in there isn't stuck" {
+  tab = set_out()
+  tab.key_down("up")
+  wait(1s)
+  tab.press("m")
+  tab.key_up("up")
+  wait(10s)
+  tab.press("m")
+  wait(10s)
+  expect tab.count(css("dialog")) == 0 and text_of(tab, ".stores b") == "99%"
+}
