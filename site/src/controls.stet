@@ -23,6 +23,8 @@ table push_of(code: Str) -> Point? {
 }
 
 pub fn press_key(event: KeyEvent) {
+  // A Mac doesn't report keys that are let go while Command is down.
+  if event.meta { let_go() }
   if push_of(event.code) is none or event.ctrl or event.meta or event.alt { return }
   event.prevent_default()
   @held_keys.add(event.code)

@@ -1,0 +1,68 @@
+import test_tabs { css, open_blank_tab, wait }
+import ./helpers { hold, set_out, take_up, text_of, voyage_to }
+
+with test_tabs
+
+test "the crawler drives toward a pointer only while it's held down" {
+  tab = set_out()
+  tab.point_at(css(".stage"), 300.0, 417.0)
+  wait(1s)
+  expect text_of(tab, ".degrees") == "15 °C"
+
+  // Turning costs a quarter of a second, which leaves 2.75 at 3.7 degrees a second. South is to the
+  // left.
+  tab.pointer_down()
+  wait(3s)
+  tab.pointer_up()
+  wait(2s)
+  expect text_of(tab, ".latitude") == "10° N"
+}
+
+test "a finger steers on a phone, where nothing runs off the screen" {
+  tab = open_blank_tab()
+  tab.add_touch_screen()
+  tab.resize(390, 800)
+  tab.visit("/")
+  tab.set_frame_rate(4)
+  tab.tap("Set out")
+  wait(2s)
+  tab.finger_down(css(".stage"), 20.0, 417.0)
+  tab.finger_move(css(".stage"), 370.0, 417.0)
+  wait(2s)
+  tab.finger_up()
+  wait(2s)
+  expect text_of(tab, ".latitude") == "26° N"
+  for part in [".fortunes", "nav", ".goal", ".thermometer", ".strip"] {
+    box = tab.bounding_box(css(part))
+    expect box.x >= 0.0 and box.x + box.width <= 390.0 and box.y + box.height <= 800.0
+  }
+}
+
+test "leaving the tab lets go of the keys, and the sun waits" {
+  tab = set_out()
+  tab.key_down("w")
+  wait(1s)
+  expect not tab.has_text(css(".advice"), "The sun waits")
+  tab.hide()
+  wait(1m)
+  tab.show()
+  wait(5s)
+  expect tab.has_text(css(".advice"), "The sun waits") and text_of(tab, ".stores b") == "99%"
+}
+
+test "one key drives over the pole to the dawn side, and going back adds no year" {
+  set_time_limit(2m)
+  tab = take_up(voyage_to(85.0, 100))
+  hold(tab, "right", 5s)
+  expect text_of(tab, ".tally") == "1 of 9 landmarks charted"
+
+  // Polar scree is crossed at 1.7 degrees a second, so the village has come 7 degrees.
+  expect text_of(tab, ".latitude") == "88° N"
+  hold(tab, "left", 7s)
+  expect text_of(tab, "h1") == "Year 1"
+}
+
+test "random clicks and keys break nothing" {
+  set_time_limit(3m)
+  expect set_out().run_random_steps(40) succeeds
+}
