@@ -25,11 +25,13 @@ pub fn Calendar.years(self) -> Int { @farthest / full_turn }
 
 pub fn Calendar.longitude(self) -> Longitude { @progress.floor_mod(full_turn) }
 
-// How much of this year's trip is behind the village. It shrinks as the village doubles back.
+// How much of this year's trip is behind the village. It shrinks as the village doubles back, and
+// is negative if there's ground to make up, as after going the wrong way round a pole.
 pub fn Calendar.percent(self) -> Int {
-  claim 0 <= result < 100
+  claim result < 100
+  claim if @progress >= @years() * full_turn { result >= 0 }
 
-  max(@progress - @years() * full_turn, 0) * 100 / full_turn
+  (@progress - @years() * full_turn) * 100 / full_turn
 }
 
 // Takes the short way round. A step right over a pole has no short way, and is taken on the side

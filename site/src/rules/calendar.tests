@@ -21,7 +21,7 @@ test "crossing the first meridian to and fro adds nothing" {
 test "a trip eastward is no year, and has to be made up" {
   expect after([240, 120, 0]).years() == 0
   expect after([240, 120, 0, 120, 240, 0]).years() == 0
-  expect after([240]).percent() == 0
+  expect after([240]).percent() == -33
 }
 
 test "hopping over a pole and back adds nothing" {

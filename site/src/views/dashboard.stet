@@ -17,7 +17,9 @@ pub view Dashboard() {
     if @peril is some(peril) { <div class="vignette {peril.name}"></div> }
     <Fortunes/>
     <nav aria-label="Game">
-      <button data-tip="Open the atlas" data-tip-keys="M" on.click={game.show(:atlas)}><Icon name={icons.map}/>"Atlas"</button>
+      <button data-tip="Open the atlas" data-tip-keys="M" on.click={game.show(:atlas)}>
+        <Icon name={icons.map}/>"Atlas"
+      </button>
       <button
         aria-label="Pause"
         data-tip="Pause and help"
@@ -46,7 +48,7 @@ view Fortunes() {
 view Gauge(label: Str, share: Int, ...div) {
   <div class="gauge" ...>
     <span>{label}</span>
-    <span class="bar"><span style.width="{share}%"></span></span>
+    <span class="bar"><span style.width="{max(share, 0)}%"></span></span>
     <b>"{share}%"</b>
   </div>
 }
