@@ -1,6 +1,7 @@
 // The state of the game, and all the ways in which it changes.
 import storage
 import widgets/toasts
+import ./chimes
 import ./controls
 import ./rules/landmark { note }
 import ./rules/planet { Planet, home_seed }
@@ -8,6 +9,7 @@ import ./rules/sphere { Vector }
 import ./rules/voyage { Event, Voyage, read_saved }
 
 const ms_between_saves = 5000
+const alarm = [-3, -9]
 
 // Time passes only while driving. After any break, the game is `waiting` until the player steers.
 pub type Phase = title | waiting | driving | paused | atlas | lost
@@ -51,7 +53,9 @@ pub fn advance(wish: Vector, ms: Int) {
   if @phase == :waiting and controls.is_steering { @phase = :driving }
   if @phase != :driving { return }
 
+  was_safe = @voyage.peril(@planet) is none
   events = @voyage.advance(@planet, wish, ms)
+  if was_safe and @voyage.peril(@planet) is not none { chimes.ring(alarm) }
   for event in events { announce(event) }
 
   if @voyage.lost_to is not none {
@@ -61,7 +65,14 @@ pub fn advance(wish: Vector, ms: Int) {
   }
 }
 
+table tune_for(event: Event) -> List<Int> {
+  :harvested(_) => [16, 21]
+  :charted(_)   => [7, 12, 16, 19, 24]
+  :new_year     => [12, 7, 9, 4, 7, 12]
+}
+
 fn announce(event: Event) {
+  chimes.ring(tune_for(event))
   match event {
     :harvested(_) => {}
     :charted(_) if @voyage.atlas.is_complete() => show(:atlas)

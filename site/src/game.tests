@@ -46,3 +46,12 @@ test "leaving for a new planet has to be confirmed" {
   tab.click("Leave")
   expect saved_voyage(tab).seed != home_seed and saved_voyage(tab).roads.ruts.size == 1
 }
+
+test "sound stays off after a reload" {
+  tab = set_out()
+  expect tab.attribute("Sound", "aria-pressed") == "true"
+  tab.click("Sound")
+  tab.reload()
+  tab.click("Set out")
+  expect tab.attribute("Sound", "aria-pressed") == "false"
+}

@@ -1,5 +1,6 @@
 // The readings that lie over the picture.
 import icons { Icon }
+import ../chimes
 import ../game
 import ../rules/ground { baking_point, coldest_safe, freezing_point, hottest_safe }
 import ../rules/landmark { Landmark }
@@ -16,24 +17,31 @@ pub view Dashboard() {
   <div class="dashboard">
     if @peril is some(peril) { <div class="vignette {peril.name}"></div> }
     <Fortunes/>
-    <nav aria-label="Game">
-      <button data-tip="Open the atlas" data-tip-keys="M" on.click={game.show(:atlas)}>
-        <Icon name={icons.map}/>"Atlas"
-      </button>
-      <button
-        aria-label="Pause"
-        data-tip="Pause and help"
-        data-tip-keys="P"
-        on.click={game.show(:paused)}
-      >
-        <Icon name={icons.pause}/>
-      </button>
-    </nav>
+    <Buttons/>
     <Goal/>
     <Thermometer/>
     <StripMap/>
     <Advice/>
   </div>
+}
+
+view Buttons() {
+  <nav aria-label="Game">
+    <button data-tip="Open the atlas" data-tip-keys="M" on.click={game.show(:atlas)}>
+      <Icon name={icons.map}/>"Atlas"
+    </button>
+    <button
+      aria-label="Pause"
+      data-tip="Pause and help"
+      data-tip-keys="P"
+      on.click={game.show(:paused)}
+    >
+      <Icon name={icons.pause}/>
+    </button>
+    <button aria-label="Sound" aria-pressed={chimes.is_on} data-tip="Sound" on.click={chimes.toggle()}>
+      <Icon name={if chimes.is_on { icons.volume_2 } else { icons.volume_x }}/>
+    </button>
+  </nav>
 }
 
 view Fortunes() {
