@@ -1,5 +1,6 @@
 import test_tabs { css, wait }
-import ./helpers { hold, set_out }
+import ./helpers { hold, set_out, take_up, text_of, voyage_to }
+import ./rules/voyage { Voyage }
 
 with test_tabs
 
@@ -21,4 +22,27 @@ test "a village that drives into the night is lost, and the next one finds its t
   wait(1s)
   expect not tab.is_visible("The sunset got away")
   expect tab.color_at(css(".stage"), 740.0, 417.0).r > meadow.r + 25
+}
+
+test "a lake is drawn as ice behind and water ahead, and the crawler stops where the ice does" {
+  // This is the near shore of the Drowned Bell's lake, when the sunset is 10 degrees ahead.
+  tab = take_up(Voyage { ..voyage_to(25.0, 78), elapsed_ms: 44_000 })
+  ice = tab.color_at(css(".stage"), 780.0, 425.0)
+  water = tab.color_at(css(".stage"), 610.0, 320.0)
+  expect ice.r > 140 and ice.b > 200
+  expect water.r < 80 and water.b > 120
+
+  hold(tab, "up", 2500ms)
+  expect text_of(tab, ".ground") == "Ice" and text_of(tab, ".health b") == "100%"
+  expect text_of(tab, ".advice p") == "Open water ahead. Wait for the ice, or go round."
+}
+
+test "mud that cools under the village mires it" {
+  // This is the mud round the Old Kiln, when the sunset is 9 degrees behind.
+  tab = take_up(Voyage { ..voyage_to(3.0, 126), elapsed_ms: 58_500 })
+  expect text_of(tab, ".ground") == "Baked mud"
+  hold(tab, "left", 250ms)
+  wait(2s)
+  expect text_of(tab, ".ground") == "Soft mud"
+  expect text_of(tab, ".advice p") == "The ground has given way! Wade to firm ground."
 }

@@ -1,4 +1,8 @@
 // The crawler, and the village on its back.
+import browser
+import math { pi, tau }
+import ../rules/planet { Planet }
+import ../rules/sphere { Vector }
 import ../rules/voyage { Voyage }
 import ./blocks { Block, Stand, Triple, box, roof, room, tower }
 import ./color { rgb }
@@ -41,7 +45,9 @@ fn cleats(km: F64) -> List<Block> {
   model
 }
 
-pub fn draw(scene: Scene, voyage: Voyage) {
+pub fn draw(scene: Scene, planet: Planet, voyage: Voyage) {
+  if not voyage.ground(planet).bears() { draw_wallowing(scene, voyage.crawler.place) }
+
   stand = Stand { place: voyage.crawler.place, forward: voyage.crawler.heading, unit: 0.0042 }
   built = plots[..min(3 + voyage.atlas.lines.size, plots.size)]
 
@@ -57,6 +63,31 @@ pub fn draw(scene: Scene, voyage: Voyage) {
     cleats(voyage.atlas.draft.km) + hull + built.flat_map(((at, color)) => house(at, color)),
   )
   draw_smoke(scene, stand, voyage.crawler.speed)
+  for tile, picked_at in voyage.picked {
+    draw_harvest(scene, planet.globe.tiles[tile].center, stand.place, voyage.elapsed_ms - picked_at)
+  }
+}
+
+// Rings spread from a crawler whose ground has given way.
+fn draw_wallowing(scene: Scene, place: Vector) {
+  at = scene.camera.project(place)
+  for i in 0..3 {
+    age = (scene.seconds * 0.8 + F64(i) / 3.0).floor_mod(1.0)
+    radius = (0.025 + 0.035 * age) * scene.camera.scale_at(place)
+    scene.pen.begin_path()
+    scene.pen.ellipse(at.x, at.y, radius, radius * 0.78, 0, 0, tau)
+    scene.stroke(rgb(0xe8c8b8).faded(0.7 * (1.0 - age)), 3.0)
+  }
+}
+
+// Three fruits are tossed aboard, one after another.
+fn draw_harvest(scene: Scene, tree: Vector, deck: Vector, ms_ago: Int) {
+  for i in 0..3 {
+    flown = F64(ms_ago - 140 * i) / 550.0
+    if not (0.0 <= flown < 1.0) { continue }
+    fruit = tree.mix(deck, flown) * (1.02 + 0.04 * (flown * pi).sin())
+    scene.disc(scene.camera.project(fruit), 0.0038 * scene.camera.scale_at(fruit), "#ffb63c")
+  }
 }
 
 fn draw_smoke(scene: Scene, stand: Stand, speed: F64) {

@@ -80,7 +80,7 @@ fn draw_figures(scene: Scene, planet: Planet, voyage: Voyage, figures: [Figure])
       :crag(id) => scenery.draw_crag(scene, planet.globe.tiles[id], planet.terrain[id].variety)
       :grove(id) => scenery.draw_grove(scene, figure.place, voyage.is_ripe(planet, id))
       :monument(site) => monuments.draw(scene, site)
-      :village => rolling_village.draw(scene, voyage)
+      :village => rolling_village.draw(scene, planet, voyage)
     }
   }
 }
