@@ -91,13 +91,14 @@ pub fn draw_edges(scene: Scene) {
   scene.pen.restore()
 }
 
+// Each half is traced from the middle of the picture outward, which keeps the dashes still.
 fn trace_isotherm(scene: Scene, degrees: Int) {
-  // The circle begins behind the planet, so the part that shows is in one piece.
-  behind = sphere.tangent(scene.sun, scene.camera.out) * -1.0
+  middle = sphere.tangent(scene.sun, scene.camera.out)
   distance = sun.distance_for(degrees)
-  circle = List.filled_by(180, step => {
-    sphere.moved(scene.sun, sphere.turned(scene.sun, behind, F64(step) * tau / 180.0), distance)
-  })
-
-  scene.trace(circle.filter(place => scene.camera.clearance(place) > 0.0))
+  for stride in [-0.03, 0.03] {
+    half = List.filled_by(60, step => {
+      sphere.moved(scene.sun, sphere.turned(scene.sun, middle, F64(step) * stride), distance)
+    })
+    scene.trace(half.filter(place => scene.camera.clearance(place) > 0.0))
+  }
 }

@@ -22,7 +22,7 @@ pub fn draw(scene: Scene, viewpoint: Vector) {
   (pen, size, shot) = (scene.pen, scene.camera.size, scene.camera.shot)
   pen.fill_style = "#100e26"
   pen.fill_rect(0, 0, size.x, size.y)
-  pen.fill_style = "#cfcaf0"
+  pen.fill_style = "#7d78ac"
   for star in stars {
     pen.fill_rect(star.x * size.x, star.y * size.y, star.size, star.size)
   }

@@ -1,21 +1,15 @@
 dialog.atlas {
   --ink: #33223a;
   --faded-ink: #65525e;
-  width: min(62rem, 100vw - 1rem);
+  width: min(76rem, 100vw - 1rem);
   max-width: none;
   max-height: calc(100dvh - 1rem);
   background: #f5ead0;
   color: var(--ink);
   color-scheme: light;
 
-  .key { margin-top: -0.5rem; color: var(--faded-ink); font-size: 0.8rem; text-align: center; }
+  .key { margin: 0.4rem 0 0.8rem; color: var(--faded-ink); font-size: 0.8rem; text-align: center; }
   .triumph { color: var(--ink); font: 1.1rem/1.4 var(--serif); }
-}
-
-/* On most screens, this leaves room to show the lists without scrolling. */
-.map {
-  width: min(100%, max(30rem, 200dvh - 54rem));
-  margin-inline: auto;
 }
 
 header {
@@ -30,8 +24,8 @@ header {
   flex-wrap: wrap;
   gap: 1rem 2rem;
 
-  section { flex: 1 1 16rem; }
-  section + section { flex: 2 1 32rem; }
+  > .journey { flex: 9 1 30rem; min-width: 0; }
+  > section { flex: 1 1 17rem; }
 }
 
 h3 {
@@ -41,7 +35,7 @@ h3 {
 
 .years, .landmarks {
   display: grid;
-  grid-template-columns: repeat(auto-fill, minmax(15rem, 1fr));
+  grid-template-columns: repeat(auto-fill, minmax(min(100%, 20rem), 1fr));
   gap: 0.6rem 1rem;
   margin: 0;
   padding: 0;

@@ -27,11 +27,16 @@ pub view AtlasPage() {
         "Every landmark is charted, and the village will tell of you for as long as it rolls. The sunset still needs following, if you'd like to go on."
       </p>
     }
-    <Zoomable class="map" label="Map" most={4.0}><WholeMap/></Zoomable>
-    <p class="key">
-      "The white dot is the village, and the shaded half is the night. Lakes are blue, mud is brown and crags are purple."
-    </p>
-    <div class="pages"><Years/><Landmarks/></div>
+    <div class="pages">
+      <div class="journey">
+        <Zoomable label="Map" most={4.0}><WholeMap/></Zoomable>
+        <p class="key">
+          "The white dot is the village, and the shaded half is the night. Lakes are blue, mud is brown and crags are purple."
+        </p>
+        <Years/>
+      </div>
+      <Landmarks/>
+    </div>
   </Dialog>
 }
 

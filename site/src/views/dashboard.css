@@ -60,7 +60,7 @@ nav {
   gap: 0.4rem;
   pointer-events: auto;
 
-  button { border-color: var(--rule); background: var(--glass); color: var(--cream); }
+  button { border: 1px solid var(--rule); background: var(--glass); color: var(--cream); }
 }
 
 .goal {
