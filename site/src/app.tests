@@ -34,7 +34,7 @@ test "a lake is drawn as ice behind and water ahead, and the crawler stops where
 
   hold(tab, "up", 2500ms)
   expect text_of(tab, ".ground") == "Ice" and text_of(tab, ".health b") == "100%"
-  expect text_of(tab, ".advice p") == "Open water ahead. Wait for the ice, or go round."
+  expect text_of(tab, ".advice p") == "Open water ahead. It's only frozen near the cold edge."
 }
 
 test "mud that cools under the village mires it" {

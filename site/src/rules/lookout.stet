@@ -15,11 +15,11 @@ pub table Warning | text: Str {
   cold            | "Too cold! Drive toward the sun."
   wading          | "The ground has given way! Wade to firm ground."
   hunger          | "The village is starving! Find a fruit tree."
-  water_ahead     | "Open water ahead. Wait for the ice, or go round."
-  mud_ahead       | "Soft mud ahead. Go round, and meet it earlier next lap."
+  water_ahead     | "Open water ahead. It's only frozen near the cold edge."
+  mud_ahead       | "Soft mud ahead. It's only firm near the warm edge."
   crag_ahead      | "A crag is in the way. Go round."
   low_stores      | "Stores are low. Pass close to a fruit tree."
-  dawn            | "This is the dawn side, where the sun chases you."
+  dawn            | "This is the dawn side, so the sun is chasing you."
 }
 
 // The most urgent warning, if there's any.
@@ -35,11 +35,11 @@ pub fn warning(planet: Planet, voyage: Voyage) -> Warning? {
 
   if obstacle(planet, voyage) is some(found) { return found }
   if village.percent(voyage.village.stores) <= low_stores_percent { return :low_stores }
-
-  // The margin keeps this quiet at a pole, which is on neither side.
-  is_sun_in_the_east = voyage.crawler.place.cross(voyage.sun()).z > 0.1
-  if is_sun_in_the_east { :dawn } else { none }
+  if is_dawn(voyage) { :dawn } else { none }
 }
+
+// Whether the sun is in the east. The margin leaves out the poles, which are on neither side.
+pub fn is_dawn(voyage: Voyage) -> Bool { voyage.crawler.place.cross(voyage.sun()).z > 0.1 }
 
 fn obstacle(planet: Planet, voyage: Voyage) -> Warning? {
   ahead = sphere.moved(voyage.crawler.place, voyage.crawler.heading, sight)

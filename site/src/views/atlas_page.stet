@@ -69,8 +69,8 @@ view Year(year: Int, line: Line, title: Str) {
 table approach(setting: Material) -> Str {
   :meadow         => "In open meadow."
   :scree or :crag => "Out on the scree. Bring full stores."
-  :mud            => "Ringed by mud. Come early, at the warm edge."
-  :lake           => "On an island. Come late, at the cold edge."
+  :mud            => "Ringed by mud. Cross at the warm edge."
+  :lake           => "On an island. Cross at the cold edge."
 }
 
 view Landmarks() {

@@ -38,7 +38,12 @@ view Buttons() {
     >
       <Icon name={icons.pause}/>
     </button>
-    <button aria-label="Sound" aria-pressed={chimes.is_on} data-tip="Sound" on.click={chimes.toggle()}>
+    <button
+      aria-label="Sound"
+      aria-pressed={chimes.is_on}
+      data-tip="Sound"
+      on.click={chimes.toggle()}
+    >
       <Icon name={if chimes.is_on { icons.volume_2 } else { icons.volume_x }}/>
     </button>
   </nav>

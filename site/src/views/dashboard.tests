@@ -1,5 +1,6 @@
 import test_tabs { TestColor, css, wait }
-import ../helpers { hold, set_out, text_of }
+import ../helpers { hold, set_out, take_up, text_of, voyage_to }
+import ../rules/voyage { Voyage }
 
 with test_tabs
 
@@ -43,4 +44,16 @@ test "the map of the way ahead has west at the top and north to the right" {
     == TestColor { r: 255, g: 255, b: 255, a: 255 }
   expect tab.color_at(css(".strip canvas"), 100.0, 91.0)
     == TestColor { r: 92, g: 255, b: 224, a: 255 }
+}
+
+test "on the dawn side, the map turns round as the picture does" {
+  tab = take_up(Voyage { ..voyage_to(20.0, 1), elapsed_ms: 90_500 })
+  expect text_of(tab, ".strip span") == "← N | ↓ West | S →"
+  expect tab.color_at(css(".strip canvas"), 58.0, 30.0)
+    == TestColor { r: 255, g: 255, b: 255, a: 255 }
+
+  // Turning and getting up to speed take 0.8 seconds, which leaves 1.2 at 3.7 degrees a second.
+  hold(tab, "left", 2s)
+  expect text_of(tab, ".latitude") == "24° N"
+  expect text_of(tab, ".advice p") == "This is the dawn side, so the sun is chasing you."
 }

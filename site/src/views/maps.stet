@@ -4,10 +4,13 @@ import math { pi }
 import vectors { vec2 }
 import ../draw/chart
 import ../game
+import ../rules/lookout
 import ../stage { fit }
 
 const strip_size = vec2(150.0, 190.0)
 const ms_between_strips = 250
+
+live is_dawn = lookout.is_dawn(game.voyage)
 
 // The painted land, and the seed of its planet.
 var sheet: (u32, OffscreenCanvas)? = none
@@ -30,10 +33,15 @@ pub view WholeMap() {
   <canvas class="whole-map" role="img" aria-label="The planet's map, with a line for each year" on.mount={paint_whole(element)}></canvas>
 }
 
-// The strip is turned to match the main picture, with west at the top.
+// The strip is turned to match the main picture, which has the sun at the top.
 fn paint_strip(canvas: HTMLCanvasElement) {
   pen = fit(canvas, strip_size) else return
   here = chart.point_of(game.voyage.crawler.place)
+  if @is_dawn {
+    pen.translate(strip_size.x, strip_size.y)
+    pen.rotate(pi)
+  }
+
   pen.translate(strip_size.x, strip_size.y * 0.84)
   pen.rotate(pi / 2.0)
   pen.scale(strip_size.x / chart.height, strip_size.x / chart.height)
@@ -65,6 +73,12 @@ fn follow_village(canvas: HTMLCanvasElement) {
 pub view StripMap() {
   <figure class="strip">
     <canvas role="img" aria-label="The way ahead" on.mount={await follow_village(element)}></canvas>
-    <figcaption><span>"← S"</span><span>"↑ West"</span><span>"N →"</span></figcaption>
+    <figcaption>
+      if @is_dawn {
+        <span>"← N"</span><span>"↓ West"</span><span>"S →"</span>
+      } else {
+        <span>"← S"</span><span>"↑ West"</span><span>"N →"</span>
+      }
+    </figcaption>
   </figure>
 }
