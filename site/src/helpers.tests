@@ -24,7 +24,13 @@ pub fn voyage_to(latitude: F64, west: Size) -> Voyage {
   var from = voyage.crawler.place
   for degree in 1..=west {
     to = sphere.place_at(if degree == west { latitude } else { 20.0 }, F64(degree % 360))
-    voyage.atlas.record(Stretch { from, to, ground: Ground { material: :meadow, degrees: 15 }, is_road: false })
+    voyage.atlas.record(Stretch {
+      from,
+      to,
+      ground: Ground { material: :meadow, degrees: 15 },
+      is_road: false,
+    })
+
     from = to
   }
 

@@ -99,6 +99,7 @@ fn trace_isotherm(scene: Scene, degrees: Int) {
     half = List.filled_by(60, step => {
       sphere.moved(scene.sun, sphere.turned(scene.sun, middle, F64(step) * stride), distance)
     })
+
     scene.trace(half.filter(place => scene.camera.clearance(place) > 0.0))
   }
 }

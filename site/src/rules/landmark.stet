@@ -18,7 +18,7 @@ pub table Landmark | title: Str            | latitude: F64 | setting: Material {
 
 pub Landmark is Json
 
-pub fn Landmark.is_pole(self) -> Bool { self.latitude.abs() == 90.0 }
+pub fn Landmark.is_pole(self) -> Bool { @latitude.abs() == 90.0 }
 
 // What the atlas says of a landmark, once it's charted.
 pub table note(landmark: Landmark) -> Str {

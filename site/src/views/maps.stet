@@ -30,7 +30,12 @@ fn paint_whole(canvas: HTMLCanvasElement) {
 }
 
 pub view WholeMap() {
-  <canvas class="whole-map" role="img" aria-label="The planet's map, with a line for each year" on.mount={paint_whole(element)}></canvas>
+  <canvas
+    class="whole-map"
+    role="img"
+    aria-label="The planet's map, with a line for each year"
+    on.mount={paint_whole(element)}
+  ></canvas>
 }
 
 // The strip is turned to match the main picture, which has the sun at the top.

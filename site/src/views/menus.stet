@@ -31,7 +31,11 @@ view Primer() {
 }
 
 pub view Paused() {
-  <Dialog aria-label="Paused" on.close={game.resume()} on.keydown={if event.key == "p" and not event.repeat { game.resume() }}>
+  <Dialog
+    aria-label="Paused"
+    on.close={game.resume()}
+    on.keydown={if event.key == "p" and not event.repeat { game.resume() }}
+  >
     <h2>"The sun is waiting"</h2>
     <p>
       "Steer with the arrow keys or W, A, S and D, or hold the pointer where you want to go. Stay between the dashed lines."
