@@ -11,6 +11,15 @@ test "the day is up the screen, and the night is down it" {
   expect day.g > 140 and night.b > night.r and night.r < 100
 }
 
+test "the dashed lines are at the edges of the band" {
+  // Each edge is asin(25 / 130) radians from the village, which the camera puts at these heights.
+  tab = set_out()
+  hot_edge = tab.color_at(css(".stage"), 642.0, 267.0)
+  cold_edge = tab.color_at(css(".stage"), 642.0, 634.0)
+  expect hot_edge.r > 170 and hot_edge.g < 110
+  expect cold_edge.g > 160 and cold_edge.b > 200
+}
+
 test "a village that drives into the night is lost, and the next one finds its tracks" {
   tab = set_out()
   meadow = tab.color_at(css(".stage"), 740.0, 417.0)

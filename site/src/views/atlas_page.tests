@@ -1,16 +1,20 @@
-import test_tabs { BrowserTab, css, wait }
+import test_tabs { BrowserTab, TestColor, css, wait }
 import ../helpers { hold, set_out, take_up, text_of, voyage_to }
 import ../rules/landmark { Landmark }
 
 with test_tabs
 
-fn is_red_at(tab: BrowserTab, north: F64, west: F64) -> Bool {
+fn map_color(tab: BrowserTab, north: F64, west: F64) -> TestColor {
   map = tab.bounding_box(css(".whole-map"))
-  color = tab.color_at(
+  tab.color_at(
     css(".whole-map"),
     map.width * (1.0 - west / 360.0),
     map.height * (90.0 - north) / 180.0,
   )
+}
+
+fn is_red_at(tab: BrowserTab, north: F64, west: F64) -> Bool {
+  color = map_color(tab, north, west)
   color.r > 180 and color.g < 80
 }
 
@@ -36,6 +40,15 @@ test "the year that's under way is drawn as far as the village has come" {
   tab = take_up(voyage_to(20.0, 35))
   tab.press("m")
   expect is_red_at(tab, 20.0, 10.0) and not is_red_at(tab, 20.0, 350.0)
+}
+
+test "the map shades the half that's east of the sunset" {
+  tab = take_up(voyage_to(20.0, 35))
+  tab.press("m")
+
+  // It's all scree this near to the pole.
+  is_shaded = [30.0, 40.0, 210.0, 220.0].map(west => map_color(tab, 88.0, west).r < 200)
+  expect is_shaded == [true, false, false, true]
 }
 
 test "reaching a landmark charts it, and the next one is named" {

@@ -31,6 +31,7 @@ test "a village that stands still is warned of the cold, and harmed by it" {
   expect text_of(tab, ".degrees") == "-19 °C"
   expect tab.attribute(css(".needle"), "style") == "bottom: 7.5%;"
   expect text_of(tab, ".gauge b") == "0% | 97% | 92%"
+  expect tab.attribute(css(".stores .bar span"), "style") == "width: 92%;"
   expect text_of(tab, ".advice p") == "Too cold! Drive toward the sun."
   expect tab.count(css(".vignette.cold")) == 1
 }
