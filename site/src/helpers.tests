@@ -38,6 +38,12 @@ pub fn voyage_to(latitude: F64, west: Size) -> Voyage {
   voyage
 }
 
+// A voyage that's at this latitude and 1° W, facing west, this long after it began. The sun rises
+// there from midnight at 45.5 seconds, through dawn at 90.5, until noon at 135.5.
+pub fn voyage_after(seconds: Size, latitude: F64) -> Voyage {
+  Voyage { ..voyage_to(latitude, 1), elapsed_ms: seconds * 1000 }
+}
+
 // Opens the page on a voyage that was saved earlier.
 pub fn take_up(voyage: Voyage) -> BrowserTab {
   tab = open_blank_tab()
@@ -54,5 +60,8 @@ pub fn hold(tab: BrowserTab, key: Str, time: Duration) {
   wait(time)
   tab.key_up(key)
 }
+
+// Holds a key for one frame, which is enough to set the sun going.
+pub fn tap(tab: BrowserTab, key: Str) { hold(tab, key, 250ms) }
 
 pub fn text_of(tab: BrowserTab, selector: Str) -> Text { tab.texts(css(selector)).join(" | ") }

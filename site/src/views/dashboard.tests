@@ -1,5 +1,5 @@
 import test_tabs { TestColor, css, wait }
-import ../helpers { hold, set_out, take_up, text_of, voyage_to }
+import ../helpers { hold, set_out, take_up, tap, text_of, voyage_after, voyage_to }
 import ../rules/voyage { Voyage }
 
 with test_tabs
@@ -57,4 +57,39 @@ test "on the dawn side, the map turns round as the picture does" {
   hold(tab, "left", 2s)
   expect text_of(tab, ".latitude") == "24° N"
   expect text_of(tab, ".advice p") == "This is the dawn side, so the sun is chasing you."
+}
+
+test "too hot at dawn, the advice is to drive away from the sun, and that works" {
+  tab = take_up(voyage_after(97, 20.0))
+  expect text_of(tab, ".degrees") == "42 °C"
+  tab.key_down("down")
+  wait(250ms)
+  expect text_of(tab, ".advice p") == "Too hot! Drive away from the sun."
+  wait(3750ms)
+  expect text_of(tab, ".degrees") == "31 °C" and tab.count(css(".vignette")) == 0
+}
+
+test "too hot near a pole, where the sun rises slowly, the advice is still to drive away" {
+  tab = take_up(voyage_after(123, 77.0))
+  expect text_of(tab, ".degrees") == "42 °C"
+
+  // Opposite keys set the sun going, and leave the village where it is.
+  tab.key_down("down")
+  tab.key_down("up")
+  wait(250ms)
+  expect text_of(tab, ".advice p") == "Too hot! Drive away from the sun."
+  wait(11_750ms)
+  expect text_of(tab, ".health b") == "82%"
+  expect text_of(tab, ".advice p") == "Too hot! Drive away from the sun."
+
+  // Noon passes.
+  wait(1s)
+  expect text_of(tab, ".advice p") == "Too hot! Stop, or drive away from the sun."
+}
+
+test "too hot at dusk, the advice is to stop" {
+  tab = set_out()
+  hold(tab, "up", 9s)
+  expect text_of(tab, ".degrees") == "47 °C"
+  expect text_of(tab, ".advice p") == "Too hot! Stop, or drive away from the sun."
 }
