@@ -1,5 +1,5 @@
 import ./crawler { Crawler }
-import ./fixtures { belted, paved }
+import ./fixtures { belted, paved, voyages_everywhere, warming }
 import ./planet { home_seed }
 
 // A voyage that faces west from here, when it's sunset at 18 degrees west.
@@ -31,6 +31,21 @@ test "the lookout warns of the day, the night and the dawn" {
   expect warning_at(planet, 30.0) == :heat
   expect warning_at(planet, 0.0) == :cold
   expect warning_at(planet, 195.0) == :dawn
+}
+
+test "anywhere on the planet, an overheated village is told to stop just if that would cool it" {
+  planet = Planet(home_seed)
+  everywhere = voyages_everywhere(planet, each(700, 97_000, 123_000, 4_000_000_000))
+  overheated = everywhere.filter(voyage => voyage.degrees() > 40)
+  expect overheated.size > 4000
+  for voyage in overheated {
+    expect warning(planet, voyage)?.text
+      == if warming(voyage) > 0.0 {
+        "Too hot! Drive away from the sun."
+      } else {
+        "Too hot! Stop, or drive away from the sun."
+      }
+  }
 }
 
 test "the lookout warns before the stores run out" {
