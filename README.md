@@ -33,6 +33,8 @@ browser at each pause, and every five seconds.
 - A tight circle round a pole is a trip round the axis, so it's a year. That's why the goal is
   landmarks and not years. It's always twilight there, and only hunger drives a village away.
 - Beyond a pole is the dawn side, which is as safe as dusk.
+- The sun is rising on the whole half of the planet from midnight to noon, right up to the poles.
+  There the lookout tells a village that's too hot to drive away from the sun, and never to stop.
 - A road doesn't make water or soft mud bear the crawler.
 - A tile has the temperature of its center. The thermometer is on the crawler, so the two can differ
   by a few degrees.
@@ -52,6 +54,7 @@ tested. A claim says nothing of a call that panics.
 | Tracks remain as roads. | Laying a track makes just that tile a road, and removes none. On firm ground, a road's top speed is higher than open ground's. | That driving lays tracks and gains speed from them. |
 | Routes near the poles are rougher. | Off the roads, the same firm ground is never faster nearer a pole, and is slower at the pole than at 45°, and at 45° than at the equator. | That there's more scree and crag there. |
 | The twilight is safe. | A fed village on firm ground in the band loses no health, and any other that has some left does. | How quickly. |
+| The lookout never advises stopping where that makes an overheated village hotter. | Above 40 °C, it gives one warning under a rising sun and another under a setting sun. No warning under a rising sun says "Stop". | Telling whether the sun is rising, which is compared on every tile with what standing still does. |
 
 A pilot that searches for moves completes the atlas on the first planet and two others. A new planet
 is random, and isn't checked in that way. Page tests cover the controls, saving and the dialogs, and

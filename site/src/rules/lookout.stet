@@ -12,6 +12,7 @@ const turning_back = 10.0
 
 pub table Warning | text: Str {
   heat            | "Too hot! Stop, or drive away from the sun."
+  rising_heat     | "Too hot! Drive away from the sun."
   cold            | "Too cold! Drive toward the sun."
   wading          | "The ground has given way! Wade to firm ground."
   hunger          | "The village is starving! Find a fruit tree."
@@ -24,9 +25,18 @@ pub table Warning | text: Str {
 
 // The most urgent warning, if there's any.
 pub fn warning(planet: Planet, voyage: Voyage) -> Warning? {
+  spec is_too_hot = voyage.degrees() > 40
+  claim (result == :rising_heat) == (is_too_hot and voyage.sun_course() == :rising)
+  claim (result == :heat) == (is_too_hot and voyage.sun_course() == :setting)
+
+  // Whatever the warning, it doesn't keep a village standing under a rising sun.
+  claim if result is some(said) and voyage.sun_course() == :rising {
+    not said.text.contains("Stop")
+  }
+
   if voyage.peril(planet) is some(peril) {
     return match peril {
-      :heat => :heat
+      :heat => if voyage.sun_course() == :rising { :rising_heat } else { :heat }
       :cold => :cold
       :wading => :wading
       :hunger => :hunger
@@ -38,7 +48,8 @@ pub fn warning(planet: Planet, voyage: Voyage) -> Warning? {
   if is_dawn(voyage) { :dawn } else { none }
 }
 
-// Whether the sun is in the east. The margin leaves out the poles, which are on neither side.
+// Whether the village is well onto the dawn side. The margin keeps the small map from flipping to
+// and fro at a pole. The sun rises within that margin too, so go by `sun_course` for what it does.
 pub fn is_dawn(voyage: Voyage) -> Bool { voyage.crawler.place.cross(voyage.sun()).z > 0.1 }
 
 fn obstacle(planet: Planet, voyage: Voyage) -> Warning? {

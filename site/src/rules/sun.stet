@@ -19,6 +19,14 @@ pub fn degrees_at(place: Vector, sun: Vector) -> Int {
   (degrees_at_sunset + degrees_gained_by_noon * place.dot(sun)).round().to_int_clamped()
 }
 
+// The sun is rising from midnight until noon, and setting for the rest of the day.
+pub type Course = rising | setting
+
+pub fn course_at(place: Vector, sun: Vector) -> Course {
+  is_in_the_east = place.cross(sun).z > 0.0
+  if is_in_the_east { :rising } else { :setting }
+}
+
 // How far from the sun's position the ground has this temperature.
 pub fn distance_for(degrees: Int) -> F64 {
   ((F64(degrees) - degrees_at_sunset) / degrees_gained_by_noon).acos()

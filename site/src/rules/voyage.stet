@@ -8,7 +8,7 @@ import ./landmark { Landmark }
 import ./planet { Planet, start }
 import ./roads { Roads }
 import ./sphere { Vector }
-import ./sun
+import ./sun { Course }
 import ./village { Peril, Step, Village, longest_step }
 
 // How near the crawler has to come to a landmark to chart it.
@@ -48,6 +48,8 @@ pub fn read_saved(text: Str) -> Voyage? {
 }
 
 pub fn Voyage.sun(self) -> Vector { sun.position(@elapsed_ms) }
+
+pub fn Voyage.sun_course(self) -> Course { sun.course_at(@crawler.place, @sun()) }
 
 pub fn Voyage.degrees(self) -> Int { sun.degrees_at(@crawler.place, @sun()) }
 

@@ -78,8 +78,10 @@ test "too hot near a pole, where the sun rises slowly, the advice is still to dr
   tab.key_down("up")
   wait(250ms)
   expect text_of(tab, ".advice p") == "Too hot! Drive away from the sun."
+
+  // Twelve seconds cost just under 18%, and the gauge rounds up.
   wait(11_750ms)
-  expect text_of(tab, ".health b") == "82%"
+  expect text_of(tab, ".health b") == "83%"
   expect text_of(tab, ".advice p") == "Too hot! Drive away from the sun."
 
   // Noon passes.
