@@ -1,5 +1,6 @@
 import test_tabs { wait }
 import ../helpers { hold, set_out, take_up, tap, text_of, voyage_after }
+import ../rules/fixtures { warming }
 
 with test_tabs
 
@@ -29,4 +30,22 @@ test "a village that drives into the night from the dusk side has let the sunset
   tab = set_out()
   hold(tab, "down", 14s)
   expect text_of(tab, "dialog h2") == "The sunset got away"
+}
+
+test "each loss to the weather is headed by what the sun was doing there" {
+  set_time_limit(2m)
+
+  // These times are on either side of midnight and of noon.
+  var voyage = voyage_after(each(44, 47, 134, 137), each(5.0, -78.0))
+  voyage.village.health = 1
+  tab = take_up(voyage)
+  tap(tab, "left")
+  heading = match (voyage.degrees() > 40, warming(voyage) > 0.0) {
+    (true, true) => "The day caught up with you"
+    (true, false) => "You caught up with the day"
+    (false, true) => "You outran the dawn"
+    (false, false) => "The sunset got away"
+  }
+
+  expect text_of(tab, "dialog h2") == heading
 }
