@@ -35,6 +35,7 @@ browser at each pause, and every five seconds.
 - Beyond a pole is the dawn side, which is as safe as dusk.
 - The sun is rising on the whole half of the planet from midnight to noon, right up to the poles.
   There the lookout tells a village that's too hot to drive away from the sun, and never to stop.
+  A village that's lost there is told that the day caught up with it, or that it outran the dawn.
 - A road doesn't make water or soft mud bear the crawler.
 - A tile has the temperature of its center. The thermometer is on the crawler, so the two can differ
   by a few degrees.

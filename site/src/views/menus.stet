@@ -3,6 +3,7 @@ import widgets/dialog { AlertDialog, Dialog }
 import ../game
 import ../rules/ground { baking_point, freezing_point }
 import ../rules/landmark { Landmark }
+import ../rules/sun { Course }
 import ../rules/village { Peril }
 
 pub view Title() {
@@ -59,18 +60,20 @@ fn abandon_planet() {
   if is_sure { game.settle_new_planet() }
 }
 
-table epitaph(peril: Peril) -> Str {
-  :heat   => "You caught up with the day"
-  :cold   => "The sunset got away"
-  :wading => "The ground gave way"
-  :hunger => "The stores ran out"
+table epitaph(peril: Peril, sun: Course) -> Str {
+  :heat   | :setting => "You caught up with the day"
+  :heat   | :rising  => "The day caught up with you"
+  :cold   | :setting => "The sunset got away"
+  :cold   | :rising  => "You outran the dawn"
+  :wading | _        => "The ground gave way"
+  :hunger | _        => "The stores ran out"
 }
 
 pub view Lost(peril: Peril) {
   live years = game.voyage.atlas.lines.size.with_noun("full year", "full years")
 
   <AlertDialog aria-label="The village is lost" on.close={}>
-    <h2>{epitaph(peril)}</h2>
+    <h2>{epitaph(peril, game.voyage.sun_course())}</h2>
     <p>
       "The village lasted {@years}, and charted {game.voyage.atlas.charted_count()} of {Landmark.all.size} landmarks."
     </p>
