@@ -49,3 +49,11 @@ test "each loss to the weather is headed by what the sun was doing there" {
 
   expect text_of(tab, "dialog h2") == heading
 }
+
+test "a pause at dawn doesn't say to hang back for a lake or to run ahead for mud" {
+  tab = take_up(voyage_after(97, 20.0))
+  tab.press("p")
+  hints = text_of(tab, ".primer li")
+  expect hints.contains("Lakes") and not hints.contains("hang back")
+  expect hints.contains("Mud") and not hints.contains("run ahead")
+}
