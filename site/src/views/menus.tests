@@ -1,6 +1,7 @@
 import test_tabs { wait }
 import ../helpers { hold, set_out, take_up, tap, text_of, voyage_after }
 import ../rules/fixtures { warming }
+import ../rules/landmark { Landmark }
 
 with test_tabs
 
@@ -56,4 +57,36 @@ test "a pause at dawn doesn't say to hang back for a lake or to run ahead for mu
   hints = text_of(tab, ".primer li")
   expect hints.contains("Lakes") and not hints.contains("hang back")
   expect hints.contains("Mud") and not hints.contains("run ahead")
+}
+
+test "the title, the pause screen and the finished atlas speak of the village's own side" {
+  set_time_limit(2m)
+  var voyage = voyage_after(each(91, 1), each(20.0, -89.0))
+  for landmark in Landmark.all { _ = voyage.atlas.chart(landmark) }
+
+  tab = take_up(voyage)
+  tab.press("p")
+  paused = tab.screen()
+  tab.click("Roll on")
+  tab.click("Atlas")
+  atlas = tab.screen()
+  tab.reload()
+  title = tab.screen()
+
+  (here, far_side) = if warming(voyage) > 0.0 {
+    ("sunrise", "sunset")
+  } else {
+    ("sunset", "sunrise")
+  }
+
+  for screen in [title, paused, atlas] { expect not screen.contains(far_side) }
+
+  expect title.contains("don't let the {here} get away")
+  expect atlas.contains("The {here} still needs following")
+
+  // The edges swap places at dawn, but ice is always at the cold one, and baked mud at the warm.
+  for screen in [title, paused] {
+    expect screen.contains("freeze solid at 0 °C, so cross one at the cold edge.")
+    expect screen.contains("bakes firm at 30 °C, so cross it at the warm edge.")
+  }
 }
