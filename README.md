@@ -56,6 +56,7 @@ tested. A claim says nothing of a call that panics.
 | Routes near the poles are rougher. | Off the roads, the same firm ground is never faster nearer a pole, and is slower at the pole than at 45°, and at 45° than at the equator. | That there's more scree and crag there. |
 | The twilight is safe. | A fed village on firm ground in the band loses no health, and any other that has some left does. | How quickly. |
 | The lookout never advises stopping where that makes an overheated village hotter. | Above 40 °C, it gives one warning under a rising sun and another under a setting sun. No warning under a rising sun says "Stop". | Telling whether the sun is rising, which is compared on every tile with what standing still does. |
+| What the game says of the sun is true on the side where the village is. | Only the warnings of heat, as above. | The heading of a loss, and whether the title and the finished atlas say "sunrise" or "sunset". The hints for lakes and mud name an edge of the band, which holds on both sides. |
 
 A pilot that searches for moves completes the atlas on the first planet and two others. A new planet
 is random, and isn't checked in that way. Page tests cover the controls, saving and the dialogs, and

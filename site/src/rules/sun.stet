@@ -20,7 +20,10 @@ pub fn degrees_at(place: Vector, sun: Vector) -> Int {
 }
 
 // The sun is rising from midnight until noon, and setting for the rest of the day.
-pub type Course = rising | setting
+pub table Course | twilight: Str {
+  rising | "sunrise"
+  setting | "sunset"
+}
 
 pub fn course_at(place: Vector, sun: Vector) -> Course {
   is_in_the_east = place.cross(sun).z > 0.0

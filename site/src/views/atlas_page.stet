@@ -24,7 +24,7 @@ pub view AtlasPage() {
     </header>
     if game.voyage.atlas.is_complete() {
       <p class="triumph">
-        "Every landmark is charted, and the village will tell of you for as long as it rolls. The sunset still needs following, if you'd like to go on."
+        "Every landmark is charted, and the village will tell of you for as long as it rolls. The {game.voyage.sun_course().twilight} still needs following, if you'd like to go on."
       </p>
     }
     <div class="pages">

@@ -10,7 +10,7 @@ pub view Title() {
   <section class="title">
     <h1>"Keeping Up " <span>"with Dusk"</span></h1>
     <p class="lede">
-      "The day scorches and the night freezes, so the village rolls west forever, in the twilight between. Chart the planet's {Landmark.all.size} landmarks, and don't let the sunset get away."
+      "The day scorches and the night freezes, so the village rolls west forever, in the twilight between. Chart the planet's {Landmark.all.size} landmarks, and don't let the {game.voyage.sun_course().twilight} get away."
     </p>
     <button class="primary" autofocus on.click={game.resume()}>
       if game.voyage.elapsed_ms == 0 { "Set out" } else { "Continue the voyage" }
@@ -22,9 +22,11 @@ pub view Title() {
 view Primer() {
   <ul class="primer">
     <li class="ice">
-      <b>"Lakes"</b> " freeze solid at {freezing_point} °C, so hang back to cross one."
+      <b>"Lakes"</b> " freeze solid at {freezing_point} °C, so cross one at the cold edge."
     </li>
-    <li class="clay"><b>"Mud"</b> " bakes firm at {baking_point} °C, so run ahead to cross it."</li>
+    <li class="clay">
+      <b>"Mud"</b> " bakes firm at {baking_point} °C, so cross it at the warm edge."
+    </li>
     <li class="fruit"><b>"Fruit trees"</b> " fill your stores as you pass close by."</li>
     <li class="road"><b>"Your tracks"</b> " are fast roads on the next lap."</li>
     <li class="stone"><b>"The poles"</b> " are the short way round, but rough and bare."</li>
