@@ -86,3 +86,19 @@ test "the sun waits while the atlas is open, and a key let go in there isn't stu
   wait(10s)
   expect tab.count(css("dialog")) == 0 and text_of(tab, ".stores b") == "99%"
 }
+
+test "no button lies over the map on a phone" {
+  tab = set_out()
+  tab.resize(390, 800)
+  tab.press("m")
+  map = tab.bounding_box(css(".whole-map"))
+  for button in tab.bounding_boxes(css("dialog button")) { expect not button.overlaps(map) }
+}
+
+test "each name on the map is large enough to read on a phone" {
+  tab = set_out()
+  tab.resize(390, 800)
+  tab.press("m")
+  expect tab.texts(css(".zoomable .name")) == Landmark.all.map(landmark => "{landmark.title}")
+  for name in tab.bounding_boxes(css(".zoomable .name")) { expect name.height >= 12.0 }
+}
