@@ -1,6 +1,9 @@
-import test_tabs { BrowserTab, TestColor, css, wait }
+import test_tabs { BoundingBox, BrowserTab, TestColor, css, wait }
 import ../helpers { hold, set_out, take_up, text_of, voyage_to }
 import ../rules/landmark { Landmark }
+import ../rules/planet { Planet, home_seed }
+import ../rules/sphere { Vector }
+import ../rules/voyage { Voyage }
 
 with test_tabs
 
@@ -101,4 +104,45 @@ test "each name on the map is large enough to read on a phone" {
   tab.press("m")
   expect tab.texts(css(".zoomable .name")) == Landmark.all.map(landmark => "{landmark.title}")
   for name in tab.bounding_boxes(css(".zoomable .name")) { expect name.height >= 12.0 }
+}
+
+// The square that reaches this many pixels each way from a place on the map.
+fn around(map: BoundingBox, place: Vector, reach: F64) -> BoundingBox {
+  north = sphere.latitude_of(place)
+  west = if north.abs() > 89.9 { 180.0 } else { sphere.longitude_of(place) }
+  BoundingBox {
+    x: map.x + map.width * (1.0 - west / 360.0) - reach,
+    y: map.y + map.height * (90.0 - north) / 180.0 - reach,
+    width: 2.0 * reach,
+    height: 2.0 * reach,
+  }
+}
+
+// Layout is rounded to a small part of a pixel.
+fn is_within(inner: BoundingBox, outer: BoundingBox) -> Bool {
+  outer.x - 0.1 < inner.x < outer.x + outer.width - inner.width + 0.1
+    and outer.y - 0.1 < inner.y < outer.y + outer.height - inner.height + 0.1
+}
+
+test "in any window, each name is whole, clear and by its landmark, and no button is on the map" {
+  set_time_limit(2m)
+  planet = Planet(each(home_seed, 2, 3))
+  tab = take_up(Voyage { ..Voyage(planet), elapsed_ms: 1 })
+  tab.press("m")
+  for (width, height) in [(1280, 800), (800, 390), (600, 900), (390, 800), (360, 740), (320, 570)] {
+    tab.resize(width, height)
+    map = tab.bounding_box(css(".whole-map"))
+    key = tab.bounding_box(css(".key"))
+    for button in tab.bounding_boxes(css("dialog button")) {
+      expect not button.overlaps(map) and not button.overlaps(key)
+    }
+
+    names = tab.bounding_boxes(css(".zoomable .name"))
+    for i, site in planet.sites {
+      expect names[i].height >= 12.0 and is_within(names[i], map)
+      expect names[i].overlaps(around(map, site.place, 10.0))
+      expect names.count(other => other.overlaps(names[i])) == 1
+      expect not names.any(name => name.overlaps(around(map, site.place, 1.5)))
+    }
+  }
 }
