@@ -28,6 +28,9 @@ header {
   > section { flex: 1 1 17rem; }
 }
 
+/* The zoom buttons sit in the bottom corner, so this gives them a row below the map. */
+.journey :global(.zoomable) { padding-bottom: 3rem; }
+
 h3 {
   margin: 0 0 0.5rem;
   font: italic 1.3rem var(--serif);

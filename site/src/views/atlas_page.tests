@@ -1,4 +1,4 @@
-import test_tabs { BoundingBox, BrowserTab, TestColor, css, wait }
+import test_tabs { BoundingBox, BrowserTab, TestColor, css, open_blank_tab, wait }
 import ../helpers { hold, set_out, take_up, text_of, voyage_to }
 import ../rules/landmark { Landmark }
 import ../rules/planet { Planet, home_seed }
@@ -145,4 +145,18 @@ test "in any window, each name is whole, clear and by its landmark, and no butto
       expect not names.any(name => name.overlaps(around(map, site.place, 1.5)))
     }
   }
+}
+
+test "on a touch screen, the buttons stay clear of a map that's zoomed in" {
+  tab = open_blank_tab()
+  tab.add_touch_screen()
+  tab.resize(390, 800)
+  tab.visit("/")
+  tab.tap("Set out")
+  tab.tap("Atlas")
+  whole = tab.bounding_box(css(".whole-map"))
+  tab.tap("Zoom in")
+  frame = tab.bounding_box(css(".zoomable-frame"))
+  expect frame == whole and tab.bounding_box(css(".whole-map")).width == 2.0 * whole.width
+  for button in tab.bounding_boxes(css("dialog button")) { expect not button.overlaps(frame) }
 }
