@@ -35,7 +35,8 @@ browser at each pause, and every five seconds.
 - Beyond a pole is the dawn side, which is as safe as dusk.
 - The sun is rising on the whole half of the planet from midnight to noon, right up to the poles.
   There the lookout tells a village that's too hot to drive away from the sun, and never to stop.
-  A village that's lost there is told that the day caught up with it, or that it outran the dawn.
+  One that burns there is told that the day caught up with it, and one that freezes that it outran
+  the dawn.
 - A road doesn't make water or soft mud bear the crawler.
 - A tile has the temperature of its center. The thermometer is on the crawler, so the two can differ
   by a few degrees.
@@ -61,6 +62,10 @@ tested. A claim says nothing of a call that panics.
 A pilot that searches for moves completes the atlas on the first planet and two others. A new planet
 is random, and isn't checked in that way. Page tests cover the controls, saving and the dialogs, and
 read back the gauges, the atlas and pixels of all three canvases. No test listens to the sound.
+
+On the atlas's map, the names are at least 12 pixels high, and the zoom buttons lie below the land.
+Tests measure that on three planets, in windows from 320 to 1,280 pixels wide, and check that no
+name covers another or is cut off. A device with a wider serif font has less room to spare.
 
 ## The code
 

@@ -9,7 +9,6 @@ import ../rules/sphere { Vector }
 import ../rules/sun
 import ../rules/voyage { Voyage }
 import ./camera { Point }
-import ./scene { write }
 
 pub const width = 1080.0
 pub const height = 540.0
@@ -83,7 +82,9 @@ pub fn draw_marks(
     style = if voyage.atlas.has_charted(site.landmark) { "#2a1c40" } else { "#5cffe0" }
     draw_dot(pen, site_point(site, pole_x), weight * 2.2, style)
   }
+}
 
+pub fn draw_village(pen: CanvasRenderingContext2D, voyage: Voyage, weight: F64) {
   draw_dot(pen, point_of(voyage.crawler.place), weight * 2.6, "#ffffff")
 }
 
@@ -134,20 +135,8 @@ fn draw_dot(pen: CanvasRenderingContext2D, at: Point, radius: F64, style: Str) {
   pen.stroke()
 }
 
-pub fn draw_names(pen: CanvasRenderingContext2D, planet: Planet) {
-  for site in planet.sites {
-    at = site_point(site, width / 2.0)
-    write(
-      pen,
-      site.landmark.title,
-      at + vec2(0.0, if at.y > height - 30.0 { -22.0 } else { 28.0 }),
-      "#fff1dc",
-    )
-  }
-}
-
 // A pole is the whole of the map's top or bottom edge, so its mark goes at `pole_x`.
-fn site_point(site: Site, pole_x: F64) -> Point {
+pub fn site_point(site: Site, pole_x: F64) -> Point {
   at = point_of(site.place)
   if site.landmark.is_pole() { vec2(pole_x, at.y) } else { at }
 }

@@ -21,8 +21,8 @@ pub fn degrees_at(place: Vector, sun: Vector) -> Int {
 
 // The sun is rising from midnight until noon, and setting for the rest of the day.
 pub table Course | twilight: Str {
-  rising | "sunrise"
-  setting | "sunset"
+  rising         | "sunrise"
+  setting        | "sunset"
 }
 
 pub fn course_at(place: Vector, sun: Vector) -> Course {

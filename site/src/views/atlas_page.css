@@ -31,6 +31,11 @@ header {
 /* The zoom buttons sit in the bottom corner, so this gives them a row below the map. */
 .journey :global(.zoomable) { padding-bottom: 3rem; }
 
+/* On a phone the map takes the page's margins too, to make room for the names. */
+@media (max-width: 30rem) {
+  .journey :global(.zoomable) { margin-inline: -1.5rem; }
+}
+
 h3 {
   margin: 0 0 0.5rem;
   font: italic 1.3rem var(--serif);

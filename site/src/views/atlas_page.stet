@@ -1,5 +1,5 @@
 // The village's atlas: the map, a line for each year, and the landmarks.
-import extra/zoomable { Zoomable }
+import extra/zoomable { Zoom, Zoomable }
 import widgets/dialog { Dialog }
 import ../draw/chart
 import ../game
@@ -10,6 +10,8 @@ import ../rules/lookout
 import ./maps { WholeMap }
 
 pub view AtlasPage() {
+  var zoom = Zoom()
+
   <Dialog
     class="atlas"
     aria-label="The atlas"
@@ -29,7 +31,9 @@ pub view AtlasPage() {
     }
     <div class="pages">
       <div class="journey">
-        <Zoomable label="Map" most={4.0}><WholeMap/></Zoomable>
+        <Zoomable label="Map" most={4.0} zoom={edit @zoom}>
+          <WholeMap scale={@zoom.scale}/>
+        </Zoomable>
         <p class="key">
           "The white dot is the village, and the shaded half is the night. Lakes are blue, mud is brown and crags are purple."
         </p>

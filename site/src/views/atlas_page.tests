@@ -133,6 +133,7 @@ test "in any window, each name is whole, clear and by its landmark, and no butto
     tab.resize(width, height)
     map = tab.bounding_box(css(".whole-map"))
     key = tab.bounding_box(css(".key"))
+    expect not tab.overflows_horizontally(css("dialog"))
     for button in tab.bounding_boxes(css("dialog button")) {
       expect not button.overlaps(map) and not button.overlaps(key)
     }
@@ -159,4 +160,33 @@ test "on a touch screen, the buttons stay clear of a map that's zoomed in" {
   frame = tab.bounding_box(css(".zoomable-frame"))
   expect frame == whole and tab.bounding_box(css(".whole-map")).width == 2.0 * whole.width
   for button in tab.bounding_boxes(css("dialog button")) { expect not button.overlaps(frame) }
+}
+
+test "zooming in enlarges the names less than the land" {
+  tab = set_out()
+  tab.press("m")
+  name = css(".name", text: "Old Kiln")
+  height = tab.bounding_box(name).height
+  tab.click("Zoom in")
+  tab.click("Zoom in")
+  expect tab.bounding_box(name).height.is_near(2.0 * height, 0.1)
+}
+
+test "the village's dot is where the village is, and no name hides it" {
+  voyage = voyage_to(12.0, 131)
+  tab = take_up(voyage)
+  tab.resize(390, 800)
+  tab.press("m")
+  (map, dot) = (tab.bounding_box(css(".whole-map")), tab.bounding_box(css(".village")))
+  expect is_within(dot, around(map, voyage.crawler.place, 4.0))
+  expect dot.overlaps(tab.bounding_box(css(".name", text: "Old Kiln")))
+
+  // This fails if anything else is on top.
+  tab.point_at(css(".village"), 4.0, 4.0)
+}
+
+test "the whole of the village's dot shows at a pole" {
+  tab = take_up(voyage_to(each(89.9, -89.9), 60))
+  tab.press("m")
+  expect is_within(tab.bounding_box(css(".village")), tab.bounding_box(css(".whole-map")))
 }

@@ -2,11 +2,13 @@
 import browser
 import math { pi }
 import vectors { vec2 }
+import ../draw/camera { Point }
 import ../draw/chart
 import ../game
 import ../rules/lookout
 import ../stage { fit }
 
+const pole_x = chart.width / 2.0
 const strip_size = vec2(150.0, 190.0)
 const ms_between_strips = 250
 
@@ -25,17 +27,34 @@ fn current_sheet() -> OffscreenCanvas {
 fn paint_whole(canvas: HTMLCanvasElement) {
   pen = fit(canvas, vec2(chart.width, chart.height)) else return
   chart.draw_land(pen, current_sheet(), game.voyage)
-  chart.draw_marks(pen, game.planet, game.voyage, 3.0, chart.width / 2.0)
-  chart.draw_names(pen, game.planet)
+  chart.draw_marks(pen, game.planet, game.voyage, 3.0, pole_x)
 }
 
-pub view WholeMap() {
-  <canvas
-    class="whole-map"
-    role="img"
-    aria-label="The planet's map, with a line for each year"
-    on.mount={paint_whole(element)}
-  ></canvas>
+// The names are laid over the canvas, so that they needn't shrink with it, and the village is laid
+// over the names.
+pub view WholeMap(scale: F64) {
+  <div class="chart">
+    <canvas
+      class="whole-map"
+      role="img"
+      aria-label="The planet's map, with a line for each year"
+      on.mount={paint_whole(element)}
+    ></canvas>
+    <div class="pins" style.--pin-scale={1.0 / scale.sqrt()}>
+      for site in game.planet.sites key site.tile {
+        // Below their marks, these would run into a neighbor on a small map, or off the bottom.
+        is_above = site.landmark is :bell | :kiln | :stones | :south_spindle
+        <Pin at={chart.site_point(site, pole_x)}>
+          <span class="name" class.above={is_above}>{site.landmark.title}</span>
+        </Pin>
+      }
+      <Pin at={chart.point_of(game.voyage.crawler.place)}><span class="village"></span></Pin>
+    </div>
+  </div>
+}
+
+view Pin(at: Point, children: view()) {
+  <div class="pin" style.--x={at.x / chart.width} style.--y={at.y / chart.height}>children()</div>
 }
 
 // The strip is turned to match the main picture, which has the sun at the top.
@@ -53,7 +72,10 @@ fn paint_strip(canvas: HTMLCanvasElement) {
   pen.translate(-here.x, 0)
   land = current_sheet()
   repeat_sideways(pen, () => chart.draw_land(pen, land, game.voyage))
-  repeat_sideways(pen, () => chart.draw_marks(pen, game.planet, game.voyage, 6.5, here.x))
+  repeat_sideways(pen, () => {
+    chart.draw_marks(pen, game.planet, game.voyage, 6.5, here.x)
+    chart.draw_village(pen, game.voyage, 6.5)
+  })
 }
 
 fn repeat_sideways(pen: CanvasRenderingContext2D, draw: fn()) {
