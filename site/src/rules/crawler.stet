@@ -34,6 +34,13 @@ pub fn Crawler.drive(
   // Ground may give way under the crawler, but no steering takes it off firm ground onto soft.
   claim if planet.ground(old @tile, sun).bears() { planet.ground(@tile, sun).bears() }
 
+  // Nor does any take it onto a crag, even when it's wading.
+  claim if planet.terrain[@tile].material == :crag { planet.terrain[old @tile].material == :crag }
+
+  // Its tile keeps up with its place.
+  claim @tile == planet.globe.tile_at(@place, near: old @tile)
+    or (@tile == old @tile and identical(@place, old @place))
+
   latitude = sphere.latitude_of(@place).abs().to_int_clamped(0, 90)
   pace = ground.pace(planet.ground(@tile, sun), latitude, is_on_road)
   throttle = @steer(wish, seconds)
@@ -44,7 +51,7 @@ pub fn Crawler.drive(
 
 // Returns the throttle, which is eased while there's still far to turn.
 fn Crawler.steer(edit self, wish: Vector, seconds: F64) -> F64 {
-  claim @tile == old @tile
+  claim identical(self, Crawler { ..old self, heading: @heading })
 
   throttle = min(wish.length(), 1.0)
   if not (throttle > 0.0) { return 0.0 }
@@ -55,11 +62,40 @@ fn Crawler.steer(edit self, wish: Vector, seconds: F64) -> F64 {
   throttle * max(angle.cos(), 0.0)
 }
 
+// Where the crawler would come to, if it glanced off at this angle.
+fn Crawler.glance(self, angle: F64, distance: F64) -> Vector {
+  sphere.moved(@place, sphere.turned(@place, @heading, angle), distance * angle.cos())
+}
+
+// Firm ground is open to any crawler, and soft ground to one that's already mired in its like.
+spec fn Crawler.is_open(self, planet: Planet, sun: Vector, place: Vector) -> Bool {
+  here = planet.ground(@tile, sun)
+  there = planet.ground(planet.globe.tile_at(place, near: @tile), sun)
+  there.bears() or (not here.bears() and there.material == here.material)
+}
+
 fn Crawler.roll(edit self, planet: Planet, sun: Vector, distance: F64) {
   claim ground.may_cross(planet.ground(old @tile, sun), planet.ground(@tile, sun))
 
-  for angle in glancing_angles {
-    place = sphere.moved(@place, sphere.turned(@place, @heading, angle), distance * angle.cos())
+  // It goes straight on if that way is open, and stops only if every way is shut.
+  spec was = old self
+  spec ahead = was.glance(0.0, distance)
+  claim if was.is_open(planet, sun, ahead) { identical(@place, ahead) }
+  claim if any angle in glancing_angles { was.is_open(planet, sun, was.glance(angle, distance)) } {
+    was.is_open(planet, sun, @place)
+      and @tile == planet.globe.tile_at(@place, near: was.tile)
+      and identical(@speed, was.speed)
+  } else {
+    identical(self, Crawler { ..was, speed: 0.0 })
+  }
+
+  for tried, angle in glancing_angles {
+    invariant identical(self, was)
+    invariant every shut in glancing_angles[..tried] {
+      not was.is_open(planet, sun, was.glance(shut, distance))
+    }
+
+    place = @glance(angle, distance)
     tile = planet.globe.tile_at(place, near: @tile)
     if ground.may_cross(planet.ground(@tile, sun), planet.ground(tile, sun)) {
       self = Crawler { place, tile, heading: sphere.tangent(place, @heading), speed: @speed }

@@ -48,3 +48,32 @@ test "the crawler coasts to a stop" {
   expect crawler.speed < 0.0001
   expect sphere.arc(let_go_at, crawler.place).is_near(0.064 * 0.55, 0.003)
 }
+
+// Under a sun that's over the pole, the whole equator is at 15 °C.
+test "a mired crawler wades on to the far shore, at 35% of its speed on a meadow" {
+  planet = belted(each(Material.mud, Material.lake))
+  (from, west) = (sphere.place_at(0.0, 30.0), sphere.place_at(0.0, 120.0))
+  wading = driven(planet, from, west, sphere.north_pole, 10)
+  expect not planet.ground(wading.tile, sphere.north_pole).bears()
+  expect sphere.arc(from, wading.place).is_near(9.5 * 0.064 * 0.35, 0.002)
+
+  ashore = driven(planet, from, west, sphere.north_pole, 20)
+  expect sphere.longitude_of(ashore.place) > 52.0
+}
+
+test "a crawler that's mired in mud can't wade into a lake or onto a crag" {
+  beyond = each(Material.lake, Material.crag)
+  planet = paved(place => if sphere.longitude_of(place) < 35.0 { :mud } else { beyond })
+  crawler =
+    driven(planet, sphere.place_at(0.0, 30.0), sphere.place_at(0.0, 120.0), sphere.north_pole, 10)
+  expect planet.terrain[crawler.tile].material == :mud
+  expect sphere.longitude_of(crawler.place).is_near(35.0, 1.5)
+}
+
+// It meets the crags at 13° N. At a steeper slant, it would lodge in a notch between two of them.
+test "a crawler that meets crags at a shallow slant scrapes along them" {
+  from = sphere.place_at(0.0, 18.0)
+  crawler = driven(belted(:crag), from, sphere.place_at(40.0, 25.0), sphere.north_pole, 8)
+  expect sphere.longitude_of(crawler.place).is_near(20.0, 1.5)
+  expect sphere.latitude_of(crawler.place) > 20.0
+}

@@ -47,6 +47,10 @@ pub proof fn shortcuts_lie_at_the_edges(material: Material, degrees: Int) {
 // never reach the shore.
 pub fn may_cross(from: Ground, to: Ground) -> Bool {
   claim if to.bears() { result }
+  claim if not to.bears() {
+    result == (not from.bears() and to.material == from.material)
+  }
+
   claim if from.bears() and result { to.bears() }
   claim if result and to.material == :crag { from.material == :crag }
 
@@ -91,4 +95,18 @@ pub proof fn poles_are_rough_and_roads_are_fast(ground: Ground, lower: Latitude,
   claim pace(ground, higher, false) <= pace(ground, lower, false)
   claim pace(ground, 90, false) < pace(ground, 45, false) < pace(ground, 0, false)
   claim pace(ground, higher, true) > pace(ground, lower, false)
+}
+
+// These compare any two kinds of ground, at any two latitudes.
+pub proof fn roads_are_fastest_and_wading_is_slowest(
+  firm: Ground,
+  other: Ground,
+  here: Latitude,
+  there: Latitude,
+) {
+  require firm.bears()
+  claim pace(firm, here, true) > pace(other, there, false)
+  claim if not other.bears() {
+    pace(other, there, true) == pace(other, there, false) < pace(firm, here, false)
+  }
 }
