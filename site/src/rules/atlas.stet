@@ -30,6 +30,9 @@ pub Atlas is Json
 
 // `start` is on the first meridian, where the calendar begins.
 pub fn Atlas.new(start: Vector) -> Atlas {
+  claim result.calendar.progress == 0 and result.lines.is_empty()
+  claim every landmark: Landmark { not result.has_charted(landmark) }
+
   Atlas { calendar: Calendar(), lines: [], draft: Line { route: [start] } }
 }
 
@@ -41,6 +44,20 @@ pub fn Atlas.record(edit self, stretch: Stretch) {
   claim old @lines.size <= @lines.size <= old @lines.size + 1
   claim every i, line in old @lines { identical(@lines[i], line) }
 
+  // The calendar follows the crawler to where the stretch ends.
+  claim @calendar == (old @calendar).moved_to(longitude_of(stretch.to))
+  claim @calendar.longitude() == longitude_of(stretch.to)
+
+  // The stretch goes on the line of the year in which it began, and a new year's line is blank.
+  claim if @lines.size == old @lines.size {
+    @draft.is_extension(old @draft, stretch)
+  } else {
+    @lines[old @lines.size].is_extension(old @draft, stretch)
+      and identical(@draft, Line { route: [stretch.to] })
+  }
+
+  claim every landmark: Landmark { @has_charted(landmark) == old @has_charted(landmark) }
+
   @draft.extend(stretch)
   @calendar = @calendar.moved_to(longitude_of(stretch.to))
   if @calendar.years() > @lines.size {
@@ -49,8 +66,22 @@ pub fn Atlas.record(edit self, stretch: Stretch) {
   }
 }
 
-fn longitude_of(place: Vector) -> Longitude {
+pub fn longitude_of(place: Vector) -> Longitude {
   (sphere.longitude_of(place) / 360.0 * F64(full_turn)).to_int_clamped(0, full_turn - 1)
+}
+
+// Whether this line is `shorter` with one more stretch. A lake counts as ice only while it's
+// frozen, mud only while it's baked, and a road only on ground that bears the crawler.
+spec fn Line.is_extension(self, shorter: Line, stretch: Stretch) -> Bool {
+  km = sphere.arc(stretch.from, stretch.to) * sphere.radius_km
+  is_road = stretch.is_road and stretch.ground.bears()
+  is_ice = stretch.ground.material == :lake and stretch.ground.degrees <= 0
+  is_baked = stretch.ground.material == :mud and stretch.ground.degrees >= 30
+  identical(@km, shorter.km + km)
+    and identical(@road_km, if is_road { shorter.road_km + km } else { shorter.road_km })
+    and identical(@ice_km, if is_ice { shorter.ice_km + km } else { shorter.ice_km })
+    and identical(@baked_km, if is_baked { shorter.baked_km + km } else { shorter.baked_km })
+    and @landmarks == shorter.landmarks
 }
 
 fn Line.extend(edit self, stretch: Stretch) {
@@ -72,10 +103,22 @@ pub fn Atlas.has_charted(self, landmark: Landmark) -> Bool {
 
 pub fn Atlas.charted_count(self) -> Int { Landmark.all.count(landmark => @has_charted(landmark)) }
 
-pub fn Atlas.is_complete(self) -> Bool { @charted_count() == Landmark.all.size }
+pub fn Atlas.is_complete(self) -> Bool {
+  claim result == every landmark: Landmark { @has_charted(landmark) }
+
+  @charted_count() == Landmark.all.size
+}
 
 // Returns false if it was charted already.
 pub fn Atlas.chart(edit self, landmark: Landmark) -> Bool {
+  claim result == not old @has_charted(landmark)
+  claim every other: Landmark {
+    @has_charted(other) == (other == landmark or old @has_charted(other))
+  }
+
+  claim @calendar == old @calendar and identical(@lines, old @lines)
+  claim identical(@draft, Line { ..old @draft, landmarks: @draft.landmarks })
+
   if @has_charted(landmark) { return false }
   @draft.landmarks.push(landmark)
   true
