@@ -56,6 +56,7 @@ pub fn Atlas.record(edit self, stretch: Stretch) {
       and identical(@draft, Line { route: [stretch.to] })
   }
 
+  claim (@lines.get(old @lines.size) else @draft).landmarks == old @draft.landmarks
   claim every landmark: Landmark { @has_charted(landmark) == old @has_charted(landmark) }
 
   @draft.extend(stretch)
@@ -72,7 +73,7 @@ pub fn longitude_of(place: Vector) -> Longitude {
 
 // Whether this line is `shorter` with one more stretch. A lake counts as ice only while it's
 // frozen, mud only while it's baked, and a road only on ground that bears the crawler.
-spec fn Line.is_extension(self, shorter: Line, stretch: Stretch) -> Bool {
+pub spec fn Line.is_extension(self, shorter: Line, stretch: Stretch) -> Bool {
   km = sphere.arc(stretch.from, stretch.to) * sphere.radius_km
   is_road = stretch.is_road and stretch.ground.bears()
   is_ice = stretch.ground.material == :lake and stretch.ground.degrees <= 0
@@ -81,7 +82,6 @@ spec fn Line.is_extension(self, shorter: Line, stretch: Stretch) -> Bool {
     and identical(@road_km, if is_road { shorter.road_km + km } else { shorter.road_km })
     and identical(@ice_km, if is_ice { shorter.ice_km + km } else { shorter.ice_km })
     and identical(@baked_km, if is_baked { shorter.baked_km + km } else { shorter.baked_km })
-    and @landmarks == shorter.landmarks
 }
 
 fn Line.extend(edit self, stretch: Stretch) {

@@ -12,6 +12,8 @@ pub type Roads { pub readonly ruts: Map<TileId, Rut> }
 pub Roads is Json
 
 pub fn Roads.new(tile: TileId, place: Vector) -> Roads {
+  claim every other: TileId { result.has(other) == (other == tile) }
+
   var ruts = Map<TileId, Rut>()
   ruts[tile] = Rut { place }
   Roads { ruts }

@@ -5,6 +5,7 @@ import ./crawler { Crawler }
 import ./globe { TileId }
 import ./ground { Ground }
 import ./landmark { Landmark }
+import ./laws
 import ./planet { Planet, start }
 import ./roads { Roads }
 import ./sphere { Vector }
@@ -83,6 +84,10 @@ pub fn Voyage.advance(edit self, planet: Planet, wish: Vector, ms: Int) -> List<
 }
 
 fn Voyage.travel(edit self, planet: Planet, wish: Vector, ms: Step, edit events: List<Event>) {
+  claim laws.is_driven(planet, old self, self, wish, ms)
+  claim laws.is_tracked(old self, self)
+  claim laws.is_recorded(planet, old self, self)
+
   (from, from_tile, years) = (@crawler.place, @crawler.tile, @atlas.lines.size)
   @crawler.drive(planet, @sun(), wish, @is_on_road, F64(ms) / 1000.0)
   if @crawler.tile != from_tile {

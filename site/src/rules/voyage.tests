@@ -40,6 +40,54 @@ test "a road is faster than the meadow that it crosses" {
   expect second.crawler.speed.is_near(0.064 * 1.45, 0.002)
 }
 
+// Each of these is a kind of ground, and a temperature at which it can be crossed.
+const crossings = [
+  (Material.meadow, 15),
+  (Material.scree, 15),
+  (Material.lake, -6),
+  (Material.mud, 37),
+]
+
+test "the crawler leaves an unbroken track on every kind of ground, and nowhere else" {
+  (material, degrees) = crossings[each(0..4)]
+  planet = belted(material)
+  var voyage = Voyage(planet)
+  _ = voyage.follow_dusk(planet, degrees, 32)
+  expect sphere.longitude_of(voyage.crawler.place) > 52.0
+  expect voyage.atlas.draft.route.all(place => voyage.roads.has(planet.globe.tile_at(place)))
+
+  for tile, rut in voyage.roads.ruts {
+    expect planet.globe.tile_at(rut.place) == tile
+      and sphere.latitude_of(rut.place).is_near(20.0, 0.1)
+    expect rut.links.all(
+      from => voyage.roads.has(from) and planet.globe.tiles[tile].neighbors.has(from)
+    )
+    expect rut.links.is_empty() == (rut.place == start)
+  }
+}
+
+test "a road's speed ends where the road does" {
+  planet = paved(_ => :meadow)
+  var first = Voyage(planet), second = Voyage(planet)
+  _ = first.follow_dusk(planet, 99, 4)
+  second.roads = first.roads
+  _ = second.follow_dusk(planet, 99, 2)
+  expect second.is_on_road and second.crawler.speed > 0.08
+  _ = second.follow_dusk(planet, 99, 5)
+  expect not second.is_on_road and second.crawler.speed.is_near(0.064, 0.001)
+}
+
+test "a drive over a lake or over mud goes into the atlas as ice or as baked mud" {
+  (material, degrees) = crossings[each(0..4)]
+  planet = belted(material)
+  var voyage = Voyage(planet)
+  _ = voyage.follow_dusk(planet, degrees, 32)
+
+  // The belt is 98 km wide at this latitude, give or take a tile.
+  expect voyage.atlas.draft.ice_km.is_near(if material == :lake { 98.0 } else { 0.0 }, 6.0)
+  expect voyage.atlas.draft.baked_km.is_near(if material == :mud { 98.0 } else { 0.0 }, 6.0)
+}
+
 test "a village that stands still freezes, and then nothing more happens" {
   planet = Planet(home_seed)
   var voyage = Voyage(planet)
