@@ -7,7 +7,8 @@ import ./atlas { Stretch }
 import ./crawler { Crawler }
 import ./globe { TileId }
 import ./ground { Ground }
-import ./planet { Planet }
+import ./landmark { Landmark }
+import ./planet { Planet, Site }
 import ./sphere { Vector }
 import ./sun
 import ./village { Step }
@@ -45,4 +46,38 @@ pub spec fn is_recorded(planet: Planet, was: Voyage, now: Voyage) -> Bool {
   line = now.atlas.lines.get(was.atlas.lines.size) else now.atlas.draft
   now.atlas.calendar == was.atlas.calendar.moved_to(atlas.longitude_of(to))
     and line.is_extension(was.atlas.draft, stretch)
+}
+
+// A grove can be picked from its own tile or the next, once every 90 seconds.
+pub spec fn is_for_picking(planet: Planet, was: Voyage, now: Voyage, tile: TileId) -> Bool {
+  is_near = tile == now.crawler.tile or planet.globe.tiles[now.crawler.tile].neighbors.has(tile)
+  is_near and tile < planet.terrain.size and planet.terrain[tile].has_grove
+    and (if was.picked.get(tile) is some(at) { now.elapsed_ms - at >= 90_000 })
+}
+
+// Every ripe grove in reach is picked, and no other.
+pub spec fn is_harvested(planet: Planet, was: Voyage, now: Voyage) -> Bool {
+  every tile: TileId {
+    if is_for_picking(planet, was, now, tile) {
+      now.picked.get(tile) == now.elapsed_ms
+    } else {
+      now.picked.get(tile) == was.picked.get(tile)
+    }
+  }
+}
+
+pub spec fn finds_fruit(planet: Planet, was: Voyage, now: Voyage) -> Bool {
+  any tile: TileId { is_for_picking(planet, was, now, tile) }
+}
+
+// A twentieth of the planet's radius is 10 km.
+pub spec fn is_in_range(site: Site, place: Vector) -> Bool { sphere.arc(site.place, place) < 0.05 }
+
+// Every landmark in range is charted, no other is, and none is forgotten.
+pub spec fn is_surveyed(planet: Planet, was: Voyage, now: Voyage) -> Bool {
+  every landmark: Landmark {
+    now.atlas.has_charted(landmark) == (was.atlas.has_charted(landmark) or any site in planet.sites {
+      site.landmark == landmark and is_in_range(site, now.crawler.place)
+    })
+  }
 }

@@ -100,7 +100,36 @@ fn Voyage.travel(edit self, planet: Planet, wish: Vector, ms: Step, edit events:
 }
 
 fn Voyage.harvest(edit self, planet: Planet, edit events: List<Event>) {
-  for tile in planet.globe.tiles[@crawler.tile].neighbors + [@crawler.tile] {
+  claim laws.is_harvested(planet, old self, self)
+  claim if laws.finds_fruit(planet, old self, self) {
+    @village.stores >= min(old @village.stores + 15_000, 100_000)
+  } else {
+    @village.stores == old @village.stores
+  }
+
+  spec was = self
+  reach = planet.globe.tiles[@crawler.tile].neighbors + [@crawler.tile]
+  for at, tile in reach {
+    invariant identical(self, Voyage {
+      ..was,
+      picked: @picked,
+      village: Village { ..was.village, stores: @village.stores },
+    })
+
+    invariant every grove: TileId {
+      if reach[..at].has(grove) and laws.is_for_picking(planet, was, was, grove) {
+        @picked.get(grove) == @elapsed_ms
+      } else {
+        @picked.get(grove) == was.picked.get(grove)
+      }
+    }
+
+    invariant if any grove in reach[..at] { laws.is_for_picking(planet, was, was, grove) } {
+      @village.stores >= min(was.village.stores + 15_000, 100_000)
+    } else {
+      @village.stores == was.village.stores
+    }
+
     if not @is_ripe(planet, tile) { continue }
     @picked[tile] = @elapsed_ms
     @village.take_in_harvest()
@@ -109,6 +138,8 @@ fn Voyage.harvest(edit self, planet: Planet, edit events: List<Event>) {
 }
 
 fn Voyage.survey(edit self, planet: Planet, edit events: List<Event>) {
+  claim laws.is_surveyed(planet, old self, self)
+
   for site in planet.sites {
     if sphere.arc(site.place, @crawler.place) < charting_range and @atlas.chart(site.landmark) {
       events.push(:charted(site.landmark))

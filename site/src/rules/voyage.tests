@@ -146,6 +146,30 @@ test "a grove is picked once, and ripens again in half a day" {
   expect voyage.is_ripe(planet, grove)
 }
 
+test "the grove underfoot and those next to it are all picked, but none beyond" {
+  var planet = paved(_ => :meadow), voyage = Voyage(planet)
+  for edit terrain in planet.terrain { terrain.has_grove = true }
+
+  voyage.village.stores = 0
+  reach = planet.globe.tiles[voyage.crawler.tile].neighbors + [voyage.crawler.tile]
+  expect voyage.advance(planet, Vector.zero(), 25) == reach.map(tile => Event.harvested(tile))
+  expect voyage.village == Village { health: 100_000, stores: 99_975 }
+}
+
+test "a landmark is charted from within 10 km, and only once" {
+  planet = paved(_ => :meadow)
+  for site in planet.sites {
+    var voyage = Voyage(planet), events = List<List<Event>>()
+    for km in [10.1, 9.9, 0.0] {
+      place = sphere.moved(site.place, sphere.tangent(site.place, start), km / 200.0)
+      voyage.crawler = Crawler(planet, place, site.place)
+      events.push(voyage.advance(planet, Vector.zero(), 25))
+    }
+
+    expect events == [[], [:charted(site.landmark)], []]
+  }
+}
+
 test "a saved voyage reads back, unless it has been tampered with" {
   planet = Planet(home_seed)
   var voyage = Voyage(planet)
