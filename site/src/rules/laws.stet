@@ -18,6 +18,10 @@ spec fn ground_under(planet: Planet, now: Voyage) -> Ground {
   planet.ground(now.crawler.tile, sun.position(now.elapsed_ms))
 }
 
+spec fn degrees_aboard(now: Voyage) -> Int {
+  sun.degrees_at(now.crawler.place, sun.position(now.elapsed_ms))
+}
+
 // The crawler is driven as the player wishes, under the present sun, and at a road's pace just if
 // it's on one.
 pub spec fn is_driven(planet: Planet, was: Voyage, now: Voyage, wish: Vector, ms: Step) -> Bool {
@@ -50,8 +54,11 @@ pub spec fn is_recorded(planet: Planet, was: Voyage, now: Voyage) -> Bool {
 
 // A grove can be picked from its own tile or the next, once every 90 seconds.
 pub spec fn is_for_picking(planet: Planet, was: Voyage, now: Voyage, tile: TileId) -> Bool {
-  is_near = tile == now.crawler.tile or planet.globe.tiles[now.crawler.tile].neighbors.has(tile)
-  is_near and tile < planet.terrain.size and planet.terrain[tile].has_grove
+  here = planet.globe.tiles.get(now.crawler.tile) else return false
+  is_near = tile == now.crawler.tile or here.neighbors.has(tile)
+  is_near
+    and tile < planet.terrain.size
+    and planet.terrain[tile].has_grove
     and (if was.picked.get(tile) is some(at) { now.elapsed_ms - at >= 90_000 })
 }
 
@@ -76,8 +83,63 @@ pub spec fn is_in_range(site: Site, place: Vector) -> Bool { sphere.arc(site.pla
 // Every landmark in range is charted, no other is, and none is forgotten.
 pub spec fn is_surveyed(planet: Planet, was: Voyage, now: Voyage) -> Bool {
   every landmark: Landmark {
-    now.atlas.has_charted(landmark) == (was.atlas.has_charted(landmark) or any site in planet.sites {
-      site.landmark == landmark and is_in_range(site, now.crawler.place)
-    })
+    now.atlas.has_charted(landmark)
+      == (was.atlas.has_charted(landmark) or any site in planet.sites {
+        site.landmark == landmark and is_in_range(site, now.crawler.place)
+      })
   }
 }
+
+// The village mends if it's fed, in the twilight and on ground that bears it, and is harmed if it
+// isn't. Roads don't come into it. It eats as time passes, and only fruit adds to its stores.
+pub spec fn is_endured(planet: Planet, was: Voyage, now: Voyage, ms: Step) -> Bool {
+  (then, village) = (was.village, now.village)
+  has_fruit = finds_fruit(planet, was, now)
+  is_safe = -10 <= degrees_aboard(now) <= 40
+    and ground_under(planet, now).bears()
+    and (then.stores > 0 or has_fruit)
+  (if is_safe {
+    village.health > then.health or village.health == 100_000
+  } else {
+    village.health < then.health or village.health == 0
+  })
+    and (if has_fruit {
+      village.stores >= min(then.stores + 15_000, 100_000) - ms
+    } else {
+      village.stores == max(then.stores - ms, 0)
+    })
+}
+
+// A village is lost just when its health runs out, and to something that really was harming it.
+pub spec fn is_judged(planet: Planet, now: Voyage) -> Bool {
+  peril = now.lost_to else return now.village.health > 0
+  now.village.health == 0 and match peril {
+    :heat => degrees_aboard(now) > 40
+    :cold => degrees_aboard(now) < -10
+    :wading => not ground_under(planet, now).bears()
+    :hunger => now.village.stores == 0
+  }
+}
+
+pub spec fn is_step(planet: Planet, was: Voyage, now: Voyage, wish: Vector, ms: Step) -> Bool {
+  opaque
+  now.seed == was.seed
+    and now.elapsed_ms == was.elapsed_ms + ms
+    and is_driven(planet, was, now, wish, ms)
+    and is_tracked(was, now)
+    and is_recorded(planet, was, now)
+    and is_harvested(planet, was, now)
+    and is_surveyed(planet, was, now)
+    and is_endured(planet, was, now, ms)
+    and is_judged(planet, now)
+}
+
+// Steps take 25 ms, apart from a shorter one that ends at `end_ms`, and none follows a loss.
+pub spec fn is_next(planet: Planet, was: Voyage, now: Voyage, wish: Vector, end_ms: Int) -> Bool {
+  was.lost_to is none
+    and was.elapsed_ms < end_ms
+    and is_step(planet, was, now, wish, min(end_ms - was.elapsed_ms, 25))
+}
+
+// A voyage as it was at first, and then after each step.
+pub spec data Run { moments: List<Voyage> }

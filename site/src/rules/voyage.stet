@@ -68,19 +68,51 @@ pub fn Voyage.is_ripe(self, planet: Planet, tile: TileId) -> Bool {
 
 // Time passes in short steps however slow the frames are, so that the crawler can't skip a tile.
 pub fn Voyage.advance(edit self, planet: Planet, wish: Vector, ms: Int) -> List<Event> {
+  // It takes lawful steps, and does nothing else.
+  spec end_ms = old @elapsed_ms + ms
+  claim any run: laws.Run {
+    identical(run.moments.first(), some(old self))
+      and identical(run.moments.last(), some(self))
+      and every i in 1..run.moments.size {
+        laws.is_next(planet, run.moments[i - 1], run.moments[i], wish, end_ms)
+      }
+  }
+
+  // All of the time passes, unless the village is lost. After that, nothing happens.
+  claim if ms >= 0 and @lost_to is none { @elapsed_ms == end_ms }
+  claim if old @lost_to is not none { identical(self, old self) and result.is_empty() }
+
   var events = List<Event>(), left = ms
+  spec var run = laws.Run { moments: [self] }
   while left > 0 and @lost_to is none {
+    invariant @elapsed_ms + left == end_ms
+    invariant if ms >= 0 { left >= 0 }
+    invariant if old @lost_to is not none { identical(self, old self) and events.is_empty() }
+    invariant identical(run.moments.first(), some(old self))
+      and identical(run.moments.last(), some(self))
+    invariant every i in 1..run.moments.size {
+      laws.is_next(planet, run.moments[i - 1], run.moments[i], wish, end_ms)
+    }
+
     step: Step = min(left, longest_step)
     left -= step
-    @elapsed_ms += step
-    @travel(planet, wish, step, edit events)
-    @harvest(planet, edit events)
-    @survey(planet, edit events)
-    @village.endure(@degrees(), @ground(planet).bears(), step)
-    if @village.health == 0 { @lost_to = @peril(planet) }
+    @take_step(planet, wish, step, edit events)
+    spec run = laws.Run { moments: run.moments + [self] }
   }
 
   events
+}
+
+fn Voyage.take_step(edit self, planet: Planet, wish: Vector, ms: Step, edit events: List<Event>) {
+  proved require @lost_to is none
+  claim laws.is_step(planet, old self, self, wish, ms)
+
+  @elapsed_ms += ms
+  @travel(planet, wish, ms, edit events)
+  @harvest(planet, edit events)
+  @survey(planet, edit events)
+  @village.endure(@degrees(), @ground(planet).bears(), ms)
+  if @village.health == 0 { @lost_to = @peril(planet) }
 }
 
 fn Voyage.travel(edit self, planet: Planet, wish: Vector, ms: Step, edit events: List<Event>) {

@@ -133,6 +133,27 @@ test "baked mud gives way under a village that lingers" {
   expect voyage.peril(planet) == :wading and voyage.village.health < 100_000
 }
 
+test "an old track over open water or soft mud is no help, and the village is harmed there" {
+  material = each(Material.lake, Material.mud)
+  planet = paved(_ => material)
+  var voyage = Voyage { ..Voyage(planet), is_on_road: true }
+  _ = voyage.advance(planet, Vector.zero(), 1000)
+  expect voyage.is_on_road and voyage.peril(planet) == :wading and voyage.village.health == 94_000
+  voyage.village.health = 1
+  _ = voyage.advance(planet, Vector.zero(), 1000)
+  expect voyage.lost_to == :wading and voyage.elapsed_ms == 1025
+}
+
+test "a slow frame does just what quick ones would" {
+  planet = Planet(home_seed)
+  var slow = Voyage(planet), quick = Voyage(planet)
+  wish = copy slow.crawler.heading
+  _ = slow.advance(planet, wish, 3010)
+  for ms in List.filled(120, 25) + [10, 0, -5] { _ = quick.advance(planet, wish, ms) }
+
+  expect slow == quick and slow.elapsed_ms == 3010
+}
+
 test "a grove is picked once, and ripens again in half a day" {
   var planet = paved(_ => :meadow), voyage = Voyage(planet)
   grove = planet.globe.tiles[voyage.crawler.tile].neighbors[0]
