@@ -1,5 +1,5 @@
-// What one step of a voyage has to do. voyage.stet claims these, and none of them ever runs. Each
-// compares the voyage as it `was` with the voyage as it is `now`.
+// What a voyage has to do as time passes. voyage.stet claims these, and none of them ever runs.
+// Each compares the voyage as it `was` with the voyage as it is `now`.
 //
 // They spell out their own numbers and don't call the voyage's methods, so that a slip there can't
 // change them too.
@@ -12,7 +12,7 @@ import ./planet { Planet, Site }
 import ./sphere { Vector }
 import ./sun
 import ./village { Step }
-import ./voyage { Voyage }
+import ./voyage { Event, Voyage }
 
 spec fn ground_under(planet: Planet, now: Voyage) -> Ground {
   planet.ground(now.crawler.tile, sun.position(now.elapsed_ms))
@@ -143,3 +143,33 @@ pub spec fn is_next(planet: Planet, was: Voyage, now: Voyage, wish: Vector, end_
 
 // A voyage as it was at first, and then after each step.
 pub spec data Run { moments: List<Voyage> }
+
+// The rest says what a player must never find, however many steps have passed.
+
+// No road, charted landmark or finished line of the atlas is ever lost, and no line is rewritten.
+pub spec fn loses_nothing(was: Voyage, now: Voyage) -> Bool {
+  (every tile: TileId {
+    if was.roads.has(tile) { now.roads.has(tile) }
+  })
+    and (every landmark: Landmark {
+      if was.atlas.has_charted(landmark) { now.atlas.has_charted(landmark) }
+    })
+    and was.atlas.lines.size <= now.atlas.lines.size
+    and every year, line in was.atlas.lines { identical(now.atlas.lines[year], line) }
+}
+
+// The crawler is never off its own track or on a crag, and the calendar is never anywhere else.
+pub spec fn is_sound(planet: Planet, now: Voyage) -> Bool {
+  now.roads.has(now.crawler.tile)
+    and planet.terrain.get(now.crawler.tile)?.material != :crag
+    and now.atlas.calendar.longitude() == atlas.longitude_of(now.crawler.place)
+}
+
+// Each new year and each new landmark is announced, and nothing is that didn't happen.
+pub spec fn is_announced(was: Voyage, now: Voyage, events: [Event]) -> Bool {
+  events.count(event => event == :new_year) == now.atlas.lines.size - was.atlas.lines.size
+    and every landmark: Landmark {
+      events.has(:charted(landmark))
+        == (now.atlas.has_charted(landmark) and not was.atlas.has_charted(landmark))
+    }
+}

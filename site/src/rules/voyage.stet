@@ -82,9 +82,16 @@ pub fn Voyage.advance(edit self, planet: Planet, wish: Vector, ms: Int) -> List<
   claim if ms >= 0 and @lost_to is none { @elapsed_ms == end_ms }
   claim if old @lost_to is not none { identical(self, old self) and result.is_empty() }
 
+  claim laws.loses_nothing(old self, self)
+  claim if laws.is_sound(planet, old self) { laws.is_sound(planet, self) }
+  claim laws.is_announced(old self, self, result)
+
   var events = List<Event>(), left = ms
   spec var run = laws.Run { moments: [self] }
   while left > 0 and @lost_to is none {
+    invariant laws.loses_nothing(old self, self)
+    invariant if laws.is_sound(planet, old self) { laws.is_sound(planet, self) }
+    invariant laws.is_announced(old self, self, events)
     invariant @elapsed_ms + left == end_ms
     invariant if ms >= 0 { left >= 0 }
     invariant if old @lost_to is not none { identical(self, old self) and events.is_empty() }
@@ -96,29 +103,36 @@ pub fn Voyage.advance(edit self, planet: Planet, wish: Vector, ms: Int) -> List<
 
     step: Step = min(left, longest_step)
     left -= step
-    @take_step(planet, wish, step, edit events)
+    events.append(@take_step(planet, wish, step))
     spec run = laws.Run { moments: run.moments + [self] }
   }
 
   events
 }
 
-fn Voyage.take_step(edit self, planet: Planet, wish: Vector, ms: Step, edit events: List<Event>) {
+fn Voyage.take_step(edit self, planet: Planet, wish: Vector, ms: Step) -> List<Event> {
   proved require @lost_to is none
   claim laws.is_step(planet, old self, self, wish, ms)
+  claim laws.loses_nothing(old self, self)
+  claim if laws.is_sound(planet, old self) { laws.is_sound(planet, self) }
+  claim laws.is_announced(old self, self, result)
 
   @elapsed_ms += ms
-  @travel(planet, wish, ms, edit events)
-  @harvest(planet, edit events)
-  @survey(planet, edit events)
+  var events = @travel(planet, wish, ms)
+  events.append(@harvest(planet))
+  events.append(@survey(planet))
   @village.endure(@degrees(), @ground(planet).bears(), ms)
   if @village.health == 0 { @lost_to = @peril(planet) }
+  events
 }
 
-fn Voyage.travel(edit self, planet: Planet, wish: Vector, ms: Step, edit events: List<Event>) {
+fn Voyage.travel(edit self, planet: Planet, wish: Vector, ms: Step) -> List<Event> {
   claim laws.is_driven(planet, old self, self, wish, ms)
   claim laws.is_tracked(old self, self)
   claim laws.is_recorded(planet, old self, self)
+  claim laws.loses_nothing(old self, self)
+  claim if laws.is_sound(planet, old self) { laws.is_sound(planet, self) }
+  claim laws.is_announced(old self, self, result)
 
   (from, from_tile, years) = (@crawler.place, @crawler.tile, @atlas.lines.size)
   @crawler.drive(planet, @sun(), wish, @is_on_road, F64(ms) / 1000.0)
@@ -128,10 +142,10 @@ fn Voyage.travel(edit self, planet: Planet, wish: Vector, ms: Step, edit events:
   }
 
   @atlas.record(Stretch { from, to: @crawler.place, ground: @ground(planet), is_road: @is_on_road })
-  if @atlas.lines.size > years { events.push(:new_year) }
+  if @atlas.lines.size > years { [:new_year] } else { [] }
 }
 
-fn Voyage.harvest(edit self, planet: Planet, edit events: List<Event>) {
+fn Voyage.harvest(edit self, planet: Planet) -> List<Event> {
   claim laws.is_harvested(planet, old self, self)
   claim if laws.finds_fruit(planet, old self, self) {
     @village.stores >= min(old @village.stores + 15_000, 100_000)
@@ -139,9 +153,13 @@ fn Voyage.harvest(edit self, planet: Planet, edit events: List<Event>) {
     @village.stores == old @village.stores
   }
 
+  claim every event in result { event is :harvested(_) }
+
+  var events = List<Event>()
   spec was = self
   reach = planet.globe.tiles[@crawler.tile].neighbors + [@crawler.tile]
   for at, tile in reach {
+    invariant every event in events { event is :harvested(_) }
     invariant identical(self, Voyage {
       ..was,
       picked: @picked,
@@ -167,14 +185,22 @@ fn Voyage.harvest(edit self, planet: Planet, edit events: List<Event>) {
     @village.take_in_harvest()
     events.push(:harvested(tile))
   }
+
+  events
 }
 
-fn Voyage.survey(edit self, planet: Planet, edit events: List<Event>) {
+fn Voyage.survey(edit self, planet: Planet) -> List<Event> {
   claim laws.is_surveyed(planet, old self, self)
+  claim laws.is_announced(old self, self, result)
 
+  var events = List<Event>()
   for site in planet.sites {
+    invariant laws.is_announced(old self, self, events)
+
     if sphere.arc(site.place, @crawler.place) < charting_range and @atlas.chart(site.landmark) {
       events.push(:charted(site.landmark))
     }
   }
+
+  events
 }

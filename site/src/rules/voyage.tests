@@ -14,6 +14,15 @@ fn Voyage.follow_dusk(edit self, planet: Planet, degrees: Int, seconds: Int) -> 
   events
 }
 
+// The claim that a voyage stays sound rests on this.
+test "a voyage begins on its own track, on a meadow and on the first meridian" {
+  planet = Planet(each(home_seed, 0, 2, u32.max_value()))
+  voyage = Voyage(planet)
+  expect voyage.roads.ruts.keys() == [voyage.crawler.tile] and not voyage.is_on_road
+  expect voyage.ground(planet).material == :meadow and voyage.peril(planet) is none
+  expect atlas.longitude_of(voyage.crawler.place) == 0 and voyage.atlas.calendar.progress == 0
+}
+
 test "a village that keeps up with dusk makes a year in a day, unharmed" {
   planet = paved(_ => :meadow)
   var voyage = Voyage(planet), new_years = List<Int>()
