@@ -89,8 +89,7 @@ fn begin(take next: Voyage) {
   resume()
 }
 
-// A new village follows in the tracks of the old.
-pub fn set_out_again() { begin(Voyage { ..Voyage(@planet), roads: @voyage.roads }) }
+pub fn set_out_again() { begin(@voyage.successor(@planet)) }
 
 pub fn settle_new_planet() {
   @planet = Planet(u32(Random.below(1 << 32)))

@@ -1,5 +1,6 @@
 import test_tabs { BrowserTab, open_blank_tab, open_tab, wait }
-import ./helpers { hold, set_out }
+import ./helpers { hold, set_out, take_up, text_of, voyage_to }
+import ./rules/village { Village }
 
 with test_tabs
 
@@ -54,4 +55,18 @@ test "sound stays off after a reload" {
   tab.reload()
   tab.click("Set out")
   expect tab.attribute("Sound", "aria-pressed") == "false"
+}
+
+test "a new village starts on the road that the lost one left, and inherits nothing else" {
+  var lost = voyage_to(20.0, 400)
+  _ = lost.atlas.chart(:bell)
+  lost.roads.lay(lost.crawler.tile, 7, lost.crawler.place)
+  lost.village = Village { health: 0, stores: 0 }
+  lost.lost_to = :hunger
+  tab = take_up(lost)
+  tab.click("Set out again")
+  expect saved_voyage(tab).roads == lost.roads
+  expect text_of(tab, "h1") == "Year 1" and text_of(tab, ".gauge b") == "0% | 100% | 100%"
+  expect text_of(tab, ".tally") == "0 of 9 landmarks charted"
+  expect text_of(tab, ".thermometer p") == "15 °C | Meadow road | 20° N"
 }

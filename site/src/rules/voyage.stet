@@ -40,6 +40,16 @@ pub fn Voyage.new(planet: Planet) -> Voyage {
   Voyage { seed: planet.seed, crawler, atlas: Atlas(start), roads: Roads(crawler.tile, start) }
 }
 
+// A new village follows in the tracks of the old.
+pub fn Voyage.successor(self, planet: Planet) -> Voyage {
+  claim identical(result.roads, @roads) and result.is_on_road == @roads.has(result.crawler.tile)
+  claim result.village == Village { health: 100_000, stores: 100_000 } and result.lost_to is none
+  claim result.elapsed_ms == 0 and result.atlas.calendar.progress == 0 and result.atlas.lines.is_empty()
+
+  fresh = Voyage(planet)
+  Voyage { ..fresh, roads: @roads, is_on_road: @roads.has(fresh.crawler.tile) }
+}
+
 // Saved text may have been damaged. Reading it checks the types' rules, which leaves the geometry.
 pub fn read_saved(text: Str) -> Voyage? {
   voyage = try json.try_decode<Voyage>(text)
