@@ -9,6 +9,9 @@ import ./views/atlas_page { AtlasPage }
 import ./views/dashboard { Dashboard }
 import ./views/menus
 
+// Leaving a planet loses its roads and its atlas, so no handler may do that without asking.
+claim before game.settle_new_planet() { dialog.confirm returned true }
+
 const commands = [
   Command { id: Phase.paused, label: "Pause", keys: "escape" },
   Command { id: Phase.paused, label: "Pause", keys: "p" },

@@ -50,6 +50,9 @@ task wait_while_away {
 }
 
 pub fn advance(wish: Vector, ms: Int) {
+  // The sun waits at the title and in every dialog.
+  claim if old @phase is not (:waiting | :driving) { identical(@voyage, old @voyage) }
+
   if @phase == :waiting and controls.is_steering { @phase = :driving }
   if @phase != :driving { return }
 
@@ -89,7 +92,11 @@ fn begin(take next: Voyage) {
   resume()
 }
 
-pub fn set_out_again() { begin(@voyage.successor(@planet)) }
+pub fn set_out_again() {
+  claim before begin(next) { identical(next.roads, old @voyage.roads) }
+
+  begin(@voyage.successor(@planet))
+}
 
 pub fn settle_new_planet() {
   @planet = Planet(u32(Random.below(1 << 32)))

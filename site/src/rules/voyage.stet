@@ -44,7 +44,9 @@ pub fn Voyage.new(planet: Planet) -> Voyage {
 pub fn Voyage.successor(self, planet: Planet) -> Voyage {
   claim identical(result.roads, @roads) and result.is_on_road == @roads.has(result.crawler.tile)
   claim result.village == Village { health: 100_000, stores: 100_000 } and result.lost_to is none
-  claim result.elapsed_ms == 0 and result.atlas.calendar.progress == 0 and result.atlas.lines.is_empty()
+  claim result.elapsed_ms == 0
+    and result.atlas.calendar.progress == 0
+    and result.atlas.lines.is_empty()
 
   fresh = Voyage(planet)
   Voyage { ..fresh, roads: @roads, is_on_road: @roads.has(fresh.crawler.tile) }
