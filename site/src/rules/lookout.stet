@@ -29,6 +29,16 @@ pub fn warning(planet: Planet, voyage: Voyage) -> Warning? {
   claim (result == :rising_heat) == (is_too_hot and voyage.sun_course() == :rising)
   claim (result == :heat) == (is_too_hot and voyage.sun_course() == :setting)
 
+  // It speaks of each other harm just when that's the most pressing one.
+  spec is_mild = -10 <= voyage.degrees() <= 40
+  spec is_borne = voyage.ground(planet).bears()
+  claim (result == :cold) == (voyage.degrees() < -10)
+  claim (result == :wading) == (is_mild and not is_borne)
+  claim (result == :hunger) == (is_mild and is_borne and voyage.village.stores == 0)
+
+  // It never says that the sun is chasing a village where the sun is setting.
+  claim if result == :dawn { voyage.sun_course() == :rising }
+
   // Whatever the warning, it doesn't keep a village standing under a rising sun.
   claim if result is some(said) and voyage.sun_course() == :rising {
     not said.text.contains("Stop")

@@ -1,3 +1,4 @@
+import math { tau }
 import ./crawler { Crawler }
 import ./fixtures { belted, paved, voyages_everywhere, warming }
 import ./planet { home_seed }
@@ -48,9 +49,29 @@ test "anywhere on the planet, an overheated village is told to stop just if that
   }
 }
 
+test "the dawn side is noticed as far as 84° from the equator, and the dusk side never is" {
+  planet = paved(_ => :meadow)
+  side = each(1.0, -1.0)
+  for latitude in [0.0, 55.0, 70.0, 84.0] {
+    expect warning(planet, voyage_at(planet, latitude * side, 198.0)) == :dawn
+    expect warning(planet, voyage_at(planet, latitude * side, 18.0)) is none
+  }
+
+  expect warning(planet, voyage_at(planet, 84.5 * side, 198.0)) is none
+}
+
+test "a tile is on the dawn side if the sun climbs at a tenth of its fastest or more" {
+  for voyage in voyages_everywhere(Planet(home_seed), each(700, 97_000)) {
+    share = warming(voyage) * 180_000.0 / tau
+    expect is_dawn(voyage) == (share > 0.1) or share.is_near(0.1, 0.0001)
+  }
+}
+
 test "the lookout warns before the stores run out" {
   planet = paved(_ => :meadow)
   var voyage = voyage_at(planet, 0.0, 15.0)
+  voyage.village.stores = 25_001
+  expect warning(planet, voyage) is none
   voyage.village.stores = 25_000
   expect warning(planet, voyage) == :low_stores
   voyage.village.stores = 0

@@ -59,6 +59,12 @@ test "on the dawn side, the map turns round as the picture does" {
   expect text_of(tab, ".advice p") == "This is the dawn side, so the sun is chasing you."
 }
 
+test "the map stays turned round on the dawn side until the village is nearly at a pole" {
+  (latitude, caption) = each((84.0, "← N | ↓ West | S →"), (-85.0, "← S | ↑ West | N →"))
+  tab = take_up(Voyage { ..voyage_to(latitude, 1), elapsed_ms: 90_500 })
+  expect text_of(tab, ".strip span") == caption
+}
+
 test "too hot at dawn, the advice is to drive away from the sun, and that works" {
   tab = take_up(voyage_after(97, 20.0))
   expect text_of(tab, ".degrees") == "42 °C"
