@@ -70,10 +70,61 @@ test "a crawler that's mired in mud can't wade into a lake or onto a crag" {
   expect sphere.longitude_of(crawler.place).is_near(35.0, 1.5)
 }
 
-// It meets the crags at 13° N. At a steeper slant, it would lodge in a notch between two of them.
+// It meets the crags at 13° N or S. At a steeper slant, it would lodge in a notch between two of
+// them.
 test "a crawler that meets crags at a shallow slant scrapes along them" {
   from = sphere.place_at(0.0, 18.0)
-  crawler = driven(belted(:crag), from, sphere.place_at(40.0, 25.0), sphere.north_pole, 8)
+  side = each(1.0, -1.0)
+  crawler = driven(belted(:crag), from, sphere.place_at(40.0 * side, 25.0), sphere.north_pole, 8)
   expect sphere.longitude_of(crawler.place).is_near(20.0, 1.5)
-  expect sphere.latitude_of(crawler.place) > 20.0
+  expect sphere.latitude_of(crawler.place) * side > 20.0
+}
+
+// The speed that's held on this ground, as a percentage of the top speed on a meadow at the
+// equator.
+fn settled_pace(
+  material: Material,
+  latitude: F64,
+  sun: Vector,
+  throttle: F64,
+  is_on_road: Bool,
+) -> Int {
+  planet = paved(_ => material)
+  var crawler = Crawler(planet, sphere.place_at(latitude, 0.0), sphere.place_at(0.0, 90.0))
+  (place, tile, heading) = (copy crawler.place, crawler.tile, copy crawler.heading)
+  for _ in 0..100 {
+    crawler = Crawler { place, tile, heading, speed: crawler.speed }
+    crawler.drive(planet, sun, heading * throttle, is_on_road, 0.1)
+  }
+
+  (crawler.speed / 0.064 * 100.0).round().to_int_clamped()
+}
+
+const noon = sphere.place_at(0.0, 0.0)
+const midnight = sphere.place_at(0.0, 180.0)
+
+test settled_pace {
+  :meadow, 0.0, noon, 1.0, false   => 100
+  :meadow, 0.0, noon, 0.5, false   => 50
+  :meadow, 0.0, noon, 3.0, false   => 100
+  :meadow, 60.5, noon, 1.0, false  => 80
+  :meadow, -60.5, noon, 1.0, false => 80
+  :scree, -60.5, noon, 1.0, false  => 60
+  :scree, -60.5, noon, 1.0, true   => 145
+  :mud, 0.0, noon, 1.0, false      => 125
+  :mud, 0.0, midnight, 1.0, true   => 35
+  :lake, 0.0, midnight, 1.0, false => 125
+  :lake, 0.0, noon, 1.0, true      => 35
+}
+
+test "the crawler takes 1.3 seconds to turn about, and waits until it's halfway round to set off" {
+  planet = paved(_ => :meadow)
+  var crawler = Crawler(planet, sphere.place_at(0.0, 0.0), sphere.north_pole)
+  south = sphere.north_pole * -1.0
+  for tenths in 1..=14 {
+    crawler.drive(planet, sphere.north_pole, south, false, 0.1)
+    expect if tenths <= 7 { crawler.speed == 0.0 } else { crawler.speed > 0.0 }
+    still_to_turn = sphere.angle_between(crawler.place, crawler.heading, south).abs()
+    expect (still_to_turn < 0.01) == (tenths == 14)
+  }
 }

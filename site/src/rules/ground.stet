@@ -43,6 +43,12 @@ pub proof fn shortcuts_lie_at_the_edges(material: Material, degrees: Int) {
   }
 }
 
+// Ice and baked mud are worth the risk, since they're faster than the open ground round them.
+pub proof fn shortcuts_are_fast(shortcut: Ground, around: Ground, latitude: Latitude) {
+  require shortcut.material is :lake | :mud, shortcut.bears(), around.material is :meadow | :scree
+  claim pace(shortcut, latitude, false) > pace(around, latitude, false)
+}
+
 // A crawler whose ground has given way may wade on through more of the same. Otherwise it could
 // never reach the shore.
 pub fn may_cross(from: Ground, to: Ground) -> Bool {

@@ -2,6 +2,7 @@ expect Ground { material: :lake, degrees: 0 }.label() == "Ice"
 expect Ground { material: :lake, degrees: 1 }.label() == "Open water"
 expect Ground { material: :mud, degrees: 29 }.label() == "Soft mud"
 expect Ground { material: :mud, degrees: 30 }.label() == "Baked mud"
+expect Ground { material: :scree, degrees: 15 }.label() == "Scree"
 
 expect [-11, -10, 40, 41].map(is_twilight) == [false, true, true, false]
 
