@@ -116,3 +116,5 @@ test "a line's route runs unbroken from one new year to the next" {
     expect 180 <= line.route.size <= 183
   }
 }
+
+expect Line { route: [], km: 9.5, road_km: 0.4, ice_km: 0.5 }.summary() == "10 km · 1 on ice"

@@ -30,6 +30,7 @@ pub fn Calendar.longitude(self) -> Longitude { @progress.floor_mod(full_turn) }
 pub fn Calendar.percent(self) -> Int {
   claim result < 100
   claim if @progress >= @years() * full_turn { result >= 0 }
+  claim if @progress <= @years() * full_turn - 3600 { result < 0 }
 
   (@progress - @years() * full_turn) * 100 / full_turn
 }

@@ -22,6 +22,8 @@ test "a trip eastward is no year, and has to be made up" {
   expect after([240, 120, 0]).years() == 0
   expect after([240, 120, 0, 120, 240, 0]).years() == 0
   expect after([240]).percent() == -33
+  expect after([120, 240, 0, 240]).percent() == -33
+  expect after([240, 120, 0, 240]).percent() == -133
 }
 
 test "hopping over a pole and back adds nothing" {

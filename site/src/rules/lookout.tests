@@ -89,5 +89,22 @@ test "the next landmark is the first uncharted one to the west, or a pole that's
   expect next_site(planet, voyage) is none
 }
 
+test "a landmark that's just been passed is still the next, and a far pole isn't" {
+  planet = Planet(home_seed)
+  bell = sphere.longitude_of(planet.sites[1].place)
+  expect next_site(planet, voyage_at(planet, 0.0, bell + 9.0))?.landmark == :bell
+  expect next_site(planet, voyage_at(planet, 0.0, bell + 11.0))?.landmark == :kiln
+  expect next_site(planet, voyage_at(planet, 59.0, bell))?.landmark == :bell
+  expect next_site(planet, voyage_at(planet, 61.0, bell))?.landmark == :north_spindle
+}
+
+test "the ground is called a road only if the crawler gains by it" {
+  planet = belted(:lake)
+  expect ground_label(planet, Voyage(planet)) == "Meadow"
+  on_road = Voyage { ..voyage_at(planet, 0.0, 23.0), is_on_road: true }
+  expect ground_label(planet, on_road) == "Open water"
+  expect ground_label(planet, Voyage { ..on_road, elapsed_ms: 20_000 }) == "Ice road"
+}
+
 expect [-41.6, -0.2, 90.0].map(north => latitude_label(sphere.place_at(north, 7.0)))
   == ["42° S", "0°", "90° N"]

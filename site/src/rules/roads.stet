@@ -25,6 +25,13 @@ pub fn Roads.lay(edit self, from: TileId, to: TileId, place: Vector) {
   // The tile becomes a road, no other does, and no road is ever lost.
   claim every tile: TileId { @has(tile) == (tile == to or old @has(tile)) }
 
+  // The track is drawn from where the crawler came, and what was drawn before stays as it was.
+  claim @ruts[to].links.has(from)
+  claim every tile, was in old @ruts {
+    is_new_link = tile == to and not was.links.has(from)
+    identical(@ruts[tile], if is_new_link { Rut { ..was, links: was.links + [from] } } else { was })
+  }
+
   edit rut = @ruts.get_or_insert(to, Rut { place })
   if not rut.links.has(from) { rut.links.push(from) }
 }

@@ -36,6 +36,9 @@ pub data Voyage is Json {
 }
 
 pub fn Voyage.new(planet: Planet) -> Voyage {
+  // A reload makes the planet again from this.
+  claim result.seed == planet.seed
+
   crawler = Crawler(planet, start, sun.position(0))
   Voyage { seed: planet.seed, crawler, atlas: Atlas(start), roads: Roads(crawler.tile, start) }
 }

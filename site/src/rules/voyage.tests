@@ -208,6 +208,11 @@ test "a saved voyage reads back, unless it has been tampered with" {
 
   _ = voyage.follow_dusk(planet, 15, 10)
   expect read_saved(json.encode(voyage)) == voyage
-  voyage.crawler.place = Vector.zero()
+  if each(true, false) {
+    voyage.crawler.place = Vector.zero()
+  } else {
+    voyage.crawler.heading = Vector.zero()
+  }
+
   expect read_saved(json.encode(voyage)) is none
 }
