@@ -1,3 +1,5 @@
+import ./voyage { charting_range }
+
 fn reachable(planet: Planet, is_open: fn(Material) -> Bool) -> Set<TileId> {
   var seen = Set<TileId>(), frontier: List<TileId> = [planet.globe.tile_at(start)]
   while frontier.pop() is some(id) {
@@ -47,4 +49,40 @@ test "the poles are rougher than the equator, and have no groves" {
   expect share(planet, 60.0, 90.0, terrain => terrain.material is :scree | :crag) > 0.6
   expect share(planet, 0.0, 30.0, terrain => terrain.has_grove) > 0.01
   expect share(planet, 55.0, 90.0, terrain => terrain.has_grove) == 0.0
+}
+
+// A new planet's seed is random, so these try any.
+test "on any planet, each landmark stands on open ground, with a pass to it from the start" (
+  seed: u32,
+) {
+  set_time_limit(2m)
+  planet = Planet(seed)
+  for site in planet.sites {
+    expect planet.terrain[site.tile].material is :meadow | :scree
+    expect planet.globe.walk(site.tile, start).all(id => planet.terrain[id].material != :crag)
+  }
+
+  open = reachable(planet, material => material != :crag)
+  expect planet.sites.all(site => open.has(site.tile))
+}
+
+test "on any planet, groves grow only on meadow, and no island can be charted from the shore" (
+  seed: u32,
+) {
+  set_time_limit(2m)
+  planet = Planet(seed)
+  expect planet.terrain.all(terrain => terrain.material == :meadow or not terrain.has_grove)
+  islands = planet.sites.filter(site => site.landmark.setting is :lake | :mud)
+  for id in reachable(planet, material => material is :meadow | :scree) {
+    for corner in planet.globe.tiles[id].corners {
+      expect islands.all(site => (corner - site.place).length() > charting_range)
+    }
+  }
+}
+
+// The lakes and mud round the landmarks each cover under 2% of this band.
+test "there are lakes and mud to take shortcuts over, away from the landmarks too" {
+  planet = Planet(each(home_seed, 2, 3))
+  material = each(Material.lake, Material.mud)
+  expect 0.05 < share(planet, 0.0, 45.0, terrain => terrain.material == material) < 0.3
 }
