@@ -1,5 +1,6 @@
-import test_tabs { css, open_blank_tab, wait }
-import ./helpers { hold, set_out, take_up, text_of, voyage_to }
+import test_tabs { css, open_blank_tab, open_tab, wait }
+import ./helpers { hold, saved_voyage, set_out, take_up, text_of, voyage_to }
+import ./rules/sphere
 
 with test_tabs
 
@@ -16,6 +17,29 @@ test "the crawler drives toward a pointer only while it's held down" {
   tab.pointer_up()
   wait(2s)
   expect text_of(tab, ".latitude") == "10° N"
+}
+
+test "W, A, S and D steer as the arrow keys do" {
+  set_time_limit(2m)
+
+  // At the start, the sun is to the west.
+  (letter, toward) =
+    each(("w", (20.0, 90.0)), ("a", (-90.0, 0.0)), ("s", (20.0, 270.0)), ("d", (90.0, 0.0)))
+  tab = set_out()
+  hold(tab, letter, 1500ms)
+  tab.press("p")
+  crawler = saved_voyage(tab).crawler
+  expect crawler.heading.dot(sphere.tangent(crawler.place, sphere.place_at(toward.0, toward.1)))
+    > 0.9
+}
+
+test "the keys do nothing at the title" {
+  tab = open_tab("/")
+  tab.set_frame_rate(4)
+  for key in ["m", "p", "escape"] {
+    tab.press(key)
+    expect tab.count(css("dialog")) == 0 and tab.is_visible("Set out")
+  }
 }
 
 test "a finger steers on a phone, where nothing runs off the screen" {

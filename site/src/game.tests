@@ -1,12 +1,9 @@
-import test_tabs { BrowserTab, open_blank_tab, open_tab, wait }
-import ./helpers { hold, set_out, take_up, text_of, voyage_to }
+import test_tabs { open_blank_tab, open_tab, wait }
+import ./helpers { hold, saved_voyage, set_out, take_up, text_of, voyage_to }
+import ./rules/lookout
 import ./rules/village { Village }
 
 with test_tabs
-
-fn saved_voyage(tab: BrowserTab) -> Voyage {
-  read_saved(tab.stored(:local, "voyage") else "") else panic("no voyage was saved")
-}
 
 test "a voyage goes on from where it was after a reload" {
   tab = set_out()
@@ -17,6 +14,32 @@ test "a voyage goes on from where it was after a reload" {
   tab.click("Continue the voyage")
   hold(tab, "up", 4s)
   expect 5000 <= saved_voyage(tab).elapsed_ms < 5250
+}
+
+test "leaving the tab saves the voyage" {
+  tab = set_out()
+  hold(tab, "up", 1s)
+  tab.hide()
+  expect saved_voyage(tab).elapsed_ms == 1000
+}
+
+test "a voyage on another planet is taken up on that planet" {
+  km = [home_seed, 2].map(seed => {
+    world = Planet(seed)
+    lookout.km_to(world.sites[0], Voyage(world))
+  })
+
+  tab = take_up(Voyage { ..Voyage(Planet(2)), elapsed_ms: 1 })
+  expect km[0] != km[1] and tab.is_visible("{km[1]} km away, at 14° N")
+}
+
+test "a frame that's a second late costs the village only a quarter of a second" {
+  tab = set_out()
+  tab.set_frame_rate(1)
+  wait(2s)
+  hold(tab, "up", 4s)
+  tab.press("p")
+  expect saved_voyage(tab).elapsed_ms == 1000
 }
 
 test "a second tab follows the first one's voyage" {

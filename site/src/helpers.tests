@@ -5,7 +5,7 @@ import ./rules/crawler { Crawler }
 import ./rules/ground { Ground }
 import ./rules/planet { Planet, home_seed }
 import ./rules/sphere
-import ./rules/voyage { Voyage }
+import ./rules/voyage { Voyage, read_saved }
 
 // Opens the page, and waits for the camera to come down to the village.
 pub fn set_out() -> BrowserTab {
@@ -65,3 +65,7 @@ pub fn hold(tab: BrowserTab, key: Str, time: Duration) {
 pub fn tap(tab: BrowserTab, key: Str) { hold(tab, key, 250ms) }
 
 pub fn text_of(tab: BrowserTab, selector: Str) -> Text { tab.texts(css(selector)).join(" | ") }
+
+pub fn saved_voyage(tab: BrowserTab) -> Voyage {
+  read_saved(tab.stored(:local, "voyage") else "") else panic("no voyage was saved")
+}

@@ -1,5 +1,8 @@
 import test_tabs { TestColor, css, wait }
 import ../helpers { hold, set_out, take_up, tap, text_of, voyage_after, voyage_to }
+import ../rules/atlas { Stretch }
+import ../rules/ground { Ground }
+import ../rules/sphere
 import ../rules/voyage { Voyage }
 
 with test_tabs
@@ -34,6 +37,21 @@ test "a village that stands still is warned of the cold, and harmed by it" {
   expect tab.attribute(css(".stores .bar span"), "style") == "width: 92%;"
   expect text_of(tab, ".advice p") == "Too cold! Drive toward the sun."
   expect tab.count(css(".vignette.cold")) == 1
+}
+
+test "the Circuit gauge goes below zero for a village that has gone east" {
+  var voyage = voyage_after(1, 20.0)
+  place = sphere.place_at(20.0, 323.0)
+  voyage.atlas.record(Stretch {
+    from: voyage.crawler.place,
+    to: place,
+    ground: Ground { material: :meadow, degrees: 15 },
+    is_road: false,
+  })
+
+  tab = take_up(voyage)
+  expect text_of(tab, "h1") == "Year 1" and text_of(tab, ".circuit b") == "-10%"
+  expect tab.attribute(css(".circuit .bar span"), "style") == "width: 0%;"
 }
 
 test "the map of the way ahead has west at the top and north to the right" {

@@ -1,7 +1,9 @@
 import test_tabs { wait }
-import ../helpers { hold, set_out, take_up, tap, text_of, voyage_after }
+import ../helpers { hold, set_out, take_up, tap, text_of, voyage_after, voyage_to }
 import ../rules/fixtures { warming }
 import ../rules/landmark { Landmark }
+import ../rules/village { Village }
+import ../rules/voyage { Voyage }
 
 with test_tabs
 
@@ -48,6 +50,17 @@ test "each loss to the weather is headed by what the sun was doing there" {
     (false, false) => "The sunset got away"
   }
 
+  expect text_of(tab, "dialog h2") == heading
+}
+
+test "a village that starves or sinks is told so" {
+  set_time_limit(2m)
+
+  // The second is in the Drowned Bell's lake. Each is at sunset.
+  (latitude, west, heading) =
+    each((20.0, 1, "The stores ran out"), (25.0, 82, "The ground gave way"))
+  tab = take_up(Voyage { ..voyage_to(latitude, west), village: Village { health: 1, stores: 0 } })
+  tap(tab, "left")
   expect text_of(tab, "dialog h2") == heading
 }
 
