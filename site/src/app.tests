@@ -1,5 +1,6 @@
 import test_tabs { css, wait }
 import ./helpers { hold, set_out, take_up, text_of, voyage_to }
+import ./rules/landmark { Landmark }
 import ./rules/voyage { Voyage }
 
 with test_tabs
@@ -18,6 +19,22 @@ test "the dashed lines are at the edges of the band" {
   cold_edge = tab.color_at(css(".stage"), 642.0, 634.0)
   expect hot_edge.r > 170 and hot_edge.g < 110
   expect cold_edge.g > 160 and cold_edge.b > 200
+}
+
+test "a beam stands over each landmark until it's charted, even from beyond the horizon" {
+  set_time_limit(2m)
+  var voyage = voyage_to(14.0, 26)
+  charted = each(Landmark.landfall, Landmark.bell)
+  _ = voyage.atlas.chart(charted)
+  tab = take_up(voyage)
+
+  // A beam is green against the red sky. First Landfall's is straight ahead.
+  is_lit = [(647.0, 60.0), (940.0, 174.0)].map(((x, y)) => {
+    color = tab.color_at(css(".stage"), x, y)
+    color.g > color.r - 20
+  })
+
+  expect is_lit == [charted != :landfall, charted != :bell]
 }
 
 test "a village that drives into the night is lost, and the next one finds its tracks" {
