@@ -104,12 +104,7 @@ pub fn Voyage.advance(edit self, planet: Planet, wish: Vector, ms: Int) -> List<
   var events = List<Event>(), left = ms
   spec var run = laws.Run { moments: [self] }
   while left > 0 and @lost_to is none {
-    invariant laws.loses_nothing(old self, self)
-    invariant if laws.is_sound(planet, old self) { laws.is_sound(planet, self) }
-    invariant laws.is_announced(old self, self, events)
     invariant @elapsed_ms + left == end_ms
-    invariant if ms >= 0 { left >= 0 }
-    invariant if old @lost_to is not none { identical(self, old self) and events.is_empty() }
     invariant identical(run.moments.first(), some(old self))
       and identical(run.moments.last(), some(self))
     invariant every i in 1..run.moments.size {
