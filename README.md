@@ -37,27 +37,47 @@ browser at each pause, and every five seconds.
   There the lookout tells a village that's too hot to drive away from the sun, and never to stop.
   One that burns there is told that the day caught up with it, and one that freezes that it outran
   the dawn.
+- The dawn side's notice and the small map's turning round keep a margin, so neither happens beyond
+  about 84° of latitude.
+- A landmark is charted from 10 km away. A grove is picked from its own tile or the next, and ripens
+  again in 90 seconds.
+- A crawler that's wading can go on through the same material, or onto firm ground.
 - A road doesn't make water or soft mud bear the crawler.
 - A tile has the temperature of its center. The thermometer is on the crawler, so the two can differ
   by a few degrees.
 
 ## The rules, and how they're checked
 
-The proofs are about whole numbers. The geometry that feeds them is in floating point, and is only
-tested. A claim says nothing of a call that panics.
+The page moves the game on by calling `Voyage.advance`. That's proved to take steps of at most 25 ms
+until the time is up or the village is lost, and every step is proved to keep the laws in
+site/src/rules/laws.stet. So the rules below hold of whole frames, and not just of their parts.
+
+The proofs stop at the geometry, which is in floating point. They take as given the sun's place, the
+temperature of a place, the tile that it's on, its longitude, distances, and where a move ends. Those
+are only tested, by examples and after every step of random drives. A claim says nothing of a call
+that panics.
 
 | Rule | Proved | Only tested |
 |-|-|-|
-| Whether ground bears the crawler depends on its material and its present temperature. | Each material bears at just the temperatures above. No steering takes the crawler from a tile that bears it to one that doesn't. | Working out a tile's temperature, finding the tile under the crawler, and that the crawler does get across firm ground. |
-| Shortcuts mean flirting with an edge. | Lakes and mud each bear at some safe temperature, and never more than ten degrees inside the band. | That both can be crossed unharmed. |
-| A year takes a full trip round the axis, and doubling back never adds one. | A year is added just when the net angle traveled west reaches another full turn, and is never taken away. Retracing any route adds none, even over a pole. | Turning the crawler's place into a longitude. |
-| Each circuit adds a line to the atlas. | The atlas has as many finished lines as there have been years, and recording a move changes none of them. | A line's distances, title and drawing. |
-| The map has no seam, even at the poles. | In the lattice that the tiles are made from, every border can be crossed both ways. Each cell has six neighbors, apart from six cells that have four. | That the tiles meet corner to corner and cover the sphere once, and that the crawler and the camera pass smoothly over a pole. |
-| Tracks remain as roads. | Laying a track makes just that tile a road, and removes none. On firm ground, a road's top speed is higher than open ground's. | That driving lays tracks and gains speed from them. |
-| Routes near the poles are rougher. | Off the roads, the same firm ground is never faster nearer a pole, and is slower at the pole than at 45°, and at 45° than at the equator. | That there's more scree and crag there. |
-| The twilight is safe. | A fed village on firm ground in the band loses no health, and any other that has some left does. | How quickly. |
-| The lookout never advises stopping where that makes an overheated village hotter. | Above 40 °C, it gives one warning under a rising sun and another under a setting sun. No warning under a rising sun says "Stop". | Telling whether the sun is rising, which is compared on every tile with what standing still does. |
-| What the game says of the sun is true on the side where the village is. | Only the warnings of heat, as above. | The heading of a loss, and whether the title and the finished atlas say "sunrise" or "sunset". The hints for lakes and mud name an edge of the band, which holds on both sides. |
+| Whether ground bears the crawler depends on its material and its present temperature. | Each material bears at just the temperatures above. No steering takes the crawler from a tile that bears it to one that doesn't, or onto a crag. It rolls straight on if the ground there bears it, or if it's wading and that's more of the same. It's brought to a halt only if all nine ways that it tries are shut. | Its speed and its turning, and so that it does reach a far shore. |
+| Shortcuts mean flirting with an edge. | Lakes and mud each bear at some safe temperature, and never more than ten degrees inside the band. Their top speed is then higher than meadow's or scree's. | That both can be crossed unharmed, and that planets have them. |
+| A year takes a full trip round the axis, and doubling back never adds one. | Each step moves the calendar to the crawler's longitude. A year is added just when the net angle traveled west reaches another full turn, and is never taken away. Retracing any route adds none, even over a pole. | That the longitudes add up to the turns that were really made, which is compared with another count near each pole. |
+| Each circuit adds a line to the atlas. | The atlas has as many finished lines as there have been years, and no frame changes one. Each step adds its distance to the year's line, and counts as road, ice or baked mud just when the crawler is on that. | A line's route, title, wording and drawing. |
+| The map has no seam, even at the poles. | In the lattice that the tiles are made from, every border can be crossed both ways. Each cell has six neighbors, apart from six cells that have four. | That the tiles meet corner to corner and cover the sphere once, that the crawler never skips one, and that it and the camera pass smoothly over a pole. |
+| Tracks remain as roads. | Each tile that the crawler comes onto becomes a road, whatever it's made of. No other does, and no frame removes one. The crawler is driven as on a road just when its tile was one before it came. On firm ground, a road's top speed is higher than any open ground's. A new village gets all of the lost one's roads. | That the crawler reaches those speeds, and that roads are drawn and saved. |
+| Routes near the poles are rougher. | Off the roads, the same firm ground is never faster nearer a pole, and is slower at the pole than at 45°, and at 45° than at the equator. | That the crawler's speed follows that, and that there's more scree and crag there. |
+| The twilight is safe. | In each step, a fed village on firm ground in the band loses no health, and any other that has some left does, even on a road. It's lost just when its health runs out, to something that was harming it, and then time stops. | How quickly. |
+| Fruit trees fill the stores. | Each step picks just the ripe groves on the crawler's tile and the next ones. That adds at least 15% to the stores, or fills them, and without it they fall by 1% a second. | That each grove adds exactly 15%, and where groves grow. |
+| Landmarks are charted by reaching them. | A step charts just those within 10 km, and none is ever forgotten. The atlas is complete just when all nine are charted. A frame reports just the landmarks and the years that it added. | The notices and the beams. On random planets, that crags wall in no landmark, and that none in a lake or in mud can be charted from outside it. |
+| The lookout never advises stopping where that makes an overheated village hotter. | Above 40 °C, it gives one warning under a rising sun and another under a setting sun. No warning under a rising sun says "Stop". It warns of cold, wading and hunger just when each is the most pressing harm. | Telling whether the sun is rising, which is compared on every tile with what standing still does. |
+| What the game says of the sun is true on the side where the village is. | The warnings of heat, as above, and that the dawn side's notice never comes under a setting sun. | Where that notice begins, and where the small map turns round. The heading of a loss, and whether the title and the finished atlas say "sunrise" or "sunset". The hints for lakes and mud name an edge of the band, which holds on both sides. |
+
+Two things are proved of the page itself, by Stet's experimental model of pages. A frame doesn't change
+the voyage at the title or in a dialog, and "New planet" takes effect only after a confirmation.
+
+A saved voyage is checked as it's read: its numbers have to be in range, its lines have to match its
+years, and the crawler's place and heading have to be unit vectors. One that was edited by hand can
+still put the crawler on a crag, or away from its calendar's longitude.
 
 A pilot that searches for moves completes the atlas on the first planet and two others. A new planet
 is random, and isn't checked in that way. Page tests cover the controls, saving and the dialogs, and
@@ -69,7 +89,9 @@ name covers another or is cut off. A device with a wider serif font has less roo
 
 ## The code
 
-- site/src/rules has the rules, with no vars or views. voyage.stet puts them together.
+- site/src/rules has the rules, with no vars or views. voyage.stet puts them together, and
+  laws.stet says what it has to do.
+- proofs/found has proofs that took a long search, which `stet prove` writes and reuses.
 - site/src/draw paints the planet and the chart.
 - site/src/views has the dashboard, the maps and the dialogs.
 - In site/src, game.stet has the state, controls.stet the input and stage.stet the frame loop.
