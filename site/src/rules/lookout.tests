@@ -1,6 +1,7 @@
 import math { tau }
 import ./crawler { Crawler }
 import ./fixtures { belted, paved, voyages_everywhere, warming }
+import ./ground { Material }
 import ./planet { home_seed }
 
 // A voyage that faces west from here, when it's sunset at 18 degrees west.
@@ -20,6 +21,16 @@ test "the lookout names what's in the way" {
   expect warning_at(belted(:crag), 19.0) == :crag_ahead
   expect warning_at(belted(:scree), 19.0) is none
   expect warning_at(belted(:lake), 23.0) == :wading
+}
+
+test "the lookout names a lone crag that has stopped the crawler, and not the mud behind it" {
+  var planet = belted(each(Material.meadow, Material.mud))
+  var voyage = voyage_at(planet, 0.0, 16.0)
+  planet.terrain[planet.globe.tile_at(sphere.place_at(0.0, 19.0))].material = :crag
+  for _ in 0..60 { _ = voyage.advance(planet, copy voyage.crawler.heading, 25) }
+
+  expect voyage.crawler.speed < 0.01
+  expect warning(planet, voyage) == :crag_ahead
 }
 
 test "mud that's still baked isn't in the way" {
