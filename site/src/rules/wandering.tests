@@ -6,6 +6,8 @@ import random
 import ./crawler { Crawler }
 import ./fixtures { paved }
 import ./globe { Tile }
+import ./ground { Material }
+import ./lookout { Warning }
 import ./planet { Planet }
 import ./sphere { Vector }
 import ./village { Village }
@@ -93,4 +95,46 @@ test "the years match a count of the turns that the crawler has made round the a
 
   // The drives did go round both ways.
   expect years >= 3 and least < -1.0
+}
+
+table warning_of(material: Material) -> Warning? {
+  :lake             => :water_ahead
+  :mud              => :mud_ahead
+  :crag             => :crag_ahead
+  :meadow or :scree => none
+}
+
+// The warnings that would be true of the ground that the crawler's nose is against. In a notch,
+// that may be of two kinds.
+fn fair_warnings(planet: Planet, voyage: Voyage) -> List<Warning> {
+  (place, heading) = (voyage.crawler.place, voyage.crawler.heading)
+  [-1.0, -0.5, 0.0, 0.5, 1.0].filter_map(angle => {
+    nose = sphere.moved(place, sphere.turned(place, heading, angle), 0.003)
+    ground = planet.ground(planet.globe.tile_at(nose, near: voyage.crawler.tile), voyage.sun())
+    if ground.bears() { none } else { warning_of(ground.material) }
+  })
+}
+
+test "wherever the crawler is brought to a halt, the lookout names what stopped it" {
+  set_time_limit(2m)
+  seed = each(u32(1), 2)
+  planet = Planet(seed)
+  var rng = random.new(seed), said = Set<Warning>()
+  for _ in 0..500 {
+    // It sets out at sunset, and drives straight on for four seconds.
+    var voyage = Voyage { ..Voyage(planet), elapsed_ms: rng.below(180_000) }
+    place = sphere.place_at(rng.float() * 150.0 - 75.0, F64(voyage.elapsed_ms) / 500.0)
+    voyage.crawler = Crawler(planet, place, sphere.turned(place, voyage.sun(), rng.float() * tau))
+    for _ in 0..160 {
+      voyage.wander(planet, 0.0)
+      if voyage.peril(planet) is not none { break }
+      if voyage.crawler.speed > 0.0 { continue }
+      warning = lookout.warning(planet, voyage)
+      expect warning is some(named) and fair_warnings(planet, voyage).has(named)
+      if warning is some(named) { said.add(named) }
+    }
+  }
+
+  // The drives did meet water, mud and crags.
+  expect said.size == 3
 }
