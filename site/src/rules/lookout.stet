@@ -4,7 +4,10 @@ import ./sphere { Vector }
 import ./village
 import ./voyage { Voyage }
 
+// The lookout sees 9 km ahead, which is more than a tile, and checks the ground every 500 m.
 const sight = 0.045
+const glances = 18
+
 const low_stores_percent = 25
 
 // A landmark that's this many degrees behind is still worth turning back for.
@@ -62,16 +65,22 @@ pub fn warning(planet: Planet, voyage: Voyage) -> Warning? {
 // and fro at a pole. The sun rises within that margin too, so go by `sun_course` for what it does.
 pub fn is_dawn(voyage: Voyage) -> Bool { voyage.crawler.place.cross(voyage.sun()).z > 0.1 }
 
+// The nearest ground ahead that won't bear the crawler.
 fn obstacle(planet: Planet, voyage: Voyage) -> Warning? {
-  ahead = sphere.moved(voyage.crawler.place, voyage.crawler.heading, sight)
-  ground = planet.ground(planet.globe.tile_at(ahead, near: voyage.crawler.tile), voyage.sun())
-  if ground.bears() { return none }
-  match ground.material {
-    :lake => :water_ahead
-    :mud => :mud_ahead
-    :crag => :crag_ahead
-    :meadow | :scree => none
+  (crawler, sun) = (voyage.crawler, voyage.sun())
+  for glance in 1..=glances {
+    ahead = sphere.moved(crawler.place, crawler.heading, sight * F64(glance) / F64(glances))
+    ground = planet.ground(planet.globe.tile_at(ahead, near: crawler.tile), sun)
+    if ground.bears() { continue }
+    return match ground.material {
+      :lake => :water_ahead
+      :mud => :mud_ahead
+      :crag => :crag_ahead
+      :meadow | :scree => none
+    }
   }
+
+  none
 }
 
 // The first uncharted landmark to the west. A pole is on every meridian, so the poles come last,
