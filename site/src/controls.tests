@@ -62,6 +62,17 @@ test "a finger steers on a phone, where nothing runs off the screen" {
   }
 }
 
+test "a finger goes on steering after another has brushed the screen" {
+  tab = set_out()
+  tab.finger_down(css(".stage"), 1000.0, 417.0)
+  wait(1s)
+  tab.finger_down(css(".stage"), 900.0, 417.0, finger: 2)
+  tab.finger_up(finger: 2)
+  wait(2s)
+  tab.press("p")
+  expect saved_voyage(tab).crawler.speed > 0.05
+}
+
 test "leaving the tab lets go of the keys, and the sun waits" {
   tab = set_out()
   tab.key_down("w")
