@@ -73,6 +73,45 @@ test "a finger goes on steering after another has brushed the screen" {
   expect saved_voyage(tab).crawler.speed > 0.05
 }
 
+test "whichever fingers are lifted, the crawler goes toward the latest one that's still down" {
+  set_time_limit(2m)
+
+  // Each is a point on the screen, and the place that lies that way: south, west and north.
+  fingers = [
+    ((200.0, 417.0), (-90.0, 0.0)), ((640.0, 200.0), (20.0, 90.0)), ((1080.0, 417.0), (90.0, 0.0)),
+  ]
+  is_kept = [each(true, false), each(true, false), each(true, false)]
+  tab = set_out()
+  for i, (at, _) in fingers { tab.finger_down(css(".stage"), at.0, at.1, finger: i + 1) }
+  for i, kept in is_kept {
+    if not kept { tab.finger_up(finger: i + 1) }
+  }
+
+  wait(2s)
+  tab.press("p")
+  crawler = saved_voyage(tab).crawler
+  if is_kept.find_last_where(kept => kept) is some(latest) {
+    (north, west) = fingers[latest].1
+    expect crawler.speed > 0.05
+    expect crawler.heading.dot(sphere.tangent(crawler.place, sphere.place_at(north, west))) > 0.9
+  } else {
+    expect crawler.speed < 0.005
+  }
+}
+
+test "an interrupted touch lets go of every finger" {
+  tab = set_out()
+  for finger in 1..=2 {
+    tab.finger_down(css(".stage"), 800.0 + 100.0 * F64(finger), 417.0, finger: finger)
+  }
+
+  wait(1s)
+  tab.cancel_touch()
+  wait(2s)
+  tab.press("p")
+  expect saved_voyage(tab).crawler.speed < 0.005
+}
+
 test "leaving the tab lets go of the keys, and the sun waits" {
   tab = set_out()
   tab.key_down("w")
