@@ -9,9 +9,11 @@ const full_pixels = 110.0
 data Hold { pointer: Int, at: Point }
 
 var held_keys = Set<Text>()
-var hold: Hold? = none
 
-pub live is_steering = not @held_keys.is_empty() or @hold is not none
+// The pointers that are down, in the order that they were pressed. The latest one steers.
+var holds = List<Hold>()
+
+pub live is_steering = not @held_keys.is_empty() or not @holds.is_empty()
 
 // These go by where a key is, so the same four letters' places work on any keyboard.
 table push_of(code: Str) -> Point? {
@@ -33,29 +35,29 @@ pub fn press_key(event: KeyEvent) {
 pub fn lift_key(event: KeyEvent) { @held_keys.swap_remove(event.code) }
 
 pub fn press_pointer(event: PointerEvent) {
-  if event.button == 0 {
-    @hold = Hold { pointer: event.id, at: vec2(event.x, event.y) }
-  }
+  if event.button != 0 { return }
+
+  // A mouse keeps its id from one press to the next, and its last release may have been missed.
+  lift_pointer(event)
+  @holds.push(Hold { pointer: event.id, at: vec2(event.x, event.y) })
 }
 
 pub fn move_pointer(event: PointerEvent) {
-  if @hold?.pointer == event.id {
-    @hold = Hold { pointer: event.id, at: vec2(event.x, event.y) }
+  if @holds.find_where(hold => hold.pointer == event.id) is some(i) {
+    @holds[i].at = vec2(event.x, event.y)
   }
 }
 
-pub fn lift_pointer(event: PointerEvent) {
-  if @hold?.pointer == event.id { @hold = none }
-}
+pub fn lift_pointer(event: PointerEvent) { @holds.retain(hold => hold.pointer != event.id) }
 
 pub fn let_go() {
   @held_keys = Set<Text>()
-  @hold = none
+  @holds = []
 }
 
 // A direction on the screen, whose length is the throttle.
 pub fn push(village_at: Point) -> Point {
-  if @hold is some(hold) {
+  if @holds.last() is some(hold) {
     offset = hold.at - village_at
     throttle = (offset.length() - idle_pixels) / (full_pixels - idle_pixels)
     return offset.normalize_or_zero() * throttle.clamp(0.0, 1.0)
