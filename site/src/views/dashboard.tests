@@ -119,3 +119,13 @@ test "too hot at dusk, the advice is to stop" {
   expect text_of(tab, ".degrees") == "47 °C"
   expect text_of(tab, ".advice p") == "Too hot! Stop, or drive away from the sun."
 }
+
+test "on a phone, news of a landmark leaves the Pause button and the village's health in sight" {
+  set_time_limit(2m)
+  tab = take_up(voyage_to(14.0, 30))
+  tab.resize(390, 800)
+  hold(tab, "up", 2s)
+  news = tab.bounding_box(css(".toast"))
+  expect not news.overlaps(tab.bounding_box("Pause"))
+  expect not news.overlaps(tab.bounding_box(css(".health")))
+}
