@@ -1,7 +1,9 @@
-import test_tabs { TestColor, css, wait }
+import json
+import test_tabs { BoundingBox, TestColor, css, open_blank_tab, wait }
 import ../helpers { hold, set_out, take_up, tap, text_of, voyage_after, voyage_to }
 import ../rules/atlas { Stretch }
 import ../rules/ground { Ground }
+import ../rules/planet { Planet, home_seed }
 import ../rules/sphere
 import ../rules/voyage { Voyage }
 
@@ -128,4 +130,53 @@ test "on a phone, news of a landmark leaves the Pause button and the village's h
   news = tab.bounding_box(css(".toast"))
   expect not news.overlaps(tab.bounding_box("Pause"))
   expect not news.overlaps(tab.bounding_box(css(".health")))
+}
+
+const windows = [
+  (1280, 800), (900, 600), (768, 1024), (844, 390), (667, 375), (640, 360), (568, 320), (600, 900),
+  (390, 800), (360, 640), (320, 570),
+]
+
+test "in any window, the title fits, and nothing covers the village or what's needed to drive it" {
+  set_time_limit(2m)
+
+  // The Blind Observatory has the longest news, and a waiting sun has the longest advice.
+  observatory = Planet(home_seed).sites[6].place
+  west = sphere.longitude_of(observatory).to_int_clamped(0, 360)
+  tab = open_blank_tab()
+  tab.add_touch_screen()
+  tab.store(:local, "voyage", json.encode(voyage_to(54.0, west)))
+  tab.visit("/")
+  tab.set_frame_rate(4)
+  tab.tap("Continue the voyage")
+  tap(tab, "up")
+  tab.press("p")
+  tab.press("p")
+  for (width, height) in windows {
+    tab.resize(width, height)
+    village = BoundingBox {
+      x: F64(width) * 0.5 - 20.0,
+      y: F64(height) * 0.52 - 20.0,
+      width: 40.0,
+      height: 40.0,
+    }
+
+    parts = [".toast", ".advice p", ".fortunes", "nav", ".thermometer"].map(
+      part => tab.bounding_box(css(part))
+    )
+    for part in parts {
+      expect not part.overlaps(village) and parts.count(other => other.overlaps(part)) == 1
+      expect part.x >= 0.0 and part.x + part.width <= F64(width)
+      expect part.y >= 0.0 and part.y + part.height <= F64(height)
+    }
+
+    // News passes, so it may lie over these two. Advice may not.
+    for part in [".goal", ".strip"] { expect not tab.bounding_box(css(part)).overlaps(parts[1]) }
+  }
+
+  tab.reload()
+  for (width, height) in windows {
+    tab.resize(width, height)
+    expect not tab.overflows_horizontally(css(".title"))
+  }
 }
