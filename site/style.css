@@ -5,6 +5,7 @@
 :root {
   --serif: "Iowan Old Style", "Palatino Linotype", Palatino, Georgia, "Liberation Serif", serif;
   --font-heading: var(--serif);
+  --edge: clamp(0.7rem, 2vw, 1.6rem);
   --night: #100e26;
   --panel: #1d1838;
   --glass: rgb(20 15 44 / 0.78);
@@ -61,4 +62,22 @@ dialog {
   background: var(--panel);
   color: var(--cream);
   font: 1.05rem/1.35 var(--serif);
+}
+
+/* With no room between the gauges and the buttons, news lies over the next landmark's name. */
+@media (max-width: 60rem) {
+  .toasts {
+    --toasts-inset: calc(var(--edge) + 2.8rem) var(--edge) auto auto;
+    width: min(21rem, 50vw - 3.5rem);
+  }
+
+  .toast { font-size: 0.9rem; }
+}
+
+/* On an upright phone, it lies over the small map. */
+@media (max-width: 40rem) and (orientation: portrait) {
+  .toasts {
+    --toasts-inset: auto var(--edge) var(--edge) auto;
+    width: calc(100vw - 9.3rem);
+  }
 }

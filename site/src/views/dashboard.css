@@ -1,6 +1,5 @@
 /* A press on a reading goes through to the canvas, and steers. */
 .dashboard {
-  --edge: clamp(0.7rem, 2vw, 1.6rem);
   position: absolute;
   inset: 0;
   font-variant-numeric: tabular-nums;
@@ -27,7 +26,7 @@
   inset: var(--edge) auto auto var(--edge);
   display: grid;
   gap: 0.3rem;
-  width: min(15rem, 46vw);
+  width: min(15rem, 46vw, 100vw - 12.4rem);
 
   h1 { font: italic clamp(1.6rem, 5vmin, 2.5rem)/1.1 var(--serif); }
 }
@@ -118,7 +117,7 @@ nav {
 }
 
 .advice {
-  inset: auto 11rem var(--edge);
+  inset: auto 12.5rem var(--edge);
   display: grid;
   justify-content: center;
 
@@ -134,6 +133,14 @@ nav {
 @media (max-width: 40rem) {
   .dashboard { font-size: 0.78rem; }
   .thermometer { width: 7.2rem; font-size: 0.7rem; }
-  .advice { inset: 9rem var(--edge) auto; }
+  .advice { inset-inline: 8.6rem; }
   .advice p { font-size: 1rem; }
+}
+
+@media (max-width: 40rem) and (orientation: portrait) {
+  .advice { inset: 9rem var(--edge) auto; }
+}
+
+@media (max-height: 22rem) {
+  .thermometer { padding-block: 0.4rem; }
 }

@@ -57,6 +57,10 @@ h1 {
 .road { --swatch: linear-gradient(90deg, #6a935c 28%, #d8c498 28% 72%, #6a935c 72%); }
 .stone { --swatch: linear-gradient(90deg, #a8889c 50%, #5c4a74 50%); }
 
+@media (max-width: 40rem) and (orientation: landscape) {
+  .title button { padding-inline: 1rem; }
+}
+
 @media (orientation: portrait) {
   .title {
     inset: 43% 0 0;
