@@ -1,0 +1,37 @@
+#!/usr/bin/env node
+// Page tests can't read the color of text, so this checks that it stands out from what's behind it.
+import assert from "node:assert/strict";
+import { withPage } from "./support/page.mjs";
+
+// Runs in the page. Lists the text in these elements that's below WCAG's contrast of 4.5 to 1.
+function faintText(selector) {
+  const pen = new OffscreenCanvas(1, 1).getContext("2d", { willReadFrequently: true });
+  function luminance(layers) {
+    for (pen.fillStyle of ["black", ...layers]) pen.fillRect(0, 0, 1, 1);
+    const [red, green, blue] = [...pen.getImageData(0, 0, 1, 1).data]
+      .map(part => (part <= 10 ? part / 3294 : ((part / 255 + 0.055) / 1.055) ** 2.4));
+    return 0.2126 * red + 0.7152 * green + 0.0722 * blue + 0.05;
+  }
+
+  const backdrop = it => (it ? [...backdrop(it.parentElement), getComputedStyle(it).backgroundColor] : []);
+  const hasText = it => [...it.childNodes].some(node => node instanceof Text && node.data.trim());
+  const elements = [...document.querySelectorAll(`:is(${selector}) *`)].filter(hasText);
+  if (elements.length === 0) throw new Error(`${selector} has no text`);
+  return elements.flatMap(element => {
+    const behind = backdrop(element);
+    const ratio = luminance([...behind, getComputedStyle(element).color]) / luminance(behind);
+    const contrast = Math.max(ratio, 1 / ratio);
+    return contrast < 4.5 ? [`${element.textContent} (${contrast.toFixed(1)} to 1)`] : [];
+  });
+}
+
+await withPage(async page => {
+  await page.click("Set out");
+  await page.run(() => {
+    Storage.prototype.setItem = () => { throw new DOMException("", "QuotaExceededError") };
+  });
+  await page.press("ArrowUp", "ArrowUp");
+  await page.press("p", "KeyP");
+  await page.see("couldn't be saved");
+  assert.deepEqual(await page.run(faintText, "#notices"), []);
+});
