@@ -26,12 +26,37 @@ function faintText(selector) {
 }
 
 await withPage(async page => {
+  const faint = [];
+  async function read(screen, selector = "dialog:modal") {
+    await page.see(screen);
+    faint.push(...(await page.run(faintText, selector)).map(text => `${screen}: ${text}`));
+  }
+
+  await read("Keeping Up", ".title");
   await page.click("Set out");
+  await page.press("ArrowUp", "ArrowUp");
+  await page.press("p", "KeyP");
+  await page.click("Roll on");
+
+  // From here on no save works, and the notice of that goes into whichever dialog is open.
   await page.run(() => {
     Storage.prototype.setItem = () => { throw new DOMException("", "QuotaExceededError") };
   });
   await page.press("ArrowUp", "ArrowUp");
   await page.press("p", "KeyP");
-  await page.see("couldn't be saved");
-  assert.deepEqual(await page.run(faintText, "#notices"), []);
+  await read("couldn't be saved", "#notices");
+  await read("The sun is waiting");
+  await page.click("New planet");
+  await read("Leave this planet?");
+  await page.click("Stay");
+  await page.click("Roll on");
+  await read("The sun waits until you steer", ".dashboard, #notices");
+  await page.press("m", "KeyM");
+  await read("The village atlas");
+  await page.click("Close");
+
+  // The village stands until it freezes.
+  await page.press("ArrowDown", "ArrowDown");
+  await read("The sunset got away");
+  assert.deepEqual(faint, []);
 });
