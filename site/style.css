@@ -44,8 +44,10 @@ dialog {
   color: var(--cream);
 
   h2 { font: italic 1.9rem/1.15 var(--serif); }
-  p { color: var(--dim); }
   footer button:not(.primary, .danger) { background: var(--rule); }
+
+  /* Stet's notices move into an open dialog, and have colors of their own. */
+  p:where(:not(#notices *)) { color: var(--dim); }
 }
 
 /* News goes in the sky, where it hides none of the ground. */
