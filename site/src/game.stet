@@ -45,7 +45,9 @@ pub fn resume() {
 task wait_while_away {
   loop {
     await Window.wait_for(["blur", "visibilitychange", "pagehide"])
-    if @phase == :driving { show(:waiting) }
+
+    // A game that's waiting may have a key down already, which the next frame would act on.
+    if @phase is :waiting | :driving { show(:waiting) }
   }
 }
 
