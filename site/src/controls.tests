@@ -42,6 +42,16 @@ test "the keys do nothing at the title" {
   }
 }
 
+test "a dialog's key closes it again, but not as part of the browser's own shortcut" {
+  key = each("m", "p")
+  tab = set_out()
+  tab.press(key)
+  tab.press("ctrl+{key}")
+  expect tab.count(css("dialog")) == 1
+  tab.press(key)
+  expect tab.count(css("dialog")) == 0
+}
+
 test "a finger steers on a phone, where nothing runs off the screen" {
   tab = open_blank_tab()
   tab.add_touch_screen()
