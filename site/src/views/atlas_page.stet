@@ -1,6 +1,7 @@
 // The village's atlas: the map, a line for each year, and the landmarks.
 import extra/zoomable { Zoom, Zoomable }
 import widgets/dialog { Dialog }
+import widgets/shortcuts
 import ../draw/chart
 import ../game
 import ../rules/atlas { Line }
@@ -16,7 +17,7 @@ pub view AtlasPage() {
     class="atlas"
     aria-label="The atlas"
     on.close={game.resume()}
-    on.keydown={if event.key == "m" and not event.repeat { game.resume() }}
+    on.keydown={if shortcuts.keys_of(event) == "m" and not event.repeat { game.resume() }}
   >
     <header>
       <h2>

@@ -1,5 +1,6 @@
 // The title, and the dialogs that stop the game.
 import widgets/dialog { AlertDialog, Dialog }
+import widgets/shortcuts
 import ../game
 import ../rules/ground { baking_point, freezing_point }
 import ../rules/landmark { Landmark }
@@ -37,7 +38,7 @@ pub view Paused() {
   <Dialog
     aria-label="Paused"
     on.close={game.resume()}
-    on.keydown={if event.key == "p" and not event.repeat { game.resume() }}
+    on.keydown={if shortcuts.keys_of(event) == "p" and not event.repeat { game.resume() }}
   >
     <h2>"The sun is waiting"</h2>
     <p>
