@@ -216,3 +216,9 @@ test "a saved voyage reads back, unless it has been tampered with" {
 
   expect read_saved(json.encode(voyage)) is none
 }
+
+test "a saved voyage with an impossible speed isn't read" {
+  var voyage = Voyage(Planet(home_seed))
+  voyage.crawler.speed = 1e9
+  expect read_saved(json.encode(voyage)) is none
+}
