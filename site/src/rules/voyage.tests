@@ -222,3 +222,42 @@ test "a saved voyage with an impossible speed isn't read" {
   voyage.crawler.speed = 1e9
   expect read_saved(json.encode(voyage)) is none
 }
+
+// Each copy of `text` that has one of its fields' numbers replaced.
+fn damaged(text: Str, number: Str) -> List<Text> {
+  numeric = ascii_set("0123456789+-.e")
+  var copies = List<Text>()
+  for at in 1..text.size {
+    end = text.bytes.skip(at, numeric)
+    if text[at - 1] == ':' and end > at { copies.push("{text[..at]}{number}{text[end..]}") }
+  }
+
+  copies
+}
+
+test "whichever number in a save is damaged, it's refused or the crawler still moves as one can" {
+  planet = Planet(home_seed)
+  var played = Voyage(planet)
+  _ = played.follow_dusk(planet, 15, 3)
+  number = each("1000000000", "-1000000000", "0", "1", "-1", `"NaN"`, `"Infinity"`)
+  copies = damaged(json.encode(played), number)
+  expect copies.size > 30
+  for text in copies {
+    var voyage = read_saved(text) else continue
+    from = copy voyage.crawler.place
+    _ = voyage.advance(planet, copy voyage.crawler.heading, 25)
+    expect 0.0 <= voyage.crawler.speed <= 0.064 * 1.45
+    expect (voyage.crawler.place - from).length() <= 0.064 * 1.45 * 0.025
+  }
+}
+
+test "a voyage that's saved at full speed on a road reads back" {
+  planet = paved(_ => :meadow)
+  var voyage = Voyage(planet)
+  for _ in 0..2000 {
+    voyage.crawler.drive(planet, sphere.north_pole, copy voyage.crawler.heading, true, 0.025)
+    expect read_saved(json.encode(voyage)) is not none
+  }
+
+  expect voyage.crawler.speed.is_near(0.064 * 1.45, 1e-12)
+}
