@@ -7,6 +7,7 @@ import ./sphere { Vector }
 
 // In radians a second. At the equator, the sunset moves at 0.035.
 const meadow_speed = 0.064
+pub const top_speed = meadow_speed * F64(ground.road_pace) / 100.0
 const turning_speed = 2.4
 
 // The time that it takes to get most of the way to a new speed.

@@ -76,7 +76,7 @@ pub fn Ground.label(self) -> Str {
 // Whole degrees from the equator, whether north or south.
 pub type Latitude = Int where 0 <= it <= 90
 
-const road_pace = 145
+pub const road_pace = 145
 const wading_pace = 35
 
 table open_pace(material: Material) -> Int {

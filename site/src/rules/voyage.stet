@@ -1,7 +1,7 @@
 // One village's voyage. This is all that changes as the game is played, since the planet doesn't.
 import json { Json }
 import ./atlas { Atlas, Stretch }
-import ./crawler { Crawler }
+import ./crawler { Crawler, top_speed }
 import ./globe { TileId }
 import ./ground { Ground }
 import ./landmark { Landmark }
@@ -55,12 +55,12 @@ pub fn Voyage.successor(self, planet: Planet) -> Voyage {
   Voyage { ..fresh, roads: @roads, is_on_road: @roads.has(fresh.crawler.tile) }
 }
 
-// Saved text may have been damaged. Reading it checks the types' rules, which leaves the geometry.
+// Saved text may have been damaged. Reading it checks the types' rules, which leaves the floats.
 pub fn read_saved(text: Str) -> Voyage? {
   voyage = try json.try_decode<Voyage>(text)
-  is_sound =
-    [voyage.crawler.place, voyage.crawler.heading].all(vector => vector.length().is_near(1.0, 1e-6))
-  if is_sound { voyage } else { none }
+  (place, heading, speed) = (voyage.crawler.place, voyage.crawler.heading, voyage.crawler.speed)
+  are_units = [place, heading].all(vector => vector.length().is_near(1.0, 1e-6))
+  if are_units and 0.0 <= speed <= top_speed { voyage } else { none }
 }
 
 pub fn Voyage.sun(self) -> Vector { sun.position(@elapsed_ms) }
