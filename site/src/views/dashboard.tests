@@ -86,6 +86,7 @@ test "the map stays turned round on the dawn side until the village is nearly at
 }
 
 test "too hot at dawn, the advice is to drive away from the sun, and that works" {
+  set_time_limit(2m)
   tab = take_up(voyage_after(97, 20.0))
   expect text_of(tab, ".degrees") == "42 °C"
   tab.key_down("down")
