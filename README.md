@@ -8,9 +8,26 @@ village's atlas.
 It's written in Stet, whose pages are experimental. It has been tried only in Chromium.
 
     stet run --watch    # serves it at http://127.0.0.1:8080, and needs Node 22.15 or later
-    stet test           # runs the tests, some of which need Chromium
+    stet test --scripts # runs the tests, some of which need Chromium
     stet prove          # proves the claims
     stet release        # writes the site to site/dist
+
+## Open questions for the owner
+
+1. **Should driving over a pole and back ever add a year?** The spec says that doubling back never
+   does. But a crawler that passes just to one side of the pole, and comes back just to the other,
+   has gone round the axis, though its two tracks look like one. That adds a year in nine seconds,
+   or with the sides swapped, takes a whole turn off the Circuit gauge. Circling a pole made 51
+   years before the stores ran out. The alternative is to count no turning within some 10 km of a
+   pole. Then a year would no longer be exactly one trip round the axis.
+2. **Should "Set out again" ask first, or keep the charted landmarks?** It discards the lost
+   village's atlas at one press, even a complete one, and its dialog says only that the tracks
+   remain. "New planet" does ask.
+3. **Should the thermometer show the tile's temperature?** It shows the crawler's, which can be 3 °C
+   from it. So it can point to "Ice bears" or "Mud is firm" while the ground has given way.
+4. **Should old years' routes be thinned out?** Each year adds about 13 KB to the save, so a
+   browser's 5 MB is full after some 300 years, or 15 hours of play. From then on a notice says
+   that saving has failed. The picture also slows as the years and the roads build up.
 
 ## Playing
 
@@ -23,7 +40,8 @@ browser at each pause, and every five seconds.
   the ground gives way, the crawler wades slowly, and the village is harmed until it's out.
 - **Fruit trees** fill the stores as you pass. None grows near the poles, where the way is short
   but slow.
-- **Tracks** are roads, which are faster than any open ground. They outlast a village that's lost.
+- **Tracks** are roads, which are faster than any open ground. They outlast a village that's lost,
+  but its atlas doesn't.
 - **Beams of light** stand over the landmarks that you haven't charted.
 
 ## Where the brief was silent
@@ -41,6 +59,9 @@ browser at each pause, and every five seconds.
   about 84° of latitude.
 - A landmark is charted from 10 km away. A grove is picked from its own tile or the next, and ripens
   again in 90 seconds.
+- A crawler that meets crags or a shore at a steep slant can lodge in a notch, until it's steered
+  away. The lookout names the nearest ground within 9 km ahead that won't bear it.
+- If several fingers are down, the latest one steers.
 - A crawler that's wading can go on through the same material, or onto firm ground.
 - A road doesn't make water or soft mud bear the crawler.
 - A tile has the temperature of its center. The thermometer is on the crawler, so the two can differ
@@ -61,27 +82,32 @@ that panics.
 |-|-|-|
 | Whether ground bears the crawler depends on its material and its present temperature. | Each material bears at just the temperatures above. No steering takes the crawler from a tile that bears it to one that doesn't, or onto a crag. It rolls straight on if the ground there bears it, or if it's wading and that's more of the same. It's brought to a halt only if all nine ways that it tries are shut. | Its speed and its turning, and so that it does reach a far shore. |
 | Shortcuts mean flirting with an edge. | Lakes and mud each bear at some safe temperature, and never more than ten degrees inside the band. Their top speed is then higher than meadow's or scree's. | That both can be crossed unharmed, and that planets have them. |
-| A year takes a full trip round the axis, and doubling back never adds one. | Each step moves the calendar to the crawler's longitude. A year is added just when the net angle traveled west reaches another full turn, and is never taken away. Retracing any route adds none, even over a pole. | That the longitudes add up to the turns that were really made, which is compared with another count near each pole. |
+| A year takes a full trip round the axis, and doubling back never adds one. | Each step moves the calendar to the crawler's longitude. A year is added just when the net angle traveled west reaches another full turn, and is never taken away. Retracing a route exactly adds none. Coming back on the other side of a pole can add one, as in the first open question. | That the longitudes add up to the turns that were really made, which is compared with another count near each pole. |
 | Each circuit adds a line to the atlas. | The atlas has as many finished lines as there have been years, and no frame changes one. Each step adds its distance to the year's line, and counts as road, ice or baked mud just when the crawler is on that. | A line's route, title, wording and drawing. |
 | The map has no seam, even at the poles. | In the lattice that the tiles are made from, every border can be crossed both ways. Each cell has six neighbors, apart from six cells that have four. | That the tiles meet corner to corner and cover the sphere once, that the crawler never skips one, and that it and the camera pass smoothly over a pole. |
 | Tracks remain as roads. | Each tile that the crawler comes onto becomes a road, whatever it's made of. No other does, and no frame removes one. The crawler is driven as on a road just when its tile was one before it came. On firm ground, a road's top speed is higher than any open ground's. A new village gets all of the lost one's roads. | That the crawler reaches those speeds, and that roads are drawn and saved. |
 | Routes near the poles are rougher. | Off the roads, the same firm ground is never faster nearer a pole, and is slower at the pole than at 45°, and at 45° than at the equator. | That the crawler's speed follows that, and that there's more scree and crag there. |
 | The twilight is safe. | In each step, a fed village on firm ground in the band loses no health, and any other that has some left does, even on a road. It's lost just when its health runs out, to something that was harming it, and then time stops. | How quickly. |
 | Fruit trees fill the stores. | Each step picks just the ripe groves on the crawler's tile and the next ones. That adds at least 15% to the stores, or fills them, and without it they fall by 1% a second. | That each grove adds exactly 15%, and where groves grow. |
-| Landmarks are charted by reaching them. | A step charts just those within 10 km, and none is ever forgotten. The atlas is complete just when all nine are charted. A frame reports just the landmarks and the years that it added. | The notices and the beams. On random planets, that crags wall in no landmark, and that none in a lake or in mud can be charted from outside it. |
-| The lookout never advises stopping where that makes an overheated village hotter. | Above 40 °C, it gives one warning under a rising sun and another under a setting sun. No warning under a rising sun says "Stop". It warns of cold, wading and hunger just when each is the most pressing harm. | Telling whether the sun is rising, which is compared on every tile with what standing still does. |
+| Landmarks are charted by reaching them. | A step charts just those within 10 km, and that village never forgets one. The atlas is complete just when all nine are charted. A frame reports just the landmarks and the years that it added. | The notices and the beams. On random planets, that crags wall in no landmark, and that none in a lake or in mud can be charted from outside it. |
+| The lookout never advises stopping where that makes an overheated village hotter. | Above 40 °C, it gives one warning under a rising sun and another under a setting sun. No warning under a rising sun says "Stop". It warns of cold, wading and hunger just when each is the most pressing harm. | Telling whether the sun is rising, which is compared on every tile with what standing still does. That it names whatever has brought the crawler to a halt. |
 | What the game says of the sun is true on the side where the village is. | The warnings of heat, as above, and that the dawn side's notice never comes under a setting sun. | Where that notice begins, and where the small map turns round. The heading of a loss, and whether the title and the finished atlas say "sunrise" or "sunset". The hints for lakes and mud name an edge of the band, which holds on both sides. |
 
 Two things are proved of the page itself, by Stet's experimental model of pages. A frame doesn't change
 the voyage at the title or in a dialog, and "New planet" takes effect only after a confirmation.
+No claim covers saving and loading, or says that "Set out again" is offered only for a lost village.
 
-A saved voyage is checked as it's read: its numbers have to be in range, its lines have to match its
-years, and the crawler's place and heading have to be unit vectors. One that was edited by hand can
-still put the crawler on a crag, or away from its calendar's longitude.
+A saved voyage is checked as it's read: its meters, its tiles and its speed have to be in range, its
+lines have to match its years, and the crawler's place and heading have to be unit vectors. One that
+fails is put aside without a word, and a new voyage begins. One that was edited by hand can still
+have any distances, or put the crawler on a crag or away from its calendar's longitude.
 
 A pilot that searches for moves completes the atlas on the first planet and two others. A new planet
 is random, and isn't checked in that way. Page tests cover the controls, saving and the dialogs, and
-read back the gauges, the atlas and pixels of all three canvases. No test listens to the sound.
+read back the gauges, the atlas and pixels of all three canvases. In eleven windows, they check that
+one piece of news and the advice leave the village, the gauges and the buttons in sight. The scripts
+in test/ check what a page test can't: the contrast of text, Caps Lock, and leaving the window just
+as a key goes down. No test listens to the sound.
 
 On the atlas's map, the names are at least 12 pixels high, and the zoom buttons lie below the land.
 Tests measure that on three planets, in windows from 320 to 1,280 pixels wide, and check that no
