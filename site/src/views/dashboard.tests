@@ -1,5 +1,5 @@
 import json
-import test_tabs { BoundingBox, TestColor, css, open_blank_tab, wait }
+import test_tabs { BoundingBox, BrowserTab, TestColor, css, open_blank_tab, wait }
 import ../helpers { hold, set_out, take_up, tap, text_of, voyage_after, voyage_to }
 import ../rules/atlas { Stretch }
 import ../rules/ground { Ground }
@@ -39,6 +39,37 @@ test "a village that stands still is warned of the cold, and harmed by it" {
   expect tab.attribute(css(".stores .bar span"), "style") == "width: 92%;"
   expect text_of(tab, ".advice p") == "Too cold! Drive toward the sun."
   expect tab.count(css(".vignette.cold")) == 1
+}
+
+// The label of the part of the scale that the middle of the needle is on.
+fn zone_at_needle(tab: BrowserTab) -> Text {
+  needle = tab.bounding_box(css(".needle"))
+  middle = needle.y + needle.height / 2.0
+  zones = css(".scale div")
+  at = tab.bounding_boxes(zones).find_where(zone => zone.y <= middle < zone.y + zone.height)
+  tab.texts(zones)[at else panic("the needle is off the scale")]
+}
+
+fn degrees_shown(tab: BrowserTab) -> Int {
+  text_of(tab, ".degrees").replace(" °C", "").to_int() else panic("the thermometer has no number")
+}
+
+test "in open water, the thermometer doesn't say that ice bears" {
+  tab = take_up(Voyage { ..voyage_to(38.0, 63), elapsed_ms: 36_000 })
+  expect text_of(tab, ".ground") == "Open water"
+  expect degrees_shown(tab) > 0 and zone_at_needle(tab) == "Mild"
+}
+
+test "in soft mud, the thermometer doesn't say that mud is firm" {
+  tab = take_up(Voyage { ..voyage_to(2.0, 125), elapsed_ms: 59_000 })
+  expect text_of(tab, ".ground") == "Soft mud"
+  expect degrees_shown(tab) < 30 and zone_at_needle(tab) == "Mild"
+}
+
+test "on baked mud, the thermometer still shows heat that's harming the village" {
+  tab = take_up(Voyage { ..voyage_to(2.0, 130), elapsed_ms: 59_000 })
+  expect text_of(tab, ".ground") == "Baked mud" and tab.count(css(".vignette.heat")) == 1
+  expect degrees_shown(tab) > 40 and zone_at_needle(tab) == "Scorching"
 }
 
 test "the Circuit gauge goes below zero for a village that has gone east" {
