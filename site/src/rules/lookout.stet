@@ -109,6 +109,28 @@ pub fn latitude_label(place: Vector) -> Text {
   if degrees == 0 { "0°" } else if degrees > 0 { "{degrees}° N" } else { "{-degrees}° S" }
 }
 
+// What the thermometer reads.
+pub fn thermometer(planet: Planet, voyage: Voyage) -> Int {
+  spec air = voyage.degrees()
+  spec under = voyage.ground(planet)
+  claim match under.material {
+    :lake => (result <= 0) == under.bears()
+    :mud => (result >= 30) == under.bears()
+    :meadow | :scree | :crag => result == air
+  }
+
+  // It leaves the band just when the air does, which is what harms the village. A tile is too small
+  // for its center to be ten degrees from the air on it, but that's only tested.
+  claim if (air - under.degrees).abs() <= 10 {
+    (result > 40) == (air > 40) and (result < -10) == (air < -10)
+  }
+
+  // It's a temperature that's really found between the crawler and the center of its tile.
+  claim min(air, under.degrees) <= result <= max(air, under.degrees)
+
+  voyage.degrees()
+}
+
 pub fn ground_label(planet: Planet, voyage: Voyage) -> Text {
   ground = voyage.ground(planet)
   if voyage.is_on_road and ground.bears() { "{ground.label()} road" } else { "{ground.label()}" }

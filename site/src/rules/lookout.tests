@@ -109,6 +109,27 @@ test "a landmark that's just been passed is still the next, and a far pole isn't
   expect next_site(planet, voyage_at(planet, 61.0, bell))?.landmark == :north_spindle
 }
 
+// A tile's corners are where the air differs most from its center.
+test "at each corner of each tile, the thermometer is true of the ground and of the air" {
+  material = each(Material.lake, Material.mud, Material.scree)
+  planet = paved(_ => material)
+  for centered in voyages_everywhere(planet, each(700, 97_000)) {
+    var voyage = copy centered
+    for corner in planet.globe.tiles[centered.crawler.tile].corners {
+      voyage.crawler.place = corner
+      (reading, under) = (thermometer(planet, voyage), voyage.ground(planet))
+      expect (voyage.degrees() - under.degrees).abs() <= 4
+      expect (reading > 40) == (voyage.peril(planet) == :heat)
+      expect (reading < -10) == (voyage.peril(planet) == :cold)
+      expect match material {
+        :lake => (reading <= 0) == under.bears()
+        :mud => (reading >= 30) == under.bears()
+        else => reading == voyage.degrees()
+      }
+    }
+  }
+}
+
 test "the ground is called a road only if the crawler gains by it" {
   planet = belted(:lake)
   expect ground_label(planet, Voyage(planet)) == "Meadow"

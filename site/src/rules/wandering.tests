@@ -55,7 +55,7 @@ test "however it's steered, the crawler moves smoothly from each tile to the nex
       expect now.place.length().is_near(1.0, 1e-12) and now.heading.length().is_near(1.0, 1e-12)
       expect now.place.dot(now.heading).abs() < 1e-12
 
-      // The thermometer is never more than a few degrees from the tile.
+      // The air round the crawler is never more than a few degrees from the tile.
       expect (voyage.degrees() - voyage.ground(planet).degrees).abs() <= 4
       if not voyage.ground(planet).bears() { steps_mired += 1 }
       if now.speed == 0.0 { stops += 1 }

@@ -82,7 +82,7 @@ view Goal() {
 
 // Like the picture, the scale has the heat at the top.
 view Thermometer() {
-  live degrees = game.voyage.degrees()
+  live degrees = lookout.thermometer(game.planet, game.voyage)
 
   <section class="thermometer" aria-label="Temperature">
     <div class="scale">

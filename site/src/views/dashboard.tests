@@ -72,6 +72,30 @@ test "on baked mud, the thermometer still shows heat that's harming the village"
   expect degrees_shown(tab) > 40 and zone_at_needle(tab) == "Scorching"
 }
 
+test "the number and the needle cross their mark in the frame that the ground under them changes" {
+  set_time_limit(2m)
+
+  // The village stands still while the ground cools. One of each pair is on the cold side of its
+  // tile, and the other on the warm side.
+  (latitude, west, elapsed_ms) =
+    each((38.0, 63, 35_500), (38.0, 65, 34_500), (2.0, 125, 58_000), (2.0, 127, 59_500))
+  tab = take_up(Voyage { ..voyage_to(latitude, west), elapsed_ms })
+  tab.key_down("down")
+  tab.key_down("up")
+  var seen = Set<Text>()
+  for _ in 0..10 {
+    (under, degrees) = (text_of(tab, ".ground"), degrees_shown(tab))
+    expect (degrees <= 0) == (under == "Ice") and (degrees >= 30) == (under == "Baked mud")
+
+    // The scale's 80 degrees begin at -25 °C.
+    expect tab.attribute(css(".needle"), "style") == "bottom: {F64(degrees + 25) * 1.25}%;"
+    seen.add(under)
+    wait(250ms)
+  }
+
+  expect seen.size == 2
+}
+
 test "the Circuit gauge goes below zero for a village that has gone east" {
   var voyage = voyage_after(1, 20.0)
   place = sphere.place_at(20.0, 323.0)
