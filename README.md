@@ -23,9 +23,7 @@ It's written in Stet, whose pages are experimental. It has been tried only in Ch
 2. **Should "Set out again" ask first, or keep the charted landmarks?** It discards the lost
    village's atlas at one press, even a complete one, and its dialog says only that the tracks
    remain. "New planet" does ask.
-3. **Should the thermometer show the tile's temperature?** It shows the crawler's, which can be 3 °C
-   from it. So it can point to "Ice bears" or "Mud is firm" while the ground has given way.
-4. **Should old years' routes be thinned out?** Each year adds about 13 KB to the save, so a
+3. **Should old years' routes be thinned out?** Each year adds about 13 KB to the save, so a
    browser's 5 MB is full after some 300 years, or 15 hours of play. From then on a notice says
    that saving has failed. The picture also slows as the years and the roads build up.
 
@@ -64,8 +62,11 @@ browser at each pause, and every five seconds.
 - If several fingers are down, the latest one steers.
 - A crawler that's wading can go on through the same material, or onto firm ground.
 - A road doesn't make water or soft mud bear the crawler.
-- A tile has the temperature of its center. The thermometer is on the crawler, so the two can differ
-  by a few degrees.
+- A tile bears by the temperature of its center, and the village is harmed by the air round the
+  crawler. The two can differ by a few degrees. The thermometer shows the air's, except where that
+  would mislead: on a lake it's at 0 °C or colder just when the lake bears the crawler, and on mud
+  it's at 30 °C or hotter just when the mud does. It stays as near to the air's as that allows, so
+  it's outside -10 to 40 °C just when heat or cold is harming the village.
 
 ## The rules, and how they're checked
 
@@ -81,6 +82,7 @@ that panics.
 | Rule | Proved | Only tested |
 |-|-|-|
 | Whether ground bears the crawler depends on its material and its present temperature. | Each material bears at just the temperatures above. No steering takes the crawler from a tile that bears it to one that doesn't, or onto a crag. It rolls straight on if the ground there bears it, or if it's wading and that's more of the same. It's brought to a halt only if all nine ways that it tries are shut. | Its speed and its turning, and so that it does reach a far shore. |
+| The thermometer is true of the ground and of the air. | On a lake or on mud, its reading is on the bearing side of the mark just when that ground bears the crawler. Elsewhere it's the air's. It's outside the band just when the air is, provided that the air is within ten degrees of the tile. | That they're within four degrees, at every corner of every tile, and that the number and the needle show the reading. |
 | Shortcuts mean flirting with an edge. | Lakes and mud each bear at some safe temperature, and never more than ten degrees inside the band. Their top speed is then higher than meadow's or scree's. | That both can be crossed unharmed, and that planets have them. |
 | A year takes a full trip round the axis, and doubling back never adds one. | Each step moves the calendar to the crawler's longitude. A year is added just when the net angle traveled west reaches another full turn, and is never taken away. Retracing a route exactly adds none. Coming back on the other side of a pole can add one, as in the first open question. | That the longitudes add up to the turns that were really made, which is compared with another count near each pole. |
 | Each circuit adds a line to the atlas. | The atlas has as many finished lines as there have been years, and no frame changes one. Each step adds its distance to the year's line, and counts as road, ice or baked mud just when the crawler is on that. | A line's route, title, wording and drawing. |

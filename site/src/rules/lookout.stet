@@ -1,4 +1,5 @@
 // What the village's lookout can tell the driver.
+import ./ground { baking_point, freezing_point }
 import ./planet { Planet, Site }
 import ./sphere { Vector }
 import ./village
@@ -109,7 +110,8 @@ pub fn latitude_label(place: Vector) -> Text {
   if degrees == 0 { "0°" } else if degrees > 0 { "{degrees}° N" } else { "{-degrees}° S" }
 }
 
-// What the thermometer reads.
+// The air's temperature. But a tile bears by the temperature of its center, so on a lake or on mud
+// the reading keeps to that side of the mark.
 pub fn thermometer(planet: Planet, voyage: Voyage) -> Int {
   spec air = voyage.degrees()
   spec under = voyage.ground(planet)
@@ -128,7 +130,14 @@ pub fn thermometer(planet: Planet, voyage: Voyage) -> Int {
   // It's a temperature that's really found between the crawler and the center of its tile.
   claim min(air, under.degrees) <= result <= max(air, under.degrees)
 
-  voyage.degrees()
+  (degrees, ground) = (voyage.degrees(), voyage.ground(planet))
+  match ground.material {
+    :lake if ground.bears() => min(degrees, freezing_point)
+    :lake => max(degrees, freezing_point + 1)
+    :mud if ground.bears() => max(degrees, baking_point)
+    :mud => min(degrees, baking_point - 1)
+    :meadow | :scree | :crag => degrees
+  }
 }
 
 pub fn ground_label(planet: Planet, voyage: Voyage) -> Text {
