@@ -25,6 +25,9 @@ pub fn Calendar.years(self) -> Int { @farthest / full_turn }
 
 pub fn Calendar.longitude(self) -> Longitude { @progress.floor_mod(full_turn) }
 
+// How far east the village is of the farthest west that it has been.
+pub fn Calendar.lost_ground(self) -> Int { @farthest - @progress }
+
 // How much of this year's trip is behind the village. It shrinks as the village doubles back, and
 // is negative if there's ground to make up, as after going the wrong way round a pole.
 pub fn Calendar.percent(self) -> Int {
@@ -51,6 +54,18 @@ pub fn Calendar.moved_to(self, longitude: Longitude) -> Calendar {
   if step < -half_turn { step += full_turn }
   progress = @progress + step
   Calendar { progress, farthest: max(@farthest, progress) }
+}
+
+// Going west makes up just as much lost ground. It never lowers the Circuit, unless it finishes the
+// year, and it can't do that while there's ground to make up.
+pub proof fn going_west_raises_the_circuit(start: Calendar, angle: Int) {
+  require 0 < angle < half_turn and angle <= start.lost_ground()
+  spec after = start.moved_to((start.longitude() + angle) % full_turn)
+  claim after.lost_ground() == start.lost_ground() - angle and after.years() == start.years()
+  claim after.percent() >= start.percent()
+
+  // The gauge shows whole percents, and 0 stands for two of them.
+  claim if angle >= 7200 { after.percent() > start.percent() }
 }
 
 spec fn followed(start: Calendar, route: [Longitude]) -> Calendar {

@@ -1,4 +1,5 @@
 // What the village's lookout can tell the driver.
+import ./calendar { full_turn }
 import ./ground { baking_point, freezing_point }
 import ./planet { Planet, Site }
 import ./sphere { Vector }
@@ -13,6 +14,9 @@ const low_stores_percent = 25
 
 // A landmark that's this many degrees behind is still worth turning back for.
 const turning_back = 10.0
+
+// Beyond this, it's a short way round the pole.
+const polar_latitude = 75.0
 
 pub table Warning | text: Str {
   heat            | "Too hot! Stop, or drive away from the sun."
@@ -82,6 +86,26 @@ fn obstacle(planet: Planet, voyage: Voyage) -> Warning? {
   }
 
   none
+}
+
+// Which way round a Spindle is west, as it looks from above.
+pub table Circling | text: Str {
+  clockwise        | "Circle the Spindle clockwise to make up lost ground."
+  counterclockwise | "Circle the Spindle counterclockwise to make up lost ground."
+}
+
+// Passing a pole on one side and coming back on the other can cost a whole turn. This says how to
+// win it back.
+pub fn circling(voyage: Voyage) -> Circling? {
+  spec north = sphere.latitude_of(voyage.crawler.place)
+  spec is_behind = voyage.atlas.calendar.progress < voyage.atlas.calendar.farthest - 90_000
+  claim (result == :clockwise) == (is_behind and north > 75.0)
+  claim (result == :counterclockwise) == (is_behind and north < -75.0)
+
+  if voyage.atlas.calendar.lost_ground() <= full_turn / 4 { return none }
+  latitude = sphere.latitude_of(voyage.crawler.place)
+  if latitude > polar_latitude { return :clockwise }
+  if latitude < -polar_latitude { :counterclockwise } else { none }
 }
 
 // The first uncharted landmark to the west. A pole is on every meridian, so the poles come last,

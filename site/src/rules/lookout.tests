@@ -1,8 +1,12 @@
 import math { tau }
+import vectors { vec2 }
+import ../draw/camera { Camera, driving_shot }
+import ./atlas { Stretch }
 import ./crawler { Crawler }
 import ./fixtures { belted, paved, voyages_everywhere, warming }
 import ./ground { Material }
 import ./planet { home_seed }
+import ./village { Village }
 
 // A voyage that faces west from here, when it's sunset at 18 degrees west.
 fn voyage_at(planet: Planet, latitude: F64, longitude: F64) -> Voyage {
@@ -87,6 +91,69 @@ test "the lookout warns before the stores run out" {
   expect warning(planet, voyage) == :low_stores
   voyage.village.stores = 0
   expect warning(planet, voyage) == :hunger
+}
+
+// A voyage that went `west` degrees, and then came `back` some of them to reach this latitude.
+fn doubled_back(planet: Planet, latitude: F64, west: Int, back: F64) -> Voyage {
+  var voyage = Voyage(planet)
+  for share in [1.0, 2.0, 3.0, 4.0] { voyage.jump_to(planet, 0.0, F64(west) * share / 4.0) }
+  for share in [1.0, 2.0, 3.0, 4.0] {
+    voyage.jump_to(planet, latitude, F64(west) - back * share / 4.0)
+  }
+
+  voyage
+}
+
+fn Voyage.jump_to(edit self, planet: Planet, latitude: F64, longitude: F64) {
+  (from, to) = (@crawler.place, sphere.place_at(latitude, longitude))
+  @atlas.record(Stretch { from, to, ground: @ground(planet), is_road: false })
+  @crawler = Crawler(planet, to, @sun())
+}
+
+test "the note needs more than 75° of latitude, and more than a quarter turn of lost ground" {
+  planet = Planet(home_seed)
+
+  // The Circuit gauge may be below zero or above it, and in any year.
+  west = each(0, 300, 400)
+  expect circling(doubled_back(planet, 75.1, west, 90.1)) == :clockwise
+  expect circling(doubled_back(planet, -75.1, west, 90.1)) == :counterclockwise
+  for side in [1.0, -1.0] {
+    expect circling(doubled_back(planet, 74.9 * side, west, 360.0)) is none
+    expect circling(doubled_back(planet, 89.0 * side, west, 89.9)) is none
+  }
+}
+
+// The way round is judged on the screen, as a player would judge it.
+test "circling a Spindle as the note says raises the Circuit, until the note goes" {
+  set_time_limit(2m)
+  planet = paved(_ => :meadow)
+  latitude = each(80.0, 88.5) * each(1.0, -1.0)
+  var voyage = doubled_back(planet, latitude, 300, 400.0)
+  voyage.elapsed_ms = each(0, 50_000, 110_000)
+  spindle = planet.sites[if latitude > 0.0 { 7 } else { 8 }].place
+  expect spindle.z.abs().is_near(1.0, 1e-12)
+
+  (size, first) = (vec2(1280.0, 800.0), voyage.atlas.calendar.percent())
+  for step in 0..4000 {
+    way = circling(voyage) else break
+    place = copy voyage.crawler.place
+    camera = Camera(driving_shot(size), size, place, voyage.sun())
+
+    // The screen's y goes down, so a hand that points right goes clockwise by going down.
+    hand = camera.project(place) - camera.project(spindle)
+    push = vec2(-hand.y, hand.x) * (if way == :clockwise { 1.0 } else { -1.0 })
+    along = (camera.right * push.x + camera.right.cross(place) * push.y).normalize_or_zero()
+    if step == 0 { voyage.crawler.heading = along }
+
+    was = copy voyage.atlas.calendar
+    voyage.village = Village {}
+    _ = voyage.advance(planet, along, 25)
+    expect voyage.atlas.calendar.progress > was.progress
+    expect voyage.atlas.calendar.percent() >= was.percent()
+  }
+
+  // It had lost 400°, and the note goes with 90° left to make up.
+  expect circling(voyage) is none and voyage.atlas.calendar.percent() - first >= 85
 }
 
 test "the next landmark is the first uncharted one to the west, or a pole that's near" {
