@@ -14,16 +14,10 @@ It's written in Stet, whose pages are experimental. It has been tried only in Ch
 
 ## Open questions for the owner
 
-1. **Should driving over a pole and back ever add a year?** The spec says that doubling back never
-   does. But a crawler that passes just to one side of the pole, and comes back just to the other,
-   has gone round the axis, though its two tracks look like one. That adds a year in nine seconds,
-   or with the sides swapped, takes a whole turn off the Circuit gauge. Circling a pole made 51
-   years before the stores ran out. The alternative is to count no turning within some 10 km of a
-   pole. Then a year would no longer be exactly one trip round the axis.
-2. **Should "Set out again" ask first, or keep the charted landmarks?** It discards the lost
+1. **Should "Set out again" ask first, or keep the charted landmarks?** It discards the lost
    village's atlas at one press, even a complete one, and its dialog says only that the tracks
    remain. "New planet" does ask.
-3. **Should old years' routes be thinned out?** Each year adds about 13 KB to the save, so a
+2. **Should old years' routes be thinned out?** Each year adds about 13 KB to the save, so a
    browser's 5 MB is full after some 300 years, or 15 hours of play. From then on a notice says
    that saving has failed. The picture also slows as the years and the roads build up.
 
@@ -48,6 +42,12 @@ browser at each pause, and every five seconds.
   can go below zero.
 - A tight circle round a pole is a trip round the axis, so it's a year. That's why the goal is
   landmarks and not years. It's always twilight there, and only hunger drives a village away.
+- That holds however tight the turn. Passing on one side of a Spindle and coming back on the other
+  is a trip round the axis, which adds a whole turn to the Circuit or takes one off.
+- A note by the Circuit gauge says to circle the Spindle, clockwise in the north and
+  counterclockwise in the south, to make up lost ground. It's there just while the village is beyond
+  75° of latitude, and more than a quarter turn east of the farthest west that it has been. The
+  lookout's advice goes on beside it.
 - Beyond a pole is the dawn side, which is as safe as dusk.
 - The sun is rising on the whole half of the planet from midnight to noon, right up to the poles.
   There the lookout tells a village that's too hot to drive away from the sun, and never to stop.
@@ -84,7 +84,8 @@ that panics.
 | Whether ground bears the crawler depends on its material and its present temperature. | Each material bears at just the temperatures above. No steering takes the crawler from a tile that bears it to one that doesn't, or onto a crag. It rolls straight on if the ground there bears it, or if it's wading and that's more of the same. It's brought to a halt only if all nine ways that it tries are shut. | Its speed and its turning, and so that it does reach a far shore. |
 | The thermometer is true of the ground and of the air. | On a lake or on mud, its reading is on the bearing side of the mark just when that ground bears the crawler. Elsewhere it's the air's. It's outside the band just when the air is, provided that the air is within ten degrees of the tile. | That they're within four degrees, at every corner of every tile, and that the number and the needle show the reading. |
 | Shortcuts mean flirting with an edge. | Lakes and mud each bear at some safe temperature, and never more than ten degrees inside the band. Their top speed is then higher than meadow's or scree's. | That both can be crossed unharmed, and that planets have them. |
-| A year takes a full trip round the axis, and doubling back never adds one. | Each step moves the calendar to the crawler's longitude. A year is added just when the net angle traveled west reaches another full turn, and is never taken away. Retracing a route exactly adds none. Coming back on the other side of a pole can add one, as in the first open question. | That the longitudes add up to the turns that were really made, which is compared with another count near each pole. |
+| A year takes a full trip round the axis, and doubling back never adds one. | Each step moves the calendar to the crawler's longitude. A year is added just when the net angle traveled west reaches another full turn, and is never taken away. Retracing a route exactly adds none. Coming back on the other side of a pole can add one, since that goes round the axis. | That the longitudes add up to the turns that were really made, which is compared with another count near each pole. |
+| Circling the way that the note says raises the Circuit. | Each note is chosen just when the village is that near its pole and that far behind. While there's ground to make up, a move west makes up just that much and never lowers the Circuit, and one of 7.2° or more raises it. | That the way which it names is west on the screen, at both poles, and that the note is shown. |
 | Each circuit adds a line to the atlas. | The atlas has as many finished lines as there have been years, and no frame changes one. Each step adds its distance to the year's line, and counts as road, ice or baked mud just when the crawler is on that. | A line's route, title, wording and drawing. |
 | The map has no seam, even at the poles. | In the lattice that the tiles are made from, every border can be crossed both ways. Each cell has six neighbors, apart from six cells that have four. | That the tiles meet corner to corner and cover the sphere once, that the crawler never skips one, and that it and the camera pass smoothly over a pole. |
 | Tracks remain as roads. | Each tile that the crawler comes onto becomes a road, whatever it's made of. No other does, and no frame removes one. The crawler is driven as on a road just when its tile was one before it came. On firm ground, a road's top speed is higher than any open ground's. A new village gets all of the lost one's roads. | That the crawler reaches those speeds, and that roads are drawn and saved. |
@@ -107,7 +108,8 @@ have any distances, or put the crawler on a crag or away from its calendar's lon
 A pilot that searches for moves completes the atlas on the first planet and two others. A new planet
 is random, and isn't checked in that way. Page tests cover the controls, saving and the dialogs, and
 read back the gauges, the atlas and pixels of all three canvases. In eleven windows, they check that
-one piece of news and the advice leave the village, the gauges and the buttons in sight. The scripts
+one piece of news and the advice leave the village, the gauges and the buttons in sight, and in
+fifteen, that the note by the Circuit gauge covers nothing and isn't covered. The scripts
 in test/ check what a page test can't: the contrast of text, Caps Lock, and leaving the window just
 as a key goes down. No test listens to the sound.
 

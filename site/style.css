@@ -67,7 +67,7 @@ dialog {
 }
 
 /* With no room between the gauges and the buttons, news lies over the next landmark's name. */
-@media (max-width: 60rem) {
+@media (max-width: 60rem), (max-height: 30rem) {
   .toasts {
     --toasts-inset: calc(var(--edge) + 2.8rem) var(--edge) auto auto;
     width: min(21rem, 50vw - 3.5rem);

@@ -25,6 +25,7 @@
 .fortunes {
   inset: var(--edge) auto auto var(--edge);
   display: grid;
+  grid-template-columns: 100%;
   gap: 0.3rem;
   width: min(15rem, 46vw, 100vw - 12.4rem);
 
@@ -52,6 +53,15 @@
 .circuit { --fill: var(--dim); }
 .health { --fill: #f2748a; }
 .stores { --fill: #ffb63c; }
+
+.circling {
+  width: min(15rem, 46vw);
+  padding: 0.2rem 0.5rem;
+  border-radius: 0.5rem;
+  background: var(--glass);
+  color: var(--amber);
+  line-height: 1.2;
+}
 
 nav {
   inset: var(--edge) var(--edge) auto auto;
@@ -139,6 +149,17 @@ nav {
 
 @media (max-width: 40rem) and (orientation: portrait) {
   .advice { inset: 9rem var(--edge) auto; }
+  .fortunes:has(.circling) ~ .advice { top: 10.8rem; }
+}
+
+/* With no room between the gauges and the thermometer, the note goes at the Circuit gauge's end. */
+@media (max-height: 30rem) and (orientation: landscape) {
+  .circling {
+    position: absolute;
+    inset: 0 auto auto calc(100% + 0.5rem);
+    width: 8.6rem;
+    font-size: 0.78rem;
+  }
 }
 
 @media (max-height: 22rem) {

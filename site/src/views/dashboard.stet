@@ -50,9 +50,12 @@ view Buttons() {
 }
 
 view Fortunes() {
+  live circling = lookout.circling(game.voyage)
+
   <section class="fortunes">
     <h1>"Year {game.voyage.atlas.calendar.years() + 1}"</h1>
     <Gauge class="circuit" label="Circuit" share={game.voyage.atlas.calendar.percent()}/>
+    if @circling is some(way) { <p class="circling" role="status">{way.text}</p> }
     <Gauge class="health" label="Health" share={percent(game.voyage.village.health)}/>
     <Gauge class="stores" label="Stores" share={percent(game.voyage.village.stores)}/>
   </section>

@@ -1,4 +1,5 @@
 import json
+import sim { always }
 import test_tabs { BoundingBox, BrowserTab, TestColor, css, open_blank_tab, wait }
 import ../helpers { hold, set_out, take_up, tap, text_of, voyage_after, voyage_to }
 import ../rules/atlas { Stretch }
@@ -111,6 +112,63 @@ test "the Circuit gauge goes below zero for a village that has gone east" {
   expect tab.attribute(css(".circuit .bar span"), "style") == "width: 0%;"
 }
 
+const clockwise = "Circle the Spindle clockwise to make up lost ground."
+const counterclockwise = "Circle the Spindle counterclockwise to make up lost ground."
+
+test "going past the North Spindle and back costs a turn, and the note says how to make it up" {
+  set_time_limit(2m)
+  tab = take_up(voyage_to(84.0, 90))
+  expect text_of(tab, ".circuit b") == "25%" and text_of(tab, ".circling") == ""
+  hold(tab, "right", 5s)
+  hold(tab, "left", 5s)
+  expect text_of(tab, ".circuit b") == "-69%" and text_of(tab, ".circling") == clockwise
+  expect text_of(tab, ".advice p") == "A crag is in the way. Go round."
+
+  hold(tab, "up", 1500ms)
+  hold(tab, "right", 5s)
+  hold(tab, "down", 2500ms)
+  hold(tab, "left", 6s)
+  expect text_of(tab, ".circuit b") == "32%" and text_of(tab, ".circling") == ""
+}
+
+test "at the South Spindle the note says counterclockwise, even after a reload or on a phone" {
+  set_time_limit(2m)
+  tab = take_up(voyage_to(-84.0, 90))
+  hold(tab, "left", 5s)
+  hold(tab, "right", 6s)
+  expect text_of(tab, ".circuit b") == "-70%" and text_of(tab, ".circling") == counterclockwise
+  tab.reload()
+  tab.click("Continue the voyage")
+  for (width, height) in [(1280, 800), (390, 800), (800, 360)] {
+    tab.resize(width, height)
+    expect tab.is_visible(counterclockwise)
+  }
+}
+
+test "a village that turns back short of the pole never gets the note" {
+  set_time_limit(2m)
+  tab = take_up(voyage_to(84.0, 90))
+  always(
+    () => tab.count(css(".circling")) == 0,
+    () => {
+      hold(tab, "right", 3s)
+      hold(tab, "left", 3s)
+    },
+  )
+
+  expect text_of(tab, ".circuit b") == "28%"
+}
+
+test "a tight turn westward round a pole is still a year, and gets no note" {
+  set_time_limit(2m)
+  tab = take_up(voyage_to(84.0, 10))
+  hold(tab, "up", 500ms)
+  hold(tab, "right", 5s)
+  hold(tab, "down", 1500ms)
+  hold(tab, "left", 6s)
+  expect text_of(tab, "h1") == "Year 2" and text_of(tab, ".circling") == ""
+}
+
 test "the map of the way ahead has west at the top and north to the right" {
   tab = set_out()
 
@@ -193,6 +251,15 @@ const windows = [
   (390, 800), (360, 640), (320, 570),
 ]
 
+fn village_in(width: Int, height: Int) -> BoundingBox {
+  BoundingBox {
+    x: F64(width) * 0.5 - 20.0,
+    y: F64(height) * 0.52 - 20.0,
+    width: 40.0,
+    height: 40.0,
+  }
+}
+
 test "in any window, the title fits, and nothing covers the village or what's needed to drive it" {
   set_time_limit(2m)
 
@@ -210,13 +277,7 @@ test "in any window, the title fits, and nothing covers the village or what's ne
   tab.press("p")
   for (width, height) in windows {
     tab.resize(width, height)
-    village = BoundingBox {
-      x: F64(width) * 0.5 - 20.0,
-      y: F64(height) * 0.52 - 20.0,
-      width: 40.0,
-      height: 40.0,
-    }
-
+    village = village_in(width, height)
     parts = [".toast", ".advice p", ".fortunes", "nav", ".thermometer"].map(
       part => tab.bounding_box(css(part))
     )
@@ -234,5 +295,46 @@ test "in any window, the title fits, and nothing covers the village or what's ne
   for (width, height) in windows {
     tab.resize(width, height)
     expect not tab.overflows_horizontally(css(".title"))
+  }
+}
+
+test "in any window, the note is by the Circuit gauge, and neither covers anything nor is covered" {
+  set_time_limit(2m)
+
+  // The South Spindle has the longer note. Its news is still up, and the advice is at its longest.
+  tab = open_blank_tab()
+  tab.add_touch_screen()
+  tab.store(:local, "voyage", json.encode(voyage_to(-84.0, 90)))
+  tab.visit("/")
+  tab.set_frame_rate(4)
+  tab.tap("Continue the voyage")
+  wait(2s)
+  hold(tab, "left", 5s)
+  hold(tab, "right", 2s)
+  tab.press("p")
+  tab.press("p")
+  for (width, height) in windows[..] + [(800, 360), (932, 430), (740, 481), (1024, 460)] {
+    tab.resize(width, height)
+    parts = [
+      ".circling", ".advice p", "h1", ".circuit", ".health", ".stores", "nav", ".thermometer",
+    ].map(part => tab.bounding_box(css(part)))
+    passing = [".toast", ".goal", ".strip"].map(part => tab.bounding_box(css(part)))
+    for part in parts {
+      expect parts.count(other => other.overlaps(part)) == 1
+      expect not part.overlaps(village_in(width, height))
+      expect not passing.any(other => other.overlaps(part))
+    }
+
+    note = parts[0]
+    around = BoundingBox {
+      x: note.x - 12.0,
+      y: note.y - 12.0,
+      width: note.width + 24.0,
+      height: note.height + 24.0,
+    }
+
+    expect around.overlaps(tab.bounding_box(css(".circuit")))
+    expect note.x >= 0.0 and note.x + note.width <= F64(width) and note.y >= 0.0
+    expect not tab.overflows_horizontally(css(".circling"))
   }
 }
