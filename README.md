@@ -14,10 +14,7 @@ It's written in Stet, whose pages are experimental. It has been tried only in Ch
 
 ## Open questions for the owner
 
-1. **Should "Set out again" ask first, or keep the charted landmarks?** It discards the lost
-   village's atlas at one press, even a complete one, and its dialog says only that the tracks
-   remain. "New planet" does ask.
-2. **Should old years' routes be thinned out?** Each year adds about 13 KB to the save, so a
+1. **Should old years' routes be thinned out?** Each year adds about 13 KB to the save, so a
    browser's 5 MB is full after some 300 years, or 15 hours of play. From then on a notice says
    that saving has failed. The picture also slows as the years and the roads build up.
 
@@ -33,7 +30,7 @@ browser at each pause, and every five seconds.
 - **Fruit trees** fill the stores as you pass. None grows near the poles, where the way is short
   but slow.
 - **Tracks** are roads, which are faster than any open ground. They outlast a village that's lost,
-  but its atlas doesn't.
+  but its atlas doesn't. If that atlas is complete, "Set out again" asks first.
 - **Beams of light** stand over the landmarks that you haven't charted.
 
 ## Where the brief was silent
@@ -59,6 +56,9 @@ browser at each pause, and every five seconds.
   again in 90 seconds.
 - A crawler that meets crags or a shore at a steep slant can lodge in a notch, until it's steered
   away. The lookout names the nearest ground within 9 km ahead that won't bear it.
+- The dialog of a loss says that the atlas will be lost. "Keep it" or Escape declines the question
+  about a complete one, and a double click or a held Enter doesn't answer it. It goes unanswered if
+  another tab changes the voyage.
 - If several fingers are down, the latest one steers.
 - A crawler that's wading can go on through the same material, or onto firm ground.
 - A road doesn't make water or soft mud bear the crawler.
@@ -96,8 +96,12 @@ that panics.
 | The lookout never advises stopping where that makes an overheated village hotter. | Above 40 °C, it gives one warning under a rising sun and another under a setting sun. No warning under a rising sun says "Stop". It warns of cold, wading and hunger just when each is the most pressing harm. | Telling whether the sun is rising, which is compared on every tile with what standing still does. That it names whatever has brought the crawler to a halt. |
 | What the game says of the sun is true on the side where the village is. | The warnings of heat, as above, and that the dawn side's notice never comes under a setting sun. | Where that notice begins, and where the small map turns round. The heading of a loss, and whether the title and the finished atlas say "sunrise" or "sunset". The hints for lakes and mud name an edge of the band, which holds on both sides. |
 
-Two things are proved of the page itself, by Stet's experimental model of pages. A frame doesn't change
-the voyage at the title or in a dialog, and "New planet" takes effect only after a confirmation.
+These are proved of the page itself, by Stet's experimental model of pages:
+
+- A frame doesn't change the voyage at the title or in a dialog.
+- "New planet" takes effect only after a yes, and so does "Set out again" if the atlas is complete.
+  Which question was asked, and that an unfinished atlas gets none, are only tested.
+
 No claim covers saving and loading, or says that "Set out again" is offered only for a lost village.
 
 A saved voyage is checked as it's read: its meters, its tiles and its speed have to be in range, its

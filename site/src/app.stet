@@ -4,6 +4,7 @@ import widgets/toasts
 import widgets/tooltips
 import ./controls
 import ./game { Phase }
+import ./rules/voyage { Voyage }
 import ./stage { Stage }
 import ./views/atlas_page { AtlasPage }
 import ./views/dashboard { Dashboard }
@@ -11,6 +12,13 @@ import ./views/menus
 
 // Leaving a planet loses its roads and its atlas, so no handler may do that without asking.
 claim before game.settle_new_planet() { dialog.confirm returned true }
+
+// Nor may any give up a finished atlas for a new village. There's no third way to begin a voyage.
+claim before Voyage.successor(lost, _) {
+  not lost.atlas.is_complete() or dialog.confirm returned true
+}
+
+claim never uses game.begin except [game.set_out_again, game.settle_new_planet]
 
 const commands = [
   Command { id: Phase.paused, label: "Pause", keys: "escape" },

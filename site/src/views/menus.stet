@@ -74,17 +74,38 @@ table epitaph(peril: Peril, sun: Course) -> Str {
 
 pub view Lost(peril: Peril) {
   live years = game.voyage.atlas.lines.size.with_noun("full year", "full years")
+  var is_asking = false
+
+  fn abandon_village() {
+    if game.voyage.atlas.is_complete() { @is_asking = true } else { game.set_out_again() }
+  }
+
+  // A task stops with its view, so the question goes if another tab replaces the voyage.
+  task ask_about_atlas {
+    run while @is_asking
+
+    is_sure = await dialog.confirm(
+      "Give up the finished atlas?",
+      accept: "Set out",
+      decline: "Keep it",
+      is_destructive: true,
+    )
+    @is_asking = false
+    if is_sure { game.set_out_again() }
+  }
 
   <AlertDialog aria-label="The village is lost" on.close={}>
     <h2>{epitaph(peril, game.voyage.sun_course())}</h2>
     <p>
       "The village lasted {@years}, and charted {game.voyage.atlas.charted_count()} of {Landmark.all.size} landmarks."
     </p>
-    <p>"Its tracks remain, as roads for whoever sets out next."</p>
+    <p>
+      "Its tracks remain, as roads for whoever sets out next. Its atlas will be lost when they do."
+    </p>
     <footer>
       <button on.click={await abandon_planet()}>"New planet"</button>
       <button on.click={game.show(:atlas)}>"Read its atlas"</button>
-      <button class="primary" autofocus on.click={game.set_out_again()}>"Set out again"</button>
+      <button class="primary" autofocus on.click={abandon_village()}>"Set out again"</button>
     </footer>
   </AlertDialog>
 }

@@ -1,5 +1,5 @@
-import test_tabs { wait }
-import ../helpers { hold, set_out, take_up, tap, text_of, voyage_after, voyage_to }
+import test_tabs { css, open_tab, wait }
+import ../helpers { hold, saved_voyage, set_out, take_up, tap, text_of, voyage_after, voyage_to }
 import ../rules/fixtures { warming }
 import ../rules/landmark { Landmark }
 import ../rules/village { Village }
@@ -102,4 +102,94 @@ test "the title, the pause screen and the finished atlas speak of the village's 
     expect screen.contains("freeze solid at 0 °C, so cross one at the cold edge.")
     expect screen.contains("bakes firm at 30 °C, so cross it at the warm edge.")
   }
+}
+
+const question = "Give up the finished atlas?"
+
+// A village that starved with this many landmarks charted, and left a road.
+fn lost_with(charted: Size) -> Voyage {
+  var lost = voyage_to(20.0, 40)
+  for landmark in Landmark.all[..charted] { _ = lost.atlas.chart(landmark) }
+
+  lost.roads.lay(lost.crawler.tile, 7, lost.crawler.place)
+  Voyage { ..lost, village: Village { health: 0, stores: 0 }, lost_to: :hunger }
+}
+
+test "a finished atlas that's kept is still there, even after a reload" {
+  set_time_limit(2m)
+  tab = take_up(lost_with(9))
+  tab.click("Set out again")
+  expect tab.is_visible(question)
+  if each(true, false) { tab.click("Keep it") } else { tab.press("escape") }
+  expect not tab.is_visible(question) and tab.is_focused("Set out again")
+  expect saved_voyage(tab) == lost_with(9)
+  tab.reload()
+  tab.click("Continue the voyage")
+  tab.click("Read its atlas")
+  expect tab.count(css(".landmarks .charted")) == 9
+}
+
+test "a finished atlas that's given up leaves a new village with just the old roads" {
+  tab = take_up(lost_with(9))
+  tab.click("Set out again")
+  tab.click("Set out")
+  expect tab.count(css("dialog")) == 0 and text_of(tab, ".tally") == "0 of 9 landmarks charted"
+  expect saved_voyage(tab).atlas.charted_count() == 0
+  expect saved_voyage(tab).roads == lost_with(9).roads
+}
+
+test "an unfinished atlas is said to go with its village, and goes without a question" {
+  tab = take_up(lost_with(8))
+  expect tab.is_visible(
+    "Its tracks remain, as roads for whoever sets out next. Its atlas will be lost when they do."
+  )
+  tab.click("Set out again")
+  expect tab.count(css("dialog")) == 0 and text_of(tab, ".tally") == "0 of 9 landmarks charted"
+}
+
+test "a held Enter asks about a finished atlas, and doesn't answer" {
+  tab = take_up(lost_with(9))
+  tab.key_down("enter")
+  for _ in 0..5 {
+    expect tab.is_visible(question)
+    wait(500ms)
+    tab.key_repeat("enter")
+  }
+
+  tab.key_up("enter")
+  expect tab.is_visible(question) and saved_voyage(tab) == lost_with(9)
+
+  // A new press does answer, and in the way that loses nothing.
+  tab.press("enter")
+  expect not tab.is_visible(question) and saved_voyage(tab) == lost_with(9)
+}
+
+test "a double click asks about a finished atlas, and doesn't answer" {
+  set_time_limit(2m)
+  tab = take_up(lost_with(9))
+  for (width, height) in [(1280, 800), (390, 800), (320, 570), (800, 360), (568, 320)] {
+    tab.resize(width, height)
+    button = tab.bounding_box("Set out again")
+    tab.double_click("Set out again")
+    expect tab.is_visible(question) and saved_voyage(tab) == lost_with(9)
+
+    // Nor would a slow one, since neither answer comes up under the pointer.
+    for answer in ["Set out", "Keep it"] { expect not tab.bounding_box(answer).overlaps(button) }
+
+    tab.press("escape")
+  }
+}
+
+test "a question about the atlas goes if another tab moves on, so it can't be about that tab's" {
+  set_time_limit(2m)
+  tab = take_up(lost_with(9))
+  tab.click("Set out again")
+  expect tab.is_visible(question)
+  other = open_tab("/")
+  other.set_frame_rate(4)
+  other.click("Continue the voyage")
+  other.click("Set out again")
+  other.click("Set out")
+  wait(100ms)
+  expect not tab.is_visible(question) and tab.is_visible(css(".title"))
 }
