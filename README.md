@@ -101,8 +101,10 @@ These are proved of the page itself, by Stet's experimental model of pages:
 - A frame doesn't change the voyage at the title or in a dialog.
 - "New planet" takes effect only after a yes, and so does "Set out again" if the atlas is complete.
   Which question was asked, and that an unfinished atlas gets none, are only tested.
+- Loading takes up the whole of the voyage that was read, so it can't ripen a picked grove. Writing
+  the save and reading its text are only tested.
 
-No claim covers saving and loading, or says that "Set out again" is offered only for a lost village.
+No claim says that "Set out again" is offered only for a lost village.
 
 A saved voyage is checked as it's read: its meters, its tiles and its speed have to be in range, its
 lines have to match its years, and the crawler's place and heading have to be unit vectors. One that

@@ -25,6 +25,9 @@ task load_at_start { load() }
 
 // This also follows another tab, which would otherwise lose its progress when this one next saved.
 fn load() {
+  // The whole voyage is taken up, just as it was saved.
+  claim if old @saved.found is some(found) { identical(@voyage, found) }
+
   @voyage = @saved.found else return
   if @planet.seed != @voyage.seed { @planet = Planet(@voyage.seed) }
   controls.let_go()

@@ -1,5 +1,7 @@
-import test_tabs { open_blank_tab, open_tab, wait }
-import ./helpers { hold, saved_voyage, set_out, take_up, text_of, voyage_to }
+import json
+import test_tabs { BrowserTab, open_blank_tab, open_tab, wait }
+import ./helpers { hold, saved_voyage, set_out, take_up, tap, text_of, voyage_to }
+import ./rules/crawler { Crawler }
 import ./rules/lookout
 import ./rules/village { Village }
 
@@ -14,6 +16,58 @@ test "a voyage goes on from where it was after a reload" {
   tab.click("Continue the voyage")
   hold(tab, "up", 4s)
   expect 5000 <= saved_voyage(tab).elapsed_ms < 5250
+}
+
+test "a grove that was picked is still bare after a reload" {
+  tab = take_up(Voyage { ..voyage_to(25.0, 25), village: Village { stores: 50_000 } })
+  tap(tab, "up")
+  expect text_of(tab, ".stores b") == "65%"
+  tab.press("p")
+  expect saved_voyage(tab).picked.size == 1
+  tab.reload()
+  tab.click("Continue the voyage")
+  tap(tab, "up")
+  expect text_of(tab, ".stores b") == "65%"
+}
+
+test "every part of a saved voyage goes on after a reload, or after another tab's save" {
+  set_time_limit(2m)
+
+  // No part is as a new voyage has it, apart from `lost_to`, which menus.tests reloads.
+  world = Planet(2)
+  trip = voyage_to(20.0, 365)
+  var was = Voyage {
+    seed: 2,
+    elapsed_ms: trip.elapsed_ms,
+    crawler: Crawler { ..trip.crawler, speed: 0.01 },
+    village: Village { health: 60_000, stores: 40_000 },
+    atlas: trip.atlas,
+    roads: trip.roads,
+    is_on_road: true,
+    picked: Map.of([7, 8], tile => (tile, 170_000)),
+  }
+
+  _ = was.atlas.chart(:bell)
+  was.roads.lay(7, was.crawler.tile, was.crawler.place)
+
+  tab = if each(true, false) { take_up(was) } else { follow(was) }
+
+  // Only a voyage that's under way is saved, so opposite keys let one frame pass.
+  tab.key_down("down")
+  tab.key_down("up")
+  wait(250ms)
+  tab.press("p")
+  _ = was.advance(world, Vector.zero(), 250)
+  expect saved_voyage(tab) == was
+}
+
+// Opens the page on a new voyage, which another tab then replaces with this one.
+fn follow(other: Voyage) -> BrowserTab {
+  tab = set_out()
+  tab.store(:local, "voyage", json.encode(other))
+  tab.click("Continue the voyage")
+  wait(2s)
+  tab
 }
 
 test "leaving the tab saves the voyage" {
