@@ -12,12 +12,6 @@ It's written in Stet, whose pages are experimental. It has been tried only in Ch
     stet prove          # proves the claims
     stet release        # writes the site to site/dist
 
-## Open questions for the owner
-
-1. **Should old years' routes be thinned out?** Each year adds about 13 KB to the save, so a
-   browser's 5 MB is full after some 300 years, or 15 hours of play. From then on a notice says
-   that saving has failed. The picture also slows as the years and the roads build up.
-
 ## Playing
 
 Steer with the arrow keys or W, A, S and D, or hold a pointer or a finger where you want to go. The
@@ -32,6 +26,12 @@ browser at each pause, and every five seconds.
 - **Tracks** are roads, which are faster than any open ground. They outlast a village that's lost,
   but its atlas doesn't. If that atlas is complete, "Set out again" asks first.
 - **Beams of light** stand over the landmarks that you haven't charted.
+
+**A village can be saved for about 300 years,** which is some 15 hours of play. Old years' routes are
+kept whole, and each adds about 13 KB to the save, until the browser's 5 MB is full. After that the
+game goes on, but a notice says that it couldn't be saved, and a reload goes back to the last save
+that fitted. A new village or a new planet starts an empty atlas, so saving works again. The picture
+also slows as the years and the roads build up.
 
 ## Where the brief was silent
 
@@ -115,9 +115,9 @@ A pilot that searches for moves completes the atlas on the first planet and two 
 is random, and isn't checked in that way. Page tests cover the controls, saving and the dialogs, and
 read back the gauges, the atlas and pixels of all three canvases. In eleven windows, they check that
 one piece of news and the advice leave the village, the gauges and the buttons in sight, and in
-fifteen, that the note by the Circuit gauge covers nothing and isn't covered. The scripts
-in test/ check what a page test can't: the contrast of text, Caps Lock, and leaving the window just
-as a key goes down. No test listens to the sound.
+fifteen, that the note by the Circuit gauge covers none of those and isn't covered. The scripts in
+test/ check what a page test can't: the contrast of text, Caps Lock, and leaving the window just as
+a key goes down. No test listens to the sound.
 
 On the atlas's map, the names are at least 12 pixels high, and the zoom buttons lie below the land.
 Tests measure that on three planets, in windows from 320 to 1,280 pixels wide, and check that no

@@ -106,6 +106,19 @@ test "a second tab follows the first one's voyage" {
   expect idle.is_visible("Continue the voyage")
 }
 
+test "once storage is full, a notice says so, play goes on, and a reload finds the last good save" {
+  tab = set_out()
+  hold(tab, "up", 1s)
+  tab.press("p")
+  tab.set_storage_full(true)
+  tab.click("Roll on")
+  hold(tab, "up", 5s)
+  expect tab.screen().contains("couldn't be saved") and text_of(tab, ".stores b") == "94%"
+  tab.reload()
+  tab.click("Continue the voyage")
+  expect text_of(tab, ".stores b") == "99%"
+}
+
 test "a save that can't be read gives a new voyage" {
   tab = open_blank_tab()
   tab.store(:local, "voyage", `{"seed": 1, "crawler": 7}`)
