@@ -85,7 +85,7 @@ that panics.
 | The thermometer is true of the ground and of the air. | On a lake or on mud, its reading is on the bearing side of the mark just when that ground bears the crawler. Elsewhere it's the air's. It's outside the band just when the air is, provided that the air is within ten degrees of the tile. | That they're within four degrees, at every corner of every tile, and that the number and the needle show the reading. |
 | Shortcuts mean flirting with an edge. | Lakes and mud each bear at some safe temperature, and never more than ten degrees inside the band. Their top speed is then higher than meadow's or scree's. | That both can be crossed unharmed, and that planets have them. |
 | A year takes a full trip round the axis, and doubling back never adds one. | Each step moves the calendar to the crawler's longitude. A year is added just when the net angle traveled west reaches another full turn, and is never taken away. Retracing a route exactly adds none. Coming back on the other side of a pole can add one, since that goes round the axis. | That the longitudes add up to the turns that were really made, which is compared with another count near each pole. |
-| Circling the way that the note says raises the Circuit. | Each note is chosen just when the village is that near its pole and that far behind. While there's ground to make up, a move west makes up just that much and never lowers the Circuit, and one of 7.2° or more raises it. | That the way which it names is west on the screen, at both poles, and that the note is shown. |
+| Circling the way that the note says raises the Circuit. | Each note is chosen just when the village is that near its pole and that far behind. A move west that stays within the lost ground, and is less than half a turn, makes up just that much. It never lowers the Circuit's whole percent, and raises it if it's 7.2° or more. | That the way which it names is west on the screen, at both poles, and that the note is shown. |
 | Each circuit adds a line to the atlas. | The atlas has as many finished lines as there have been years, and no frame changes one. Each step adds its distance to the year's line, and counts as road, ice or baked mud just when the crawler is on that. | A line's route, title, wording and drawing. |
 | The map has no seam, even at the poles. | In the lattice that the tiles are made from, every border can be crossed both ways. Each cell has six neighbors, apart from six cells that have four. | That the tiles meet corner to corner and cover the sphere once, that the crawler never skips one, and that it and the camera pass smoothly over a pole. |
 | Tracks remain as roads. | Each tile that the crawler comes onto becomes a road, whatever it's made of. No other does, and no frame removes one. The crawler is driven as on a road just when its tile was one before it came. On firm ground, a road's top speed is higher than any open ground's. A new village gets all of the lost one's roads. | That the crawler reaches those speeds, and that roads are drawn and saved. |

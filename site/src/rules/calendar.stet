@@ -56,15 +56,15 @@ pub fn Calendar.moved_to(self, longitude: Longitude) -> Calendar {
   Calendar { progress, farthest: max(@farthest, progress) }
 }
 
-// Going west makes up just as much lost ground. It never lowers the Circuit, unless it finishes the
-// year, and it can't do that while there's ground to make up.
+// A move west over lost ground makes up just that much of it. It can't finish the year, so it never
+// lowers the Circuit.
 pub proof fn going_west_raises_the_circuit(start: Calendar, angle: Int) {
   require 0 < angle < half_turn and angle <= start.lost_ground()
   spec after = start.moved_to((start.longitude() + angle) % full_turn)
   claim after.lost_ground() == start.lost_ground() - angle and after.years() == start.years()
   claim after.percent() >= start.percent()
 
-  // The gauge shows whole percents, and 0 stands for two of them.
+  // A percent is 3.6°, but the gauge rounds toward zero, so it shows 0 for twice that.
   claim if angle >= 7200 { after.percent() > start.percent() }
 }
 
