@@ -3,7 +3,7 @@
 A game in a web page, drawn on a 2D canvas. You drive a village on a crawler round a small planet,
 and keep it in the twilight between the scorching day and the frozen night. The sun goes round in
 three minutes. Chart the planet's nine landmarks, two of which are at the poles, to complete the
-village's atlas.
+village's atlas, and haul five loads between them to build up the village.
 
 It's written in Stet, whose pages are experimental. It has been tried only in Chromium.
 
@@ -32,6 +32,37 @@ kept whole, and each adds about 13 KB to the save, until the browser's 5 MB is f
 game goes on, but a notice says that it couldn't be saved, and a reload goes back to the last save
 that fitted. A new village or a new planet starts an empty atlas, so saving works again. The picture
 also slows as the years and the roads build up.
+
+## Hauls
+
+| Load | From | To | Builds | Effect |
+|-|-|-|-|-|
+| hull plates | First Landfall | Old Kiln | Sunshade | Halves heat's harm |
+| bronze | Drowned Bell | Singing Stones | Stove | Halves cold's harm |
+| jars | Old Kiln | Stranded Lighthouse | Granary | Each grove gives 25% |
+| bones | Giant's Ribs | First Landfall | Pontoons | Halves wading's harm |
+| lenses | Blind Observatory | North Spindle | Sunroom | Health recovers 4% a second |
+
+- **Choose one in the atlas.** A haul is open once this village has charted both its landmarks, until
+  it's built. The choice can be changed until the load is aboard. "Give it up" cancels the haul, and
+  returns any load to its landmark. A lost village can do none of this.
+- **Fetch the load, and deliver it.** While time passes, it comes aboard within 10 km of its first
+  landmark, and is built within 10 km of its second. The goal names the next stop, a pink beam stands
+  over it, and both maps mark it.
+- **A load is heavy.** The crawler's top speed is 70% of what it would be, even when wading, except
+  on a road that bears it. Both maps always show every road, including earlier villages'.
+- **A building** works from the moment after it's built, and goes on that year's line in the atlas.
+  Each halved harm is rounded up to a whole percent a second, and then the harms add up. The fifth
+  building finishes the village, and play can go on. The atlas needs only the nine landmarks.
+- **The choice, the load and the buildings are saved.** A save from before there were hauls has
+  nothing built. A new village starts with no haul and no building.
+
+These always hold:
+
+- Each load is in exactly one place: at its landmark, aboard, or built. At most one is aboard, and a
+  village has a building only if it carried that load from the one landmark to the other.
+- No load or building changes which ground bears the crawler, or makes a harm harmless.
+- A village that never chooses a haul drives and fares exactly as it did before there were any.
 
 ## Where the brief was silent
 
