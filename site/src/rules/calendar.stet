@@ -60,6 +60,7 @@ pub fn Calendar.moved_to(self, longitude: Longitude) -> Calendar {
 // lowers the Circuit.
 pub proof fn going_west_raises_the_circuit(start: Calendar, angle: Int) {
   require 0 < angle < half_turn and angle <= start.lost_ground()
+
   spec after = start.moved_to((start.longitude() + angle) % full_turn)
   claim after.lost_ground() == start.lost_ground() - angle and after.years() == start.years()
   claim after.percent() >= start.percent()
