@@ -7,8 +7,9 @@ import ./crawler { Crawler }
 import ./fixtures { paved }
 import ./globe { Tile }
 import ./ground { Material }
+import ./landmark { Landmark }
 import ./lookout { Warning }
-import ./planet { Planet }
+import ./planet { Planet, Site, home_seed }
 import ./sphere { Vector }
 import ./village { Village }
 import ./voyage { Voyage, read_saved }
@@ -137,4 +138,42 @@ test "wherever the crawler is brought to a halt, the lookout names what stopped 
 
   // The drives did meet water, mud and crags.
   expect said.size == 3
+}
+
+// Drives at random for two minutes, and sums up how the village fared. It's restored whenever it's
+// nearly lost. Every landmark is charted, so that there's nothing that it couldn't choose to do.
+fn fortunes_from(planet: Planet, site: Site) -> (Int, Int, Int, Int) {
+  dusk_ms = (sphere.longitude_of(site.place) * 500.0).to_int_clamped()
+  var voyage = Voyage { ..Voyage(planet), elapsed_ms: dusk_ms }, rng = random.new(site.tile)
+  voyage.crawler = Crawler(planet, site.place, voyage.sun())
+  for landmark in Landmark.all { _ = voyage.atlas.chart(landmark) }
+
+  var health = 0, stores = 0
+  for _ in 0..240 {
+    if voyage.village.health < 30_000 { voyage.village.health = 90_000 }
+    place = copy voyage.crawler.place
+    sunward = sphere.tangent(place, voyage.sun())
+    _ = voyage.advance(planet, sphere.turned(place, sunward, rng.float() * 3.6 - 1.8), 500)
+    health += voyage.village.health
+    stores += voyage.village.stores
+  }
+
+  (health, stores, voyage.atlas.calendar.progress, voyage.roads.ruts.size)
+}
+
+// The figures were taken from the game as it was before it had hauls.
+test "a village that never chooses a haul drives and fares as it always has" {
+  set_time_limit(2m)
+  planet = Planet(home_seed)
+  expect planet.sites.map(site => fortunes_from(planet, site)) == [
+    (14_632_100, 16_558_400, 112_575, 109),
+    (16_961_125, 14_516_225, 158_105, 60),
+    (14_801_325, 10_545_000, 93_887, 59),
+    (15_990_800, 18_304_975, 315_359, 114),
+    (15_884_475, 9_950_000, -71_155, 78),
+    (14_127_550, 9_950_000, -94_073, 13),
+    (18_774_450, 14_186_250, 14_590, 38),
+    (17_442_825, 9_950_000, 249_129, 43),
+    (16_559_700, 13_290_000, 232_760, 80),
+  ]
 }
