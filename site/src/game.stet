@@ -77,6 +77,8 @@ table tune_for(event: Event) -> List<Int> {
   :harvested(_) => [16, 21]
   :charted(_)   => [7, 12, 16, 19, 24]
   :new_year     => [12, 7, 9, 4, 7, 12]
+  :loaded(_)    => [0, 7, 12]
+  :built(_)     => [12, 16, 19, 16, 24]
 }
 
 fn announce(event: Event) {
@@ -88,6 +90,11 @@ fn announce(event: Event) {
     :new_year => if @voyage.atlas.lines.last() is some(line) {
       toasts.show("{line.title()} goes into the atlas: {line.summary()}", duration: 7s)
     }
+    :loaded(haul) => toasts.show("The village has taken the {haul.load} aboard.", duration: 7s)
+    :built(haul) => toasts.show(
+      "The village has built the {haul.builds.title}. {haul.builds.effect}.",
+      duration: 7s,
+    )
   }
 }
 

@@ -1,5 +1,6 @@
 import ./crawler { Crawler }
 import ./ground { Material }
+import ./hauls { Haul }
 import ./planet { Planet, Terrain, home_seed }
 import ./sphere { Vector }
 import ./sun
@@ -30,4 +31,27 @@ pub fn voyages_everywhere(planet: Planet, elapsed_ms: Size) -> List<Voyage> {
 // temperature follows that height.
 pub fn warming(voyage: Voyage) -> F64 {
   voyage.crawler.place.dot(sun.position(voyage.elapsed_ms + 1) - voyage.sun())
+}
+
+// The same voyage, once it has charted both ends of a haul and chosen it.
+pub fn choosing(take voyage: Voyage, haul: Haul) -> Voyage {
+  for landmark in [haul.from, haul.to] { _ = voyage.atlas.chart(landmark) }
+
+  voyage.choose(haul)
+  voyage
+}
+
+pub fn carrying(voyage: Voyage, haul: Haul) -> Voyage {
+  var laden = choosing(voyage, haul)
+  laden.hauls.arrive(laden.atlas.lines.size)
+  laden
+}
+
+pub fn having_built(take voyage: Voyage, hauls: [Haul]) -> Voyage {
+  for haul in hauls {
+    voyage = carrying(voyage, haul)
+    voyage.hauls.arrive(voyage.atlas.lines.size)
+  }
+
+  voyage
 }

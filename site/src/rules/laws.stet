@@ -7,6 +7,7 @@ import ./atlas { Stretch }
 import ./crawler { Crawler }
 import ./globe { TileId }
 import ./ground { Ground }
+import ./hauls { Errand, Haul }
 import ./landmark { Landmark }
 import ./planet { Planet, Site }
 import ./sphere { Vector }
@@ -90,6 +91,36 @@ pub spec fn is_surveyed(planet: Planet, was: Voyage, now: Voyage) -> Bool {
   }
 }
 
+spec fn is_at(planet: Planet, now: Voyage, landmark: Landmark) -> Bool {
+  any site in planet.sites {
+    site.landmark == landmark and is_in_range(site, now.crawler.place)
+  }
+}
+
+spec fn is_fetching(now: Voyage, haul: Haul) -> Bool {
+  now.hauls.errand == Errand { haul, is_aboard: false }
+}
+
+spec fn is_carrying(now: Voyage, haul: Haul) -> Bool {
+  now.hauls.errand == Errand { haul, is_aboard: true }
+}
+
+// The chosen load comes aboard in range of its first landmark. In range of its second it's built,
+// in the year that's under way, and then no haul is chosen. Nothing else moves a load.
+pub spec fn is_hauled(planet: Planet, was: Voyage, now: Voyage) -> Bool {
+  every haul: Haul {
+    is_loaded = is_fetching(was, haul) and is_at(planet, now, haul.from)
+    is_built = is_carrying(was, haul) and is_at(planet, now, haul.to)
+    is_fetching(now, haul) == (is_fetching(was, haul) and not is_loaded)
+      and is_carrying(now, haul) == (is_loaded or (is_carrying(was, haul) and not is_built))
+      and (if is_built {
+        now.hauls.built.get(haul) == now.atlas.lines.size
+      } else {
+        now.hauls.built.get(haul) == was.hauls.built.get(haul)
+      })
+  }
+}
+
 // The village mends if it's fed, in the twilight and on ground that bears it, and is harmed if it
 // isn't. Roads don't come into it. It eats as time passes, and only fruit adds to its stores.
 pub spec fn is_endured(planet: Planet, was: Voyage, now: Voyage, ms: Step) -> Bool {
@@ -132,6 +163,7 @@ pub spec fn is_step(planet: Planet, was: Voyage, now: Voyage, wish: Vector, ms: 
     and is_surveyed(planet, was, now)
     and is_endured(planet, was, now, ms)
     and is_judged(planet, now)
+    and is_hauled(planet, was, now)
 }
 
 // Steps take 25 ms, apart from a shorter one that ends at `end_ms`, and none follows a loss.
@@ -144,9 +176,24 @@ pub spec fn is_next(planet: Planet, was: Voyage, now: Voyage, wish: Vector, end_
 // A voyage as it was at first, and then after each step.
 pub spec data Run { moments: List<Voyage> }
 
+// Between steps, a living village with no load may choose a haul that it hasn't built, if it has
+// charted both its landmarks.
+pub spec fn is_for_choosing(now: Voyage, haul: Haul) -> Bool {
+  now.lost_to is none
+    and (every other: Haul { not is_carrying(now, other) })
+    and not now.hauls.built.has(haul)
+    and now.atlas.has_charted(haul.from)
+    and now.atlas.has_charted(haul.to)
+}
+
+pub spec fn changes_only_the_errand(was: Voyage, now: Voyage) -> Bool {
+  identical(now, Voyage { ..was, hauls: now.hauls }) and identical(now.hauls.built, was.hauls.built)
+}
+
 // The rest says what a player must never find, however many steps have passed.
 
-// No road, charted landmark or finished line of the atlas is ever lost, and no line is rewritten.
+// No road, building, charted landmark or finished line of the atlas is ever lost, and no line is
+// rewritten.
 pub spec fn loses_nothing(was: Voyage, now: Voyage) -> Bool {
   (every tile: TileId {
     if was.roads.has(tile) { now.roads.has(tile) }
@@ -155,7 +202,8 @@ pub spec fn loses_nothing(was: Voyage, now: Voyage) -> Bool {
       if was.atlas.has_charted(landmark) { now.atlas.has_charted(landmark) }
     })
     and was.atlas.lines.size <= now.atlas.lines.size
-    and every year, line in was.atlas.lines { identical(now.atlas.lines[year], line) }
+    and (every year, line in was.atlas.lines { identical(now.atlas.lines[year], line) })
+    and every haul, year in was.hauls.built { now.hauls.built.get(haul) == year }
 }
 
 // The crawler is never off its own track or on a crag, and the calendar is never anywhere else.
@@ -165,9 +213,12 @@ pub spec fn is_sound(planet: Planet, now: Voyage) -> Bool {
     and now.atlas.calendar.longitude() == atlas.longitude_of(now.crawler.place)
 }
 
-// Each new year and each new landmark is announced, and nothing is that didn't happen.
+// Each new year, landmark and building is announced, and nothing is that didn't happen.
 pub spec fn is_announced(was: Voyage, now: Voyage, events: [Event]) -> Bool {
   events.count(event => event == :new_year) == now.atlas.lines.size - was.atlas.lines.size
+    and (every haul: Haul {
+      events.has(:built(haul)) == (now.hauls.built.has(haul) and not was.hauls.built.has(haul))
+    })
     and every landmark: Landmark {
       events.has(:charted(landmark))
         == (now.atlas.has_charted(landmark) and not was.atlas.has_charted(landmark))

@@ -4,20 +4,21 @@ import ./atlas { Atlas, Stretch }
 import ./crawler { Crawler, top_speed }
 import ./globe { TileId }
 import ./ground { Ground }
+import ./hauls { Errand, Haul, Hauls }
 import ./landmark { Landmark }
 import ./laws
-import ./planet { Planet, start }
+import ./planet { Planet, Site, start }
 import ./roads { Roads }
 import ./sphere { Vector }
 import ./sun { Course }
 import ./village { Peril, Step, Village, longest_step }
 
-// How near the crawler has to come to a landmark to chart it.
+// How near the crawler has to come to a landmark to chart it, or to load or unload there.
 pub const charting_range = 0.05
 
 const ripening_ms = sun.day_ms / 2
 
-pub type Event = harvested(TileId) | charted(Landmark) | new_year
+pub type Event = harvested(TileId) | charted(Landmark) | new_year | loaded(Haul) | built(Haul)
 
 pub data Voyage is Json {
   seed: u32,
@@ -33,11 +34,13 @@ pub data Voyage is Json {
   // When each grove was last picked.
   picked: Map<TileId, Size> = Map(),
   lost_to: Peril? = none,
+  hauls: Hauls = Hauls(),
 }
 
 pub fn Voyage.new(planet: Planet) -> Voyage {
   // A reload makes the planet again from this.
   claim result.seed == planet.seed
+  claim result.hauls.errand is none and result.hauls.built.is_empty()
 
   crawler = Crawler(planet, start, sun.position(0))
   Voyage { seed: planet.seed, crawler, atlas: Atlas(start), roads: Roads(crawler.tile, start) }
@@ -50,6 +53,8 @@ pub fn Voyage.successor(self, planet: Planet) -> Voyage {
   claim result.elapsed_ms == 0
     and result.atlas.calendar.progress == 0
     and result.atlas.lines.is_empty()
+  claim result.hauls.errand is none and result.hauls.built.is_empty()
+  claim every haul: Haul { not result.is_open(haul) }
 
   fresh = Voyage(planet)
   Voyage { ..fresh, roads: @roads, is_on_road: @roads.has(fresh.crawler.tile) }
@@ -79,6 +84,36 @@ pub fn Voyage.is_ripe(self, planet: Planet, tile: TileId) -> Bool {
   if not planet.terrain[tile].has_grove { return false }
   picked_at = @picked.get(tile) else return true
   @elapsed_ms - picked_at >= ripening_ms
+}
+
+pub fn Voyage.is_open(self, haul: Haul) -> Bool {
+  @atlas.has_charted(haul.from) and @atlas.has_charted(haul.to) and not @hauls.built.has(haul)
+}
+
+pub fn Voyage.may_choose(self, haul: Haul) -> Bool {
+  claim result == laws.is_for_choosing(self, haul)
+
+  @lost_to is none and @is_open(haul) and @hauls.aboard() is none
+}
+
+pub fn Voyage.choose(edit self, haul: Haul) {
+  claim if laws.is_for_choosing(old self, haul) {
+    @hauls.errand == Errand { haul, is_aboard: false }
+  } else {
+    @hauls.errand == old @hauls.errand
+  }
+
+  claim laws.changes_only_the_errand(old self, self)
+
+  if @may_choose(haul) { @hauls.choose(haul) }
+}
+
+// Any load goes back to its landmark.
+pub fn Voyage.give_up(edit self) {
+  claim if @lost_to is none { @hauls.errand is none } else { @hauls.errand == old @hauls.errand }
+  claim laws.changes_only_the_errand(old self, self)
+
+  if @lost_to is none { @hauls.give_up() }
 }
 
 // Time passes in short steps however slow the frames are, so that the crawler can't skip a tile.
@@ -133,6 +168,9 @@ fn Voyage.take_step(edit self, planet: Planet, wish: Vector, ms: Step) -> List<E
   events.append(@survey(planet))
   @village.endure(@degrees(), @ground(planet).bears(), ms)
   if @village.health == 0 { @lost_to = @peril(planet) }
+
+  // This comes last, so a building works from the next step on.
+  events.append(@run_errand(planet))
   events
 }
 
@@ -199,6 +237,10 @@ fn Voyage.harvest(edit self, planet: Planet) -> List<Event> {
   events
 }
 
+fn Voyage.is_at(self, site: Site) -> Bool {
+  sphere.arc(site.place, @crawler.place) < charting_range
+}
+
 fn Voyage.survey(edit self, planet: Planet) -> List<Event> {
   claim laws.is_surveyed(planet, old self, self)
   claim laws.is_announced(old self, self, result)
@@ -207,10 +249,18 @@ fn Voyage.survey(edit self, planet: Planet) -> List<Event> {
   for site in planet.sites {
     invariant laws.is_announced(old self, self, events)
 
-    if sphere.arc(site.place, @crawler.place) < charting_range and @atlas.chart(site.landmark) {
-      events.push(:charted(site.landmark))
-    }
+    if @is_at(site) and @atlas.chart(site.landmark) { events.push(:charted(site.landmark)) }
   }
 
   events
+}
+
+fn Voyage.run_errand(edit self, planet: Planet) -> List<Event> {
+  claim laws.is_hauled(planet, old self, self)
+  claim laws.is_announced(old self, self, result)
+
+  errand = copy (@hauls.errand else return [])
+  if not planet.sites.any(site => site.landmark == errand.stop() and @is_at(site)) { return [] }
+  @hauls.arrive(@atlas.lines.size)
+  if errand.is_aboard { [:built(errand.haul)] } else { [:loaded(errand.haul)] }
 }

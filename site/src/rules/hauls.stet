@@ -1,0 +1,72 @@
+// The loads that a village can haul from one landmark to another, and what it builds with them.
+import json { Json }
+import ./landmark { Landmark }
+
+pub table Building | title: Str | effect: Str {
+  sunshade         | "Sunshade" | "Halves heat's harm"
+  stove            | "Stove"    | "Halves cold's harm"
+  granary          | "Granary"  | "Each grove gives 25%"
+  pontoons         | "Pontoons" | "Halves wading's harm"
+  sunroom          | "Sunroom"  | "Health recovers 4% a second"
+}
+
+pub table Haul | load: Str     | from: Landmark | to: Landmark   | builds: Building {
+  plates       | "hull plates" | :landfall      | :kiln          | :sunshade
+  bronze       | "bronze"      | :bell          | :stones        | :stove
+  jars         | "jars"        | :kiln          | :lighthouse    | :granary
+  bones        | "bones"       | :ribs          | :landfall      | :pontoons
+  lenses       | "lenses"      | :observatory   | :north_spindle | :sunroom
+}
+
+pub Haul is Json
+
+// The haul that has been chosen, and how far it has got.
+pub data Errand is Json { haul: Haul, is_aboard: Bool }
+
+// Where the crawler has to go next.
+pub fn Errand.stop(self) -> Landmark {
+  if @is_aboard { @haul.to } else { @haul.from }
+}
+
+// A load that's neither aboard nor built is at its landmark. `built` has the year of each building,
+// where the first year is 0, in the order that they were built.
+pub type Hauls { pub readonly errand: Errand? = none, pub readonly built: Map<Haul, Size> = Map() }
+  // No load is in two places, and none is fetched once it's built.
+  claim if @errand is some(errand) { not @built.has(errand.haul) }
+
+pub Hauls is Json
+
+pub fn Hauls.new() -> Hauls {
+  claim result.errand is none and result.built.is_empty()
+
+  Hauls {}
+}
+
+pub fn Hauls.aboard(self) -> Haul? {
+  if @errand is some(errand) and errand.is_aboard { errand.haul } else { none }
+}
+
+pub fn Hauls.is_finished(self) -> Bool {
+  claim result == every haul: Haul { @built.has(haul) }
+
+  Haul.all.all(haul => @built.has(haul))
+}
+
+pub fn Hauls.choose(edit self, haul: Haul) {
+  require not @built.has(haul) and @aboard() is none
+
+  @errand = Errand { haul, is_aboard: false }
+}
+
+pub fn Hauls.give_up(edit self) { @errand = none }
+
+// The crawler has reached the errand's stop, so the load comes aboard or is built.
+pub fn Hauls.arrive(edit self, year: Size) {
+  Errand { haul, is_aboard } = @errand else return
+  if is_aboard {
+    @errand = none
+    @built[haul] = year
+  } else {
+    @errand = Errand { haul, is_aboard: true }
+  }
+}
