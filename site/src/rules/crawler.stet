@@ -30,6 +30,7 @@ pub fn Crawler.drive(
   sun: Vector,
   wish: Vector,
   is_on_road: Bool,
+  is_laden: Bool,
   seconds: F64,
 ) {
   // Ground may give way under the crawler, but no steering takes it off firm ground onto soft.
@@ -43,9 +44,11 @@ pub fn Crawler.drive(
     or (@tile == old @tile and identical(@place, old @place))
 
   latitude = sphere.latitude_of(@place).abs().to_int_clamped(0, 90)
-  pace = ground.pace(planet.ground(@tile, sun), latitude, is_on_road)
+  under = planet.ground(@tile, sun)
+  pace = ground.pace(under, latitude, is_on_road)
+  share = F64(ground.share_of_pace(under, is_on_road, is_laden)) / 100.0
   throttle = @steer(wish, seconds)
-  wanted_speed = throttle * meadow_speed * F64(pace) / 100.0
+  wanted_speed = throttle * meadow_speed * F64(pace) / 100.0 * share
   @speed += (wanted_speed - @speed) * (1.0 - (-seconds / seconds_to_respond).exp())
   @roll(planet, sun, @speed * seconds)
 }

@@ -6,7 +6,7 @@ fn driven(planet: Planet, from: Vector, toward: Vector, sun: Vector, seconds: In
   var crawler = Crawler(planet, from, toward)
   for _ in 0..seconds * 20 {
     ahead = crawler.heading
-    crawler.drive(planet, sun, ahead, false, 0.05)
+    crawler.drive(planet, sun, ahead, false, false, 0.05)
   }
 
   crawler
@@ -42,7 +42,7 @@ test "the crawler coasts to a stop" {
   var crawler = driven(planet, sphere.place_at(0.0, 0.0), sphere.north_pole, sphere.north_pole, 3)
   let_go_at = crawler.place
   for _ in 0..100 {
-    crawler.drive(planet, sphere.north_pole, Vector.zero(), false, 0.05)
+    crawler.drive(planet, sphere.north_pole, Vector.zero(), false, false, 0.05)
   }
 
   expect crawler.speed < 0.0001
@@ -82,6 +82,25 @@ test "a crawler that meets crags at a shallow slant scrapes along them" {
 
 // The speed that's held on this ground, as a percentage of the top speed on a meadow at the
 // equator.
+fn settled_speed(
+  material: Material,
+  latitude: F64,
+  sun: Vector,
+  throttle: F64,
+  is_on_road: Bool,
+  is_laden: Bool,
+) -> F64 {
+  planet = paved(_ => material)
+  var crawler = Crawler(planet, sphere.place_at(latitude, 0.0), sphere.place_at(0.0, 90.0))
+  (place, tile, heading) = (copy crawler.place, crawler.tile, copy crawler.heading)
+  for _ in 0..100 {
+    crawler = Crawler { place, tile, heading, speed: crawler.speed }
+    crawler.drive(planet, sun, heading * throttle, is_on_road, is_laden, 0.1)
+  }
+
+  crawler.speed / 0.064 * 100.0
+}
+
 fn settled_pace(
   material: Material,
   latitude: F64,
@@ -89,15 +108,7 @@ fn settled_pace(
   throttle: F64,
   is_on_road: Bool,
 ) -> Int {
-  planet = paved(_ => material)
-  var crawler = Crawler(planet, sphere.place_at(latitude, 0.0), sphere.place_at(0.0, 90.0))
-  (place, tile, heading) = (copy crawler.place, crawler.tile, copy crawler.heading)
-  for _ in 0..100 {
-    crawler = Crawler { place, tile, heading, speed: crawler.speed }
-    crawler.drive(planet, sun, heading * throttle, is_on_road, 0.1)
-  }
-
-  (crawler.speed / 0.064 * 100.0).round().to_int_clamped()
+  settled_speed(material, latitude, sun, throttle, is_on_road, false).round().to_int_clamped()
 }
 
 const noon = sphere.place_at(0.0, 0.0)
@@ -117,12 +128,29 @@ test settled_pace {
   :lake, 0.0, noon, 1.0, true      => 35
 }
 
+fn laden_pace(material: Material, latitude: F64, sun: Vector, is_on_road: Bool) -> Text {
+  settled_speed(material, latitude, sun, 1.0, is_on_road, true).to_fixed(1)
+}
+
+test laden_pace {
+  :meadow, 0.0, noon, false  => "70.0"
+  :meadow, 0.0, noon, true   => "145.0"
+  :scree, -60.5, noon, false => "42.0"
+  :scree, -60.5, noon, true  => "145.0"
+  :mud, 0.0, noon, false     => "87.5"
+  :mud, 0.0, noon, true      => "145.0"
+  :mud, 0.0, midnight, false => "24.5"
+  :mud, 0.0, midnight, true  => "24.5"
+  :lake, 0.0, midnight, true => "145.0"
+  :lake, 0.0, noon, true     => "24.5"
+}
+
 test "the crawler takes 1.3 seconds to turn about, and waits until it's halfway round to set off" {
   planet = paved(_ => :meadow)
   var crawler = Crawler(planet, sphere.place_at(0.0, 0.0), sphere.north_pole)
   south = sphere.north_pole * -1.0
   for tenths in 1..=14 {
-    crawler.drive(planet, sphere.north_pole, south, false, 0.1)
+    crawler.drive(planet, sphere.north_pole, south, false, false, 0.1)
     expect if tenths <= 7 { crawler.speed == 0.0 } else { crawler.speed > 0.0 }
     still_to_turn = sphere.angle_between(crawler.place, crawler.heading, south).abs()
     expect (still_to_turn < 0.01) == (tenths == 14)

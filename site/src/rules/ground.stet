@@ -78,6 +78,7 @@ pub type Latitude = Int where 0 <= it <= 90
 
 pub const road_pace = 145
 const wading_pace = 35
+const laden_percent = 70
 
 table open_pace(material: Material) -> Int {
   :meadow       => 100
@@ -94,6 +95,13 @@ pub fn pace(ground: Ground, latitude: Latitude, is_road: Bool) -> Int {
   if is_road { return road_pace }
   roughness = max(latitude - 20, 0) / 2
   open_pace(ground.material) - roughness
+}
+
+// How much of that top speed is left to the crawler, as a percentage.
+pub fn share_of_pace(ground: Ground, is_road: Bool, is_laden: Bool) -> Int {
+  claim if not is_laden or (is_road and ground.bears()) { result == 100 } else { result == 70 }
+
+  if is_laden and not (is_road and ground.bears()) { laden_percent } else { 100 }
 }
 
 pub proof fn poles_are_rough_and_roads_are_fast(ground: Ground, lower: Latitude, higher: Latitude) {

@@ -59,6 +59,29 @@ test "a lost village can neither choose a haul nor give one up" {
   expect voyage == lost
 }
 
+// Drives toward the sun, as the Up key does, and returns the whole distance that has been driven.
+fn Voyage.hold_up(edit self, planet: Planet, seconds: Int) -> F64 {
+  for _ in 0..seconds * 40 {
+    _ = @advance(planet, sphere.tangent(@crawler.place, @sun()), 25)
+  }
+
+  @atlas.draft.km.round()
+}
+
+test "a load slows the crawler on the meadow, but not on an earlier village's road" {
+  planet = Planet(home_seed)
+  var earlier = Voyage(planet)
+  _ = earlier.hold_up(planet, 5)
+  km = [Voyage(planet), earlier.successor(planet)].map(fresh => {
+    var voyages = [fresh, choosing(fresh, :plates), carrying(fresh, :plates)], driven = List<F64>()
+    for edit voyage in voyages { driven.push(voyage.hold_up(planet, 3)) }
+
+    driven
+  })
+
+  expect km == [[32.0, 32.0, 22.0], [46.0, 46.0, 46.0]]
+}
+
 // The slow model below is written from the ticket's table, and keeps a place for each load.
 table ends_of(haul: Haul) -> (Landmark, Landmark) {
   :plates => (:landfall, :kiln)

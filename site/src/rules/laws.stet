@@ -23,11 +23,19 @@ spec fn degrees_aboard(now: Voyage) -> Int {
   sun.degrees_at(now.crawler.place, sun.position(now.elapsed_ms))
 }
 
-// The crawler is driven as the player wishes, under the present sun, and at a road's pace just if
-// it's on one.
+// The crawler is driven as the player wishes, under the present sun, at a road's pace just if it's
+// on one, and laden just if a load is aboard.
 pub spec fn is_driven(planet: Planet, was: Voyage, now: Voyage, wish: Vector, ms: Step) -> Bool {
   var crawler = was.crawler
-  crawler.drive(planet, sun.position(now.elapsed_ms), wish, was.is_on_road, F64(ms) / 1000.0)
+  is_laden = any haul: Haul { is_carrying(was, haul) }
+  crawler.drive(
+    planet,
+    sun.position(now.elapsed_ms),
+    wish,
+    was.is_on_road,
+    is_laden,
+    F64(ms) / 1000.0,
+  )
   identical(now.crawler, crawler)
 }
 

@@ -183,7 +183,8 @@ fn Voyage.travel(edit self, planet: Planet, wish: Vector, ms: Step) -> List<Even
   claim laws.is_announced(old self, self, result)
 
   (from, from_tile, years) = (@crawler.place, @crawler.tile, @atlas.lines.size)
-  @crawler.drive(planet, @sun(), wish, @is_on_road, F64(ms) / 1000.0)
+  is_laden = @hauls.aboard() is not none
+  @crawler.drive(planet, @sun(), wish, @is_on_road, is_laden, F64(ms) / 1000.0)
   if @crawler.tile != from_tile {
     @is_on_road = @roads.has(@crawler.tile)
     @roads.lay(from_tile, @crawler.tile, @crawler.place)

@@ -255,7 +255,7 @@ test "a voyage that's saved at full speed on a road reads back" {
   planet = paved(_ => :meadow)
   var voyage = Voyage(planet)
   for _ in 0..2000 {
-    voyage.crawler.drive(planet, sphere.north_pole, copy voyage.crawler.heading, true, 0.025)
+    voyage.crawler.drive(planet, sphere.north_pole, copy voyage.crawler.heading, true, false, 0.025)
     expect read_saved(json.encode(voyage)) is not none
   }
 
