@@ -46,6 +46,12 @@ pub fn Hauls.aboard(self) -> Haul? {
   if @errand is some(errand) and errand.is_aboard { errand.haul } else { none }
 }
 
+pub fn Hauls.buildings(self) -> List<Building> {
+  claim every haul: Haul { result.has(haul.builds) == @built.has(haul) }
+
+  @built.keys().map(haul => haul.builds)
+}
+
 pub fn Hauls.is_finished(self) -> Bool {
   claim result == every haul: Haul { @built.has(haul) }
 

@@ -82,6 +82,16 @@ test "a load slows the crawler on the meadow, but not on an earlier village's ro
   expect km == [[32.0, 32.0, 22.0], [46.0, 46.0, 46.0]]
 }
 
+test "a building works from the step after the one that builds it" {
+  planet = paved(_ => :meadow)
+  var voyage = carrying(Voyage { ..Voyage(planet), village: Village { health: 50_000 } }, :lenses)
+  voyage.crawler = Crawler(planet, sphere.north_pole, start)
+  expect voyage.advance(planet, Vector.zero(), 25) == [:built(:lenses)]
+  expect voyage.village.health == 50_000 + 2 * 25
+  _ = voyage.advance(planet, Vector.zero(), 25)
+  expect voyage.village.health == 50_000 + 2 * 25 + 4 * 25
+}
+
 // The slow model below is written from the ticket's table, and keeps a place for each load.
 table ends_of(haul: Haul) -> (Landmark, Landmark) {
   :plates => (:landfall, :kiln)

@@ -86,6 +86,11 @@ pub spec fn finds_fruit(planet: Planet, was: Voyage, now: Voyage) -> Bool {
   any tile: TileId { is_for_picking(planet, was, now, tile) }
 }
 
+// The jars build the Granary.
+pub spec fn yield_of_grove(was: Voyage) -> Int {
+  if was.hauls.built.has(:jars) { 25_000 } else { 15_000 }
+}
+
 // A twentieth of the planet's radius is 10 km.
 pub spec fn is_in_range(site: Site, place: Vector) -> Bool { sphere.arc(site.place, place) < 0.05 }
 
@@ -143,10 +148,35 @@ pub spec fn is_endured(planet: Planet, was: Voyage, now: Voyage, ms: Step) -> Bo
     village.health < then.health or village.health == 0
   })
     and (if has_fruit {
-      village.stores >= min(then.stores + 15_000, 100_000) - ms
+      village.stores >= min(then.stores + yield_of_grove(was), 100_000) - ms
     } else {
       village.stores == max(then.stores - ms, 0)
     })
+}
+
+spec fn halved_by(was: Voyage, haul: Haul, harm: Int) -> Int {
+  if was.hauls.built.has(haul) { (harm + 1) / 2 } else { harm }
+}
+
+// Just how fast health changes, in percent a second. What counts is what had been built before the
+// step, from the hull plates for heat, the bronze for cold, the bones for wading and the lenses for
+// recovery.
+pub spec fn is_sheltered(planet: Planet, was: Voyage, now: Voyage, ms: Step) -> Bool {
+  degrees = degrees_aboard(now)
+  heat = if degrees > 40 { 1 + (degrees - 40) / 4 } else { 0 }
+  cold = if degrees < -10 { 1 + (-10 - degrees) / 4 } else { 0 }
+  wading = if ground_under(planet, now).bears() { 0 } else { 6 }
+  hunger = if was.village.stores > 0 or finds_fruit(planet, was, now) { 0 } else { 3 }
+  harm = halved_by(was, :plates, heat)
+    + halved_by(was, :bronze, cold)
+    + halved_by(was, :bones, wading)
+    + hunger
+  recovery = if was.hauls.built.has(:lenses) { 4 } else { 2 }
+  if harm > 0 {
+    now.village.health == max(was.village.health - harm * ms, 0)
+  } else {
+    now.village.health == min(was.village.health + recovery * ms, 100_000)
+  }
 }
 
 // A village is lost just when its health runs out, and to something that really was harming it.
@@ -170,6 +200,7 @@ pub spec fn is_step(planet: Planet, was: Voyage, now: Voyage, wish: Vector, ms: 
     and is_harvested(planet, was, now)
     and is_surveyed(planet, was, now)
     and is_endured(planet, was, now, ms)
+    and is_sheltered(planet, was, now, ms)
     and is_judged(planet, now)
     and is_hauled(planet, was, now)
 }

@@ -166,7 +166,7 @@ fn Voyage.take_step(edit self, planet: Planet, wish: Vector, ms: Step) -> List<E
   var events = @travel(planet, wish, ms)
   events.append(@harvest(planet))
   events.append(@survey(planet))
-  @village.endure(@degrees(), @ground(planet).bears(), ms)
+  @village.endure(@degrees(), @ground(planet).bears(), @hauls.buildings(), ms)
   if @village.health == 0 { @lost_to = @peril(planet) }
 
   // This comes last, so a building works from the next step on.
@@ -197,7 +197,7 @@ fn Voyage.travel(edit self, planet: Planet, wish: Vector, ms: Step) -> List<Even
 fn Voyage.harvest(edit self, planet: Planet) -> List<Event> {
   claim laws.is_harvested(planet, old self, self)
   claim if laws.finds_fruit(planet, old self, self) {
-    @village.stores >= min(old @village.stores + 15_000, 100_000)
+    @village.stores >= min(old @village.stores + laws.yield_of_grove(old self), 100_000)
   } else {
     @village.stores == old @village.stores
   }
@@ -224,14 +224,14 @@ fn Voyage.harvest(edit self, planet: Planet) -> List<Event> {
     }
 
     invariant if any grove in reach[..at] { laws.is_for_picking(planet, was, was, grove) } {
-      @village.stores >= min(was.village.stores + 15_000, 100_000)
+      @village.stores >= min(was.village.stores + laws.yield_of_grove(was), 100_000)
     } else {
       @village.stores == was.village.stores
     }
 
     if not @is_ripe(planet, tile) { continue }
     @picked[tile] = @elapsed_ms
-    @village.take_in_harvest()
+    @village.take_in_harvest(@hauls.buildings())
     events.push(:harvested(tile))
   }
 

@@ -27,7 +27,7 @@ test "a village that keeps up with dusk makes a year in a day, unharmed" {
   planet = paved(_ => :meadow)
   var voyage = Voyage(planet), new_years = List<Int>()
   for second in 1..=370 {
-    voyage.village.take_in_harvest()
+    voyage.village.take_in_harvest([])
     if voyage.follow_dusk(planet, 14, 1).has(:new_year) { new_years.push(second) }
   }
 
