@@ -13,6 +13,7 @@
   --dim: #c9bcd8;
   --amber: #ffb15e;
   --beam: #a8ffee;
+  --errand: #ff5ce1;
   --rule: rgb(255 241 220 / 0.16);
 }
 

@@ -3,7 +3,8 @@ import storage
 import widgets/toasts
 import ./chimes
 import ./controls
-import ./rules/landmark { note }
+import ./rules/hauls { Haul }
+import ./rules/landmark { Landmark, note }
 import ./rules/planet { Planet, home_seed }
 import ./rules/sphere { Vector }
 import ./rules/voyage { Event, Voyage, read_saved }
@@ -81,21 +82,41 @@ table tune_for(event: Event) -> List<Int> {
   :built(_)     => [12, 16, 19, 16, 24]
 }
 
+fn news_of(charted: Landmark) -> Text {
+  news = "{charted.title} is charted. {note(charted)}"
+  opens_a_haul = Haul.all.any(haul => [haul.from, haul.to].has(charted) and @voyage.is_open(haul))
+  if opens_a_haul { "{news} A haul is open in the atlas." } else { news }
+}
+
 fn announce(event: Event) {
   chimes.ring(tune_for(event))
   match event {
     :harvested(_) => {}
     :charted(_) if @voyage.atlas.is_complete() => show(:atlas)
-    :charted(landmark) => toasts.show("{landmark.title} is charted. {note(landmark)}", duration: 7s)
+    :charted(landmark) => toasts.show(news_of(landmark), duration: 7s)
     :new_year => if @voyage.atlas.lines.last() is some(line) {
       toasts.show("{line.title()} goes into the atlas: {line.summary()}", duration: 7s)
     }
     :loaded(haul) => toasts.show("The village has taken the {haul.load} aboard.", duration: 7s)
-    :built(haul) => toasts.show(
-      "The village has built the {haul.builds.title}. {haul.builds.effect}.",
-      duration: 7s,
-    )
+    :built(haul) => {
+      toasts.show(
+        "The village has built the {haul.builds.title}. {haul.builds.effect}.",
+        duration: 7s,
+      )
+      if @voyage.hauls.is_finished() { show(:atlas) }
+    }
   }
+}
+
+// These are done in the atlas, where no frame would save them.
+pub fn choose(haul: Haul) {
+  @voyage.choose(haul)
+  @saved.set(@voyage)
+}
+
+pub fn give_up() {
+  @voyage.give_up()
+  @saved.set(@voyage)
 }
 
 fn begin(take next: Voyage) {

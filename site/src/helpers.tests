@@ -3,6 +3,7 @@ import test_tabs { BrowserTab, css, open_blank_tab, open_tab, wait }
 import ./rules/atlas { Stretch }
 import ./rules/crawler { Crawler }
 import ./rules/ground { Ground }
+import ./rules/landmark { Landmark }
 import ./rules/planet { Planet, home_seed }
 import ./rules/sphere
 import ./rules/voyage { Voyage, read_saved }
@@ -42,6 +43,21 @@ pub fn voyage_to(latitude: F64, west: Size) -> Voyage {
 // there from midnight at 45.5 seconds, through dawn at 90.5, until noon at 135.5.
 pub fn voyage_after(seconds: Size, latitude: F64) -> Voyage {
   Voyage { ..voyage_to(latitude, 1), elapsed_ms: seconds * 1000 }
+}
+
+// A voyage on the baked mud that rings the Old Kiln, two seconds' drive from the kiln itself.
+pub fn near_kiln(charted: [Landmark]) -> Voyage {
+  var voyage = Voyage { ..voyage_to(3.0, 125), elapsed_ms: 58_000 }
+  for landmark in charted { _ = voyage.atlas.chart(landmark) }
+
+  voyage
+}
+
+// Presses a button in the atlas, and goes back to the game.
+pub fn click_in_atlas(tab: BrowserTab, button: Str) {
+  tab.press("m")
+  tab.click(button)
+  tab.press("m")
 }
 
 // Opens the page on a voyage that was saved earlier.

@@ -52,6 +52,10 @@ pub fn Hauls.buildings(self) -> List<Building> {
   @built.keys().map(haul => haul.builds)
 }
 
+pub fn Hauls.built_in(self, year: Int) -> List<Building> {
+  @built.keys().filter(haul => @built[haul] == year).map(haul => haul.builds)
+}
+
 pub fn Hauls.is_finished(self) -> Bool {
   claim result == every haul: Haul { @built.has(haul) }
 

@@ -24,8 +24,8 @@ header {
   flex-wrap: wrap;
   gap: 1rem 2rem;
 
-  > .journey { flex: 9 1 30rem; min-width: 0; }
   > section { flex: 1 1 17rem; }
+  > .journey { flex: 9 1 30rem; min-width: 0; }
 }
 
 /* The zoom buttons sit in the bottom corner, so this gives them a row below the map. */

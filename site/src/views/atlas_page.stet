@@ -1,4 +1,4 @@
-// The village's atlas: the map, a line for each year, and the landmarks.
+// The village's atlas: the map, the hauls, a line for each year, and the landmarks.
 import extra/zoomable { Zoom, Zoomable }
 import widgets/dialog { Dialog }
 import widgets/shortcuts
@@ -8,6 +8,7 @@ import ../rules/atlas { Line }
 import ../rules/ground { Material }
 import ../rules/landmark { note }
 import ../rules/lookout
+import ./haul_list { HaulList }
 import ./maps { WholeMap }
 
 pub view AtlasPage() {
@@ -30,6 +31,7 @@ pub view AtlasPage() {
         "Every landmark is charted, and the village will tell of you for as long as it rolls. The {game.voyage.sun_course().twilight} still needs following, if you'd like to go on."
       </p>
     }
+    if game.voyage.hauls.is_finished() { <p class="triumph">"The village is finished."</p> }
     <div class="pages">
       <div class="journey">
         <Zoomable label="Map" most={4.0} zoom={edit @zoom}>
@@ -38,15 +40,16 @@ pub view AtlasPage() {
         <p class="key">
           "The white dot is the village, and the shaded half is the night. Lakes are blue, mud is brown and crags are purple."
         </p>
-        <Years/>
       </div>
+      <section><h3>"Hauls"</h3><HaulList/></section>
+      <Years/>
       <Landmarks/>
     </div>
   </Dialog>
 }
 
 view Years() {
-  <section>
+  <section class="journey">
     <h3>"Years"</h3>
     <ol class="years">
       for year, line in game.voyage.atlas.lines key year {
@@ -62,11 +65,16 @@ view Years() {
 }
 
 view Year(year: Int, line: Line, title: Str) {
+  live built = game.voyage.hauls.built_in(year)
+
   <li style.border-color={chart.ink(year)}>
     <b>"Year {year + 1}: {title}"</b>
     <small>{line.summary()}</small>
     if not line.landmarks.is_empty() {
       <small>"Charted: {line.landmarks.map(landmark => landmark.title).join(", ")}"</small>
+    }
+    if not @built.is_empty() {
+      <small>"Built: {@built.map(building => building.title).join(", ")}"</small>
     }
   </li>
 }
