@@ -9,7 +9,7 @@ dialog.atlas {
   color-scheme: light;
 
   .key { margin: 0.4rem 0 0.8rem; color: var(--faded-ink); font-size: 0.8rem; text-align: center; }
-  .triumph { color: var(--ink); font: 1.1rem/1.4 var(--serif); }
+  .triumph { margin: 0 0 0.8rem; color: var(--ink); font: 1.1rem/1.4 var(--serif); }
 }
 
 header {
@@ -20,12 +20,25 @@ header {
 }
 
 .pages {
-  display: flex;
-  flex-wrap: wrap;
-  gap: 1rem 2rem;
+  --map-room: calc(100dvh - 10rem);
+  --list-room: 22rem;
+  display: grid;
+  grid-template-columns: 100%;
+  column-gap: 2rem;
 
-  > section { flex: 1 1 17rem; }
-  > .journey { flex: 9 1 30rem; min-width: 0; }
+  > section { margin-bottom: 1rem; }
+}
+
+/* The hauls lie beside the map, which is no taller than the room that's left for it. */
+@media (orientation: landscape) and (width > 30rem) {
+  .pages {
+    grid-template-columns:
+      clamp(19rem, 2 * var(--map-room), 100% - var(--list-room))
+      minmax(0, 1fr);
+    grid-template-rows: auto 1fr;
+  }
+
+  .journey { grid-area: 1 / 1 / span 2; }
 }
 
 /* The zoom buttons sit in the bottom corner, so this gives them a row below the map. */
@@ -62,4 +75,21 @@ h3 {
 .charted {
   b { font-weight: bold; }
   small { font-style: italic; }
+}
+
+/* On a small screen, the headings leave room to see that there are hauls. */
+@media (max-width: 23rem), (max-height: 30rem) {
+  dialog.atlas {
+    padding-block: 0.6rem;
+
+    h2 { font-size: 1.4rem; }
+    .triumph { margin-bottom: 0.4rem; font-size: 0.95rem; line-height: 1.2; }
+  }
+
+  header { margin-bottom: 0.4rem; }
+}
+
+@media (max-height: 30rem) and (width > 30rem) {
+  dialog.atlas { padding-inline: 1rem; }
+  .pages { --map-room: calc(100dvh - 7.6rem); --list-room: 18rem; column-gap: 1rem; }
 }

@@ -26,13 +26,8 @@ pub view AtlasPage() {
       </h2>
       <button class="primary" autofocus on.click={game.resume()}>"Close"</button>
     </header>
-    if game.voyage.atlas.is_complete() {
-      <p class="triumph">
-        "Every landmark is charted, and the village will tell of you for as long as it rolls. The {game.voyage.sun_course().twilight} still needs following, if you'd like to go on."
-      </p>
-    }
-    if game.voyage.hauls.is_finished() { <p class="triumph">"The village is finished."</p> }
     <div class="pages">
+      <Triumphs/>
       <div class="journey">
         <Zoomable label="Map" most={4.0} zoom={edit @zoom}>
           <WholeMap scale={@zoom.scale}/>
@@ -48,8 +43,19 @@ pub view AtlasPage() {
   </Dialog>
 }
 
+view Triumphs() {
+  <div>
+    if game.voyage.hauls.is_finished() { <p class="triumph">"The village is finished."</p> }
+    if game.voyage.atlas.is_complete() {
+      <p class="triumph">
+        "Every landmark is charted, and the village will tell of you for as long as it rolls. The {game.voyage.sun_course().twilight} still needs following, if you'd like to go on."
+      </p>
+    }
+  </div>
+}
+
 view Years() {
-  <section class="journey">
+  <section>
     <h3>"Years"</h3>
     <ol class="years">
       for year, line in game.voyage.atlas.lines key year {

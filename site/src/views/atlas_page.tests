@@ -1,5 +1,8 @@
+import json
 import test_tabs { BoundingBox, BrowserTab, TestColor, css, open_blank_tab, wait }
-import ../helpers { hold, set_out, take_up, text_of, voyage_to }
+import ../helpers { hold, near_kiln, set_out, take_up, text_of, voyage_to }
+import ../rules/fixtures { carrying, having_built }
+import ../rules/hauls { Haul }
 import ../rules/landmark { Landmark }
 import ../rules/planet { Planet, home_seed }
 import ../rules/sphere { Vector }
@@ -129,7 +132,9 @@ test "in any window, each name is whole, clear and by its landmark, and no butto
   planet = Planet(each(home_seed, 2, 3))
   tab = take_up(Voyage { ..Voyage(planet), elapsed_ms: 1 })
   tab.press("m")
-  for (width, height) in [(1280, 800), (800, 390), (600, 900), (390, 800), (360, 740), (320, 570)] {
+  for (width, height) in [
+    (1280, 800), (800, 390), (568, 320), (600, 900), (390, 800), (360, 740), (320, 570),
+  ] {
     tab.resize(width, height)
     map = tab.bounding_box(css(".whole-map"))
     key = tab.bounding_box(css(".key"))
@@ -145,6 +150,45 @@ test "in any window, each name is whole, clear and by its landmark, and no butto
       expect names.count(other => other.overlaps(names[i])) == 1
       expect not names.any(name => name.overlaps(around(map, site.place, 1.5)))
     }
+  }
+}
+
+test "in any window, the atlas opens with the whole map, its buttons and the hauls in sight" {
+  set_time_limit(3m)
+
+  // The fifth building opens it. With the South Spindle charted, it has the most to say.
+  charted = each(List<Landmark>(), [Landmark.south_spindle])
+  tab = open_blank_tab()
+  tab.add_touch_screen()
+  tab.resize(800, 360)
+  voyage = carrying(having_built(near_kiln(charted), Haul.all[1..]), :plates)
+  tab.store(:local, "voyage", json.encode(voyage))
+  tab.visit("/")
+  tab.set_frame_rate(4)
+  tab.tap("Continue the voyage")
+  hold(tab, "up", 2s)
+  for (width, height) in [
+    (800, 360), (390, 800), (844, 390), (932, 430), (667, 375), (568, 320), (360, 640), (320, 570),
+    (740, 481), (768, 1024), (1280, 600), (1280, 800),
+  ] {
+    tab.resize(width, height)
+    tab.press("m")
+    tab.press("m")
+    dialog = tab.bounding_box(css("dialog"))
+    parts = [
+      css(".whole-map"),
+      "Zoom in",
+      "Zoom out",
+      "Show all",
+      "Close",
+      css("h3", text: "Hauls"),
+      css(".triumph", text: "The village is finished."),
+    ].map(part => tab.bounding_box(part))
+    for part in parts {
+      expect is_within(part, dialog) and parts.count(other => other.overlaps(part)) == 1
+    }
+
+    expect not tab.overflows_horizontally(css("dialog"))
   }
 }
 

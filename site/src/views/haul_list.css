@@ -24,3 +24,5 @@ li {
 b { color: var(--ink); font: 1.05rem var(--serif); }
 small { color: var(--faded-ink); }
 .state { color: var(--ink); font-weight: bold; }
+
+button:enabled { background: var(--ink); color: var(--cream); }
