@@ -28,6 +28,14 @@ pub fn Errand.stop(self) -> Landmark {
   if @is_aboard { @haul.to } else { @haul.from }
 }
 
+pub fn Errand.text(self) -> Text {
+  if @is_aboard {
+    "Deliver the {@haul.load} to {@stop().title}"
+  } else {
+    "Fetch the {@haul.load} at {@stop().title}"
+  }
+}
+
 // A load that's neither aboard nor built is at its landmark. `built` has the year of each building,
 // where the first year is 0, in the order that they were built.
 pub type Hauls { pub readonly errand: Errand? = none, pub readonly built: Map<Haul, Size> = Map() }

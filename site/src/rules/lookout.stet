@@ -125,6 +125,12 @@ pub fn next_site(planet: Planet, voyage: Voyage) -> Site? {
   })
 }
 
+// Where the chosen haul's load is to be fetched from, or delivered to.
+pub fn haul_stop(planet: Planet, voyage: Voyage) -> Site? {
+  errand = try voyage.hauls.errand
+  planet.sites.first_where(site => site.landmark == errand.stop())
+}
+
 pub fn km_to(site: Site, voyage: Voyage) -> Int {
   (sphere.arc(voyage.crawler.place, site.place) * sphere.radius_km).round().to_int_clamped()
 }

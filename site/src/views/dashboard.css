@@ -78,6 +78,7 @@ nav {
   text-align: right;
 
   h2 { font: italic clamp(1rem, 2.8vmin, 1.35rem)/1.3 var(--serif); color: var(--beam); }
+  .errand { color: color-mix(in srgb, var(--errand), white 55%); }
 }
 
 .thermometer {
@@ -149,7 +150,9 @@ nav {
 
 @media (max-width: 40rem) and (orientation: portrait) {
   .advice { inset: 9rem var(--edge) auto; }
-  .fortunes:has(.circling) ~ .advice { top: 10.8rem; }
+
+  /* A haul's goal takes two lines here, and may take three in a wide font. */
+  :is(.fortunes:has(.circling), .goal:has(.errand)) ~ .advice { top: 10.8rem; }
 }
 
 /* With no room between the gauges and the thermometer, the note goes at the Circuit gauge's end. */
@@ -160,6 +163,8 @@ nav {
     width: 8.6rem;
     font-size: 0.78rem;
   }
+
+  .goal:has(.errand) { max-width: clamp(9.5rem, 100vw - 26rem, 46vw); }
 }
 
 @media (max-height: 22rem) {

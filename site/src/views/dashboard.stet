@@ -70,14 +70,19 @@ view Gauge(label: Str, share: Int, ...div) {
 }
 
 view Goal() {
-  live next = lookout.next_site(game.planet, game.voyage)
+  live next =
+    lookout.haul_stop(game.planet, game.voyage) else lookout.next_site(game.planet, game.voyage)
 
   <section class="goal">
     <p class="tally">
       "{game.voyage.atlas.charted_count()} of {Landmark.all.size} landmarks charted"
     </p>
     if @next is some(site) {
-      <h2>"Next: {site.landmark.title}"</h2>
+      if game.voyage.hauls.errand is some(errand) {
+        <h2 class="errand">{errand.text()}</h2>
+      } else {
+        <h2>"Next: {site.landmark.title}"</h2>
+      }
       <p>"{lookout.km_to(site, game.voyage)} km away, at {lookout.latitude_label(site.place)}"</p>
     }
   </section>

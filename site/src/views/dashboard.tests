@@ -1,9 +1,13 @@
 import json
 import sim { always }
 import test_tabs { BoundingBox, BrowserTab, TestColor, css, open_blank_tab, wait }
-import ../helpers { hold, set_out, take_up, tap, text_of, voyage_after, voyage_to }
+import ../helpers {
+  click_in_atlas, hold, near_kiln, set_out, take_up, tap, text_of, voyage_after, voyage_to,
+}
 import ../rules/atlas { Stretch }
+import ../rules/fixtures { carrying, choosing }
 import ../rules/ground { Ground }
+import ../rules/hauls { Haul }
 import ../rules/planet { Planet, home_seed }
 import ../rules/sphere
 import ../rules/voyage { Voyage }
@@ -263,12 +267,15 @@ fn village_in(width: Int, height: Int) -> BoundingBox {
 test "in any window, the title fits, and nothing covers the village or what's needed to drive it" {
   set_time_limit(2m)
 
-  // The Blind Observatory has the longest news, and a waiting sun has the longest advice.
+  // The Blind Observatory has the longest news, which is longer still if it opens a haul, and a
+  // waiting sun has the longest advice.
   observatory = Planet(home_seed).sites[6].place
   west = sphere.longitude_of(observatory).to_int_clamped(0, 360)
+  var voyage = voyage_to(54.0, west)
+  if each(false, true) { _ = voyage.atlas.chart(:north_spindle) }
   tab = open_blank_tab()
   tab.add_touch_screen()
-  tab.store(:local, "voyage", json.encode(voyage_to(54.0, west)))
+  tab.store(:local, "voyage", json.encode(voyage))
   tab.visit("/")
   tab.set_frame_rate(4)
   tab.tap("Continue the voyage")
@@ -336,5 +343,88 @@ test "in any window, the note is by the Circuit gauge, and neither covers anythi
     expect around.overlaps(tab.bounding_box(css(".circuit")))
     expect note.x >= 0.0 and note.x + note.width <= F64(width) and note.y >= 0.0
     expect not tab.overflows_horizontally(css(".circling"))
+  }
+}
+
+// A voyage that's 24 km short of First Landfall, and can choose the hull plates.
+fn near_landfall() -> Voyage {
+  var voyage = voyage_to(14.0, 28)
+  for landmark in [Landmark.landfall, :kiln] { _ = voyage.atlas.chart(landmark) }
+
+  voyage
+}
+
+test "the goal says to fetch the chosen load, and then to deliver it, even after a reload" {
+  set_time_limit(2m)
+  tab = take_up(near_landfall())
+  click_in_atlas(tab, "Choose the hull plates")
+  expect text_of(tab, ".goal > *")
+    == "2 of 9 landmarks charted | Fetch the hull plates at First Landfall | 24 km away, at 14° N"
+  hold(tab, "up", 1s)
+  expect text_of(tab, ".goal h2") == "Fetch the hull plates at First Landfall"
+  hold(tab, "up", 1s)
+  expect text_of(tab, ".goal h2") == "Deliver the hull plates to Old Kiln"
+  tab.reload()
+  tab.click("Continue the voyage")
+  expect text_of(tab, ".goal h2") == "Deliver the hull plates to Old Kiln"
+  expect text_of(tab, ".goal > :last-child").ends_with("km away, at 3° N")
+  click_in_atlas(tab, "Give it up")
+  expect text_of(tab, ".goal h2") == "Next: Drowned Bell"
+  click_in_atlas(tab, "Choose the hull plates")
+  expect text_of(tab, ".goal h2") == "Fetch the hull plates at First Landfall"
+}
+
+test "with no haul chosen, passing a load leaves it there" {
+  tab = take_up(near_landfall())
+  hold(tab, "up", 2s)
+  expect text_of(tab, ".goal h2") == "Next: Drowned Bell" and tab.count(css(".toast")) == 0
+}
+
+test "reaching a haul's second landmark ends it only if its load was fetched" {
+  (voyage, goal) = each(
+    (choosing(near_kiln([]), :plates), "Fetch the hull plates at First Landfall"),
+    (carrying(near_kiln([]), :plates), "Next: Singing Stones"),
+  )
+  tab = take_up(voyage)
+  hold(tab, "up", 2s)
+  expect text_of(tab, ".goal h2") == goal
+}
+
+test "in any window, no haul's goal covers anything, with the note at a pole or without it" {
+  set_time_limit(5m)
+
+  // The atlas is complete, the advice is at its longest, and the South Spindle has the longer note.
+  var voyage = voyage_to(-84.0, 90)
+  for landmark in Landmark.all { _ = voyage.atlas.chart(landmark) }
+
+  has_note = each(true, false)
+  if has_note {
+    ground = Ground { material: :scree, degrees: 15 }
+    to = sphere.place_at(-84.0, 330.0)
+    voyage.atlas.record(Stretch { from: voyage.crawler.place, to, ground, is_road: false })
+  }
+
+  tab = open_blank_tab()
+  tab.add_touch_screen()
+  tab.visit("/")
+  tab.set_frame_rate(1)
+  for hauling in Haul.all.flat_map(haul => [choosing(voyage, haul), carrying(voyage, haul)]) {
+    tab.store(:local, "voyage", json.encode(hauling))
+
+    // Any sooner, and this tap would count as a double of the last.
+    wait(1s)
+    tab.tap("Continue the voyage")
+    expect tab.count(css(".errand")) == 1 and tab.is_visible(counterclockwise) == has_note
+    for (width, height) in windows[3..] + [(800, 360), (932, 430)] {
+      tab.resize(width, height)
+      goal = tab.bounding_box(css(".goal"))
+      others = css(".circling, .advice p, h1, .gauge, nav, .thermometer, .strip")
+      for other in tab.bounding_boxes(others) + [village_in(width, height)] {
+        expect not goal.overlaps(other)
+      }
+
+      expect not tab.bounding_box(css(".advice p")).overlaps(village_in(width, height))
+      expect not tab.overflows_horizontally(css(".goal"))
+    }
   }
 }
