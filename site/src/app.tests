@@ -1,5 +1,6 @@
-import test_tabs { css, wait }
-import ./helpers { hold, set_out, take_up, text_of, voyage_to }
+import test_tabs { BrowserTab, css, wait }
+import ./helpers { click_in_atlas, hold, set_out, take_up, text_of, voyage_to }
+import ./rules/fixtures { carrying }
 import ./rules/landmark { Landmark }
 import ./rules/voyage { Voyage }
 
@@ -35,6 +36,29 @@ test "a beam stands over each landmark until it's charted, even from beyond the 
   })
 
   expect is_lit == [charted != :landfall, charted != :bell]
+}
+
+// Whether the sky is pink over First Landfall, and over the Drowned Bell.
+fn pink_beams(tab: BrowserTab) -> List<Bool> {
+  wait(250ms)
+  [(647.0, 60.0), (940.0, 174.0)].map(((x, y)) => {
+    color = tab.color_at(css(".stage"), x, y)
+    color.b > color.g + 60 and color.r > 180
+  })
+}
+
+test "a pink beam stands over the chosen haul's next stop, even before the sun moves again" {
+  set_time_limit(2m)
+  var voyage = voyage_to(14.0, 26)
+  for landmark in Landmark.all[..4] { _ = voyage.atlas.chart(landmark) }
+
+  // The bones go to First Landfall.
+  tab = take_up(carrying(voyage, :bones))
+  expect pink_beams(tab) == [true, false]
+  click_in_atlas(tab, "Give it up")
+  expect pink_beams(tab) == [false, false]
+  click_in_atlas(tab, "Choose the bronze")
+  expect pink_beams(tab) == [false, true]
 }
 
 test "a village that drives into the night is lost, and the next one finds its tracks" {

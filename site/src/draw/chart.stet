@@ -88,6 +88,27 @@ pub fn draw_village(pen: CanvasRenderingContext2D, voyage: Voyage, weight: F64) 
   draw_dot(pen, point_of(voyage.crawler.place), weight * 2.6, "#ffffff")
 }
 
+// Rings a haul's next stop. If that's outside the part of the map that shows, which is from `west`
+// to `east`, an arrow at the west end points on to it.
+pub fn draw_stop(pen: CanvasRenderingContext2D, stop: Point, west: F64, east: F64, weight: F64) {
+  radius = weight * 4.0
+  (x, y) = (west + (stop.x - west).floor_mod(width), stop.y.clamp(radius, height - radius))
+  pen.begin_path()
+  if x <= east {
+    pen.arc(x, y, radius, 0, tau)
+  } else {
+    pen.move_to(west + radius * 1.5, y - radius)
+    pen.line_to(west + radius * 0.5, y)
+    pen.line_to(west + radius * 1.5, y + radius)
+  }
+
+  for (style, thickness) in [("#2a1c40", 2.6), ("#ff5ce1", 1.6)] {
+    pen.stroke_style = style
+    pen.line_width = weight * thickness
+    pen.stroke()
+  }
+}
+
 // The half that's in the night is shaded.
 pub fn draw_land(pen: CanvasRenderingContext2D, sheet: OffscreenCanvas, voyage: Voyage) {
   pen.draw_image(sheet, 0, 0, width, height)

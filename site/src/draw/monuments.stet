@@ -1,10 +1,12 @@
-// The landmarks, and the beams of light that lead to those which aren't charted yet.
+// The landmarks, and the beams of light that lead to those which aren't charted yet, or to a haul's
+// next stop.
 import browser
 import vectors { vec2 }
 import ../rules/landmark { Landmark }
 import ../rules/planet { Site }
 import ../rules/sphere
 import ./blocks { Block, Stand, box, room, tower }
+import ./color { rgb }
 import ./scene { Scene, write }
 
 const pale = 0xe8dcd0
@@ -62,11 +64,16 @@ pub fn draw(scene: Scene, site: Site) {
   blocks.draw(scene, Stand { place: site.place, forward, unit }, model_of(site.landmark))
 }
 
-pub fn draw_beam(scene: Scene, site: Site) {
+pub table Beam | color: Int | opacity: F64 {
+  uncharted    | 0x96ffeb   | 0.5
+  haul         | 0xff5ce1   | 0.8
+}
+
+pub fn draw_beam(scene: Scene, site: Site, beam: Beam) {
   (foot, top) = (scene.camera.project(site.place), scene.camera.project(site.place * 1.3))
   light = scene.pen.create_linear_gradient(foot.x, foot.y, top.x, top.y)
-  light.add_color_stop(0, "rgba(150,255,235,0.5)")
-  light.add_color_stop(1, "rgba(150,255,235,0)")
+  light.add_color_stop(0, rgb(beam.color).faded(beam.opacity))
+  light.add_color_stop(1, rgb(beam.color).faded(0.0))
   scene.pen.stroke_style = light
   scene.pen.begin_path()
   scene.trace([site.place, site.place * 1.3])

@@ -6,7 +6,7 @@ import ../rules/sphere { Vector }
 import ../rules/voyage { Voyage }
 import ./blocks
 import ./land { Patch }
-import ./monuments
+import ./monuments { Beam }
 import ./rolling_village
 import ./scene { Scene }
 import ./scenery
@@ -20,19 +20,19 @@ data Figure { kind: Kind, place: Vector, width: F64, height: F64 }
 
 pub fn draw(scene: Scene, planet: Planet, voyage: Voyage) {
   patches = land.patches_in_view(scene, planet)
-  uncharted = planet.sites.filter(site => not voyage.atlas.has_charted(site.landmark))
+  beams = planet.sites.filter_map(site => (site, try beam_over(site, voyage)))
 
   sky.draw(scene, voyage.crawler.place)
-  for site in uncharted {
-    if scene.camera.clearance(site.place) < 0.0 { monuments.draw_beam(scene, site) }
+  for (site, beam) in beams {
+    if scene.camera.clearance(site.place) < 0.0 { monuments.draw_beam(scene, site, beam) }
   }
 
   land.draw(scene, planet, patches)
   if scene.camera.is_close() { scenery.draw_textures(scene, planet, patches) }
   tracks.draw(scene, planet, voyage)
   land.draw_edges(scene)
-  for site in uncharted {
-    if scene.camera.sees(site.place) { monuments.draw_beam(scene, site) }
+  for (site, beam) in beams {
+    if scene.camera.sees(site.place) { monuments.draw_beam(scene, site, beam) }
   }
 
   draw_figures(scene, planet, voyage, figures_in_view(scene, planet, voyage, patches))
@@ -42,6 +42,11 @@ pub fn draw(scene: Scene, planet: Planet, voyage: Voyage) {
       monuments.draw_name(scene, site, voyage.atlas.has_charted(site.landmark))
     }
   }
+}
+
+fn beam_over(site: Site, voyage: Voyage) -> Beam? {
+  if voyage.hauls.errand?.stop() == site.landmark { return :haul }
+  if voyage.atlas.has_charted(site.landmark) { none } else { :uncharted }
 }
 
 // The farthest come first.

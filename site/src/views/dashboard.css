@@ -79,6 +79,9 @@ nav {
 
   h2 { font: italic clamp(1rem, 2.8vmin, 1.35rem)/1.3 var(--serif); color: var(--beam); }
   .errand { color: color-mix(in srgb, var(--errand), white 55%); }
+
+  /* On a phone, a haul's longer goal reaches down to the planet's pale rim. */
+  &:has(.errand) { text-shadow: 0 0 2px var(--night), 0 0 4px var(--night), 0 0 8px var(--night); }
 }
 
 .thermometer {

@@ -38,15 +38,25 @@ canvas {
   white-space: nowrap;
 
   &.above { top: auto; bottom: var(--clearance); }
+  &.wanted { background: var(--errand); color: var(--night); }
+}
+
+.village, .stop {
+  aspect-ratio: 1;
+  translate: -50% clamp(var(--y) * -50cqw, -50%, (1 - var(--y)) * 50cqw - 100%);
+  border-radius: 50%;
 }
 
 .village {
   width: max(8px, 1.7cqw);
-  aspect-ratio: 1;
-  translate: -50% clamp(var(--y) * -50cqw, -50%, (1 - var(--y)) * 50cqw - 100%);
   border: max(1px, 0.25cqw) solid #2a1c40;
-  border-radius: 50%;
   background: white;
+}
+
+.stop {
+  width: max(13px, 2.8cqw);
+  border: max(2px, 0.45cqw) solid var(--errand);
+  box-shadow: 0 0 0 1px #2a1c40, inset 0 0 0 1px #2a1c40;
 }
 
 .strip {

@@ -12,7 +12,11 @@ const pole_x = chart.width / 2.0
 const strip_size = vec2(150.0, 190.0)
 const ms_between_strips = 250
 
+// How much of the strip is west of the village.
+const share_ahead = 0.84
+
 live is_dawn = lookout.is_dawn(game.voyage)
+live haul_stop = lookout.haul_stop(game.planet, game.voyage)
 
 // The painted land, and the seed of its planet.
 var sheet: (u32, OffscreenCanvas)? = none
@@ -41,11 +45,20 @@ pub view WholeMap(scale: F64) {
       on.mount={paint_whole(element)}
     ></canvas>
     <div class="pins" style.--pin-scale={1.0 / scale.sqrt()}>
+      if @haul_stop is some(site) {
+        <Pin at={chart.site_point(site, pole_x)}><span class="stop"></span></Pin>
+      }
       for site in game.planet.sites key site.tile {
         // Below their marks, these would run into a neighbor on a small map, or off the bottom.
         is_above = site.landmark is :bell | :kiln | :stones | :south_spindle
         <Pin at={chart.site_point(site, pole_x)}>
-          <span class="name" class.above={is_above}>{site.landmark.title}</span>
+          <span
+            class="name"
+            class.above={is_above}
+            class.wanted={@haul_stop?.landmark == site.landmark}
+          >
+            {site.landmark.title}
+          </span>
         </Pin>
       }
       <Pin at={chart.point_of(game.voyage.crawler.place)}><span class="village"></span></Pin>
@@ -66,7 +79,7 @@ fn paint_strip(canvas: HTMLCanvasElement) {
     pen.rotate(pi)
   }
 
-  pen.translate(strip_size.x, strip_size.y * 0.84)
+  pen.translate(strip_size.x, strip_size.y * share_ahead)
   pen.rotate(pi / 2.0)
   pen.scale(strip_size.x / chart.height, strip_size.x / chart.height)
   pen.translate(-here.x, 0)
@@ -76,6 +89,12 @@ fn paint_strip(canvas: HTMLCanvasElement) {
     chart.draw_marks(pen, game.planet, game.voyage, 6.5, here.x)
     chart.draw_village(pen, game.voyage, 6.5)
   })
+
+  if @haul_stop is some(site) {
+    length = chart.height * strip_size.y / strip_size.x
+    west = here.x - length * share_ahead
+    chart.draw_stop(pen, chart.site_point(site, here.x), west, west + length, 6.5)
+  }
 }
 
 fn repeat_sideways(pen: CanvasRenderingContext2D, draw: fn()) {
@@ -87,7 +106,8 @@ fn repeat_sideways(pen: CanvasRenderingContext2D, draw: fn()) {
   }
 }
 
-live strip_key = (game.planet.seed, game.voyage.elapsed_ms / ms_between_strips)
+live strip_key =
+  (game.planet.seed, game.voyage.elapsed_ms / ms_between_strips, game.voyage.hauls.errand)
 
 fn follow_village(canvas: HTMLCanvasElement) {
   loop {
