@@ -1,5 +1,5 @@
 import json
-import test_tabs { BrowserTab, css, open_blank_tab, open_tab, wait }
+import test_tabs { BrowserTab, TestColor, css, open_blank_tab, open_tab, wait }
 import ./rules/atlas { Stretch }
 import ./rules/crawler { Crawler }
 import ./rules/ground { Ground }
@@ -81,6 +81,15 @@ pub fn hold(tab: BrowserTab, key: Str, time: Duration) {
 pub fn tap(tab: BrowserTab, key: Str) { hold(tab, key, 250ms) }
 
 pub fn text_of(tab: BrowserTab, selector: Str) -> Text { tab.texts(css(selector)).join(" | ") }
+
+pub fn map_color(tab: BrowserTab, north: F64, west: F64) -> TestColor {
+  map = tab.bounding_box(css(".whole-map"))
+  tab.color_at(
+    css(".whole-map"),
+    map.width * (1.0 - west / 360.0),
+    map.height * (90.0 - north) / 180.0,
+  )
+}
 
 pub fn saved_voyage(tab: BrowserTab) -> Voyage {
   read_saved(tab.stored(:local, "voyage") else "") else panic("no voyage was saved")

@@ -2,9 +2,10 @@
 import browser
 import math { tau }
 import vectors { vec2 }
-import ../rules/globe { Tile }
+import ../rules/globe { Tile, TileId }
 import ../rules/ground { Material }
 import ../rules/planet { Planet, Site }
+import ../rules/roads { Roads }
 import ../rules/sphere { Vector }
 import ../rules/sun
 import ../rules/voyage { Voyage }
@@ -63,6 +64,29 @@ fn fill_tile(pen: OffscreenCanvasRenderingContext2D, tile: Tile) {
     for corner in corners { pen.line_to(corner.x + shift, corner.y) }
 
     pen.fill()
+  }
+}
+
+// Adds the roads that aren't on the sheet yet, since there may be too many to draw afresh as the
+// village moves. `painted` counts the links of each tile that are on it.
+pub fn paint_roads(sheet: OffscreenCanvas, roads: Roads, edit painted: Map<TileId, Size>) {
+  pen = sheet.get_context("2d") else return
+  pen.stroke_style = "#58565c"
+  pen.line_width = 4.5
+  pen.line_cap = :round
+  for tile, rut in roads.ruts {
+    done = painted.get(tile) else 0
+    if done >= rut.links.size { continue }
+    pen.begin_path()
+    for from in rut.links[done..].filter_map(link => roads.ruts.get(link)?.place) {
+      for stroke in strokes_of([from, rut.place]) {
+        pen.move_to(stroke[0].x, stroke[0].y)
+        for point in stroke { pen.line_to(point.x, point.y) }
+      }
+    }
+
+    pen.stroke()
+    painted[tile] = rut.links.size
   }
 }
 

@@ -33,7 +33,7 @@ pub view AtlasPage() {
           <WholeMap scale={@zoom.scale}/>
         </Zoomable>
         <p class="key">
-          "The white dot is the village, and the shaded half is the night. Lakes are blue, mud is brown and crags are purple. A haul's next stop is pink."
+          "The white dot is the village, and the shaded half is the night. Lakes are blue, mud is brown, crags are purple and roads are gray. A haul's next stop is pink."
         </p>
       </div>
       <section><h3>"Hauls"</h3><HaulList/></section>

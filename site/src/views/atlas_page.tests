@@ -1,6 +1,6 @@
 import json
-import test_tabs { BoundingBox, BrowserTab, TestColor, css, open_blank_tab, wait }
-import ../helpers { hold, near_kiln, set_out, take_up, text_of, voyage_to }
+import test_tabs { BoundingBox, BrowserTab, css, open_blank_tab, wait }
+import ../helpers { hold, map_color, near_kiln, set_out, take_up, text_of, voyage_to }
 import ../rules/fixtures { carrying, having_built }
 import ../rules/hauls { Haul }
 import ../rules/landmark { Landmark }
@@ -9,15 +9,6 @@ import ../rules/sphere { Vector }
 import ../rules/voyage { Voyage }
 
 with test_tabs
-
-fn map_color(tab: BrowserTab, north: F64, west: F64) -> TestColor {
-  map = tab.bounding_box(css(".whole-map"))
-  tab.color_at(
-    css(".whole-map"),
-    map.width * (1.0 - west / 360.0),
-    map.height * (90.0 - north) / 180.0,
-  )
-}
 
 fn is_red_at(tab: BrowserTab, north: F64, west: F64) -> Bool {
   color = map_color(tab, north, west)

@@ -5,6 +5,7 @@ import vectors { vec2 }
 import ../draw/camera { Point }
 import ../draw/chart
 import ../game
+import ../rules/globe { TileId }
 import ../rules/lookout
 import ../stage { fit }
 
@@ -18,14 +19,22 @@ const share_ahead = 0.84
 live is_dawn = lookout.is_dawn(game.voyage)
 live haul_stop = lookout.haul_stop(game.planet, game.voyage)
 
-// The painted land, and the seed of its planet.
+// The painted land, the seed of its planet, and the roads that have been added to it.
 var sheet: (u32, OffscreenCanvas)? = none
+var painted_roads = Map<TileId, Size>()
 
-fn current_sheet() -> OffscreenCanvas {
+fn land_sheet() -> OffscreenCanvas {
   if @sheet is some((seed, kept)) and seed == game.planet.seed { return kept }
   painted = chart.paint_sheet(game.planet)
   @sheet = (game.planet.seed, painted)
+  @painted_roads.clear()
   painted
+}
+
+fn current_sheet() -> OffscreenCanvas {
+  land = land_sheet()
+  chart.paint_roads(land, game.voyage.roads, edit @painted_roads)
+  land
 }
 
 fn paint_whole(canvas: HTMLCanvasElement) {
@@ -110,6 +119,8 @@ live strip_key =
   (game.planet.seed, game.voyage.elapsed_ms / ms_between_strips, game.voyage.hauls.errand)
 
 fn follow_village(canvas: HTMLCanvasElement) {
+  // This begins again after another tab's voyage is taken up, which may have other roads.
+  @sheet = none
   loop {
     painted = @strip_key
     paint_strip(canvas)

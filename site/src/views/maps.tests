@@ -1,6 +1,10 @@
-import test_tabs { BrowserTab, TestColor, css }
-import ../helpers { take_up, text_of, voyage_after, voyage_to }
+import json
+import test_tabs { BrowserTab, TestColor, css, wait }
+import ../helpers { hold, map_color, set_out, take_up, text_of, voyage_after, voyage_to }
 import ../rules/fixtures { carrying, choosing }
+import ../rules/planet { Planet, home_seed }
+import ../rules/sphere
+import ../rules/voyage { Voyage }
 
 with test_tabs
 
@@ -45,4 +49,49 @@ test "the small map points west to a stop that's beyond it, on either side of th
   (seconds, x, y) = each((1, 40.0, 3.0), (91, 109.0, 186.0))
   tab = take_up(carrying(voyage_after(seconds, 20.0), :jars))
   expect is_pink(strip_color(tab, x, y))
+}
+
+// Whether the small map and the atlas's have a road at 20° N, 12° W, for a village at the start.
+fn roads_shown(tab: BrowserTab) -> List<Bool> {
+  small = strip_color(tab, 91.0, 149.0)
+  tab.press("m")
+  whole = map_color(tab, 19.7, 12.0)
+  tab.press("m")
+  [small, whole].map(color => color.r < 160 and (color.r - color.b).abs() < 20)
+}
+
+test "an earlier village's road is on both maps before the next has moved, and goes with its planet" {
+  set_time_limit(2m)
+  tab = set_out()
+  expect roads_shown(tab) == [false, false]
+  hold(tab, "up", 5s)
+  hold(tab, "down", 25s)
+  tab.click("Set out again")
+  expect roads_shown(tab) == [true, true]
+  tab.reload()
+  tab.click("Set out")
+  expect roads_shown(tab) == [true, true]
+
+  if each(true, false) {
+    tab.press("p")
+    tab.click("New planet")
+    tab.click("Leave")
+  } else {
+    // Another tab saves a voyage that has no such road.
+    tab.store(:local, "voyage", json.encode(Voyage(Planet(home_seed))))
+    wait(1s)
+    tab.click("Set out")
+  }
+
+  expect roads_shown(tab) == [false, false]
+}
+
+test "a road that crosses the map's edge isn't drawn back across the map" {
+  var voyage = voyage_to(20.0, 1)
+  voyage.roads.lay(7, 7, sphere.place_at(-5.0, 357.0))
+  voyage.roads.lay(7, 8, sphere.place_at(-5.0, 3.0))
+  tab = take_up(voyage)
+  tab.press("m")
+  is_road = [358.0, 2.0, 20.0, 200.0].map(west => map_color(tab, -5.0, west).r < 120)
+  expect is_road == [true, true, false, false]
 }
