@@ -5,6 +5,7 @@ import ../rules/planet { Planet }
 import ../rules/sphere { Vector }
 import ../rules/voyage { Voyage }
 import ./blocks { Block, Stand, Triple, box, roof, room, tower }
+import ./cargo
 import ./color { rgb }
 import ./scene { Scene }
 
@@ -60,7 +61,10 @@ pub fn draw(scene: Scene, planet: Planet, voyage: Voyage) {
   blocks.draw(
     scene,
     stand,
-    cleats(voyage.atlas.draft.km) + hull + built.flat_map(((at, color)) => house(at, color)),
+    cleats(voyage.atlas.draft.km)
+      + hull
+      + built.flat_map(((at, color)) => house(at, color))
+      + cargo.model_of(voyage.hauls),
   )
   draw_smoke(scene, stand, voyage.crawler.speed)
   for tile, picked_at in voyage.picked {
