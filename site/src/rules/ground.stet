@@ -78,7 +78,7 @@ pub type Latitude = Int where 0 <= it <= 90
 
 pub const road_pace = 145
 const wading_pace = 35
-const laden_percent = 70
+pub const laden_percent = 70
 
 table open_pace(material: Material) -> Int {
   :meadow       => 100

@@ -51,6 +51,8 @@ h1 {
   }
 }
 
+.hauling b { color: var(--cream); }
+
 .ice { --swatch: linear-gradient(#27649a 50%, #bfdff2 50%); }
 .clay { --swatch: linear-gradient(#d67c4c 50%, #5e3534 50%); }
 .fruit { --swatch: radial-gradient(circle, #ffb63c 32%, #1f7050 36%); }
@@ -59,6 +61,17 @@ h1 {
 
 @media (max-width: 40rem) and (orientation: landscape) {
   .title button { padding-inline: 1rem; }
+}
+
+/* On a phone that's held sideways, the help takes the width, so that it needn't scroll as far. */
+@media (max-height: 30rem) and (orientation: landscape) {
+  dialog.paused {
+    width: 48rem;
+    padding-block: 0.7rem;
+
+    > :not(:first-child) { margin-block: 0.5rem 0; }
+    .primer { grid-template-columns: 1fr 1fr; gap: 0.2rem 1rem; }
+  }
 }
 
 @media (orientation: portrait) {

@@ -2,7 +2,7 @@
 import widgets/dialog { AlertDialog, Dialog }
 import widgets/shortcuts
 import ../game
-import ../rules/ground { baking_point, freezing_point }
+import ../rules/ground { baking_point, freezing_point, laden_percent }
 import ../rules/landmark { Landmark }
 import ../rules/sun { Course }
 import ../rules/village { Peril }
@@ -36,6 +36,7 @@ view Primer() {
 
 pub view Paused() {
   <Dialog
+    class="paused"
     aria-label="Paused"
     on.close={game.resume()}
     on.keydown={if shortcuts.keys_of(event) == "p" and not event.repeat { game.resume() }}
@@ -45,6 +46,10 @@ pub view Paused() {
       "Steer with the arrow keys or W, A, S and D, or hold the pointer where you want to go. Stay between the dashed lines."
     </p>
     <Primer/>
+    <p class="hauling">
+      <b>"Hauls"</b>
+      " build up the village. Chart both ends of one, choose it in the atlas, and follow the pink beam to fetch its load and deliver it. A load slows you to {laden_percent}%, except on a firm road."
+    </p>
     <footer>
       <button on.click={await abandon_planet()}>"New planet"</button>
       <button class="primary" autofocus on.click={game.resume()}>"Roll on"</button>

@@ -72,6 +72,22 @@ test "a pause at dawn doesn't say to hang back for a lake or to run ahead for mu
   expect hints.contains("Mud") and not hints.contains("run ahead")
 }
 
+test "the pause screen explains hauls, and fits on a phone either way up" {
+  tab = set_out()
+  for (width, height) in [(390, 800), (800, 360)] {
+    tab.resize(width, height)
+    tab.press("p")
+    dialog = tab.bounding_box(css("dialog"))
+    for part in tab.bounding_boxes(css("dialog h2, .hauling, dialog button")) {
+      expect dialog.y < part.y and part.y + part.height < dialog.y + dialog.height
+    }
+
+    expect tab.has_text(css(".hauling"), "choose it in the atlas")
+    expect tab.has_text(css(".hauling"), "A load slows you to 70%, except on a firm road.")
+    tab.press("p")
+  }
+}
+
 test "the title, the pause screen and the finished atlas speak of the village's own side" {
   set_time_limit(2m)
   var voyage = voyage_after(each(91, 1), each(20.0, -89.0))
