@@ -4,6 +4,7 @@ import widgets/toasts
 import widgets/tooltips
 import ./controls
 import ./game { Phase }
+import ./rules/hauls { Hauls }
 import ./rules/voyage { Voyage }
 import ./stage { Stage }
 import ./views/atlas_page { AtlasPage }
@@ -19,6 +20,9 @@ claim before Voyage.successor(lost, _) {
 }
 
 claim never uses game.begin except [game.set_out_again, game.settle_new_planet]
+
+// No handler can load or build anything. Only the voyage's own steps do.
+claim never uses Hauls.arrive except [Voyage.advance]
 
 const commands = [
   Command { id: Phase.paused, label: "Pause", keys: "escape" },

@@ -7,7 +7,7 @@ import ./atlas { Stretch }
 import ./crawler { Crawler }
 import ./globe { TileId }
 import ./ground { Ground }
-import ./hauls { Errand, Haul }
+import ./hauls { Errand, Haul, Hauls }
 import ./landmark { Landmark }
 import ./planet { Planet, Site }
 import ./sphere { Vector }
@@ -154,29 +154,37 @@ pub spec fn is_endured(planet: Planet, was: Voyage, now: Voyage, ms: Step) -> Bo
     })
 }
 
-spec fn halved_by(was: Voyage, haul: Haul, harm: Int) -> Int {
-  if was.hauls.built.has(haul) { (harm + 1) / 2 } else { harm }
+spec fn halved_by(hauls: Hauls, haul: Haul, harm: Int) -> Int {
+  if hauls.built.has(haul) { (harm + 1) / 2 } else { harm }
 }
 
-// Just how fast health changes, in percent a second. What counts is what had been built before the
-// step, from the hull plates for heat, the bronze for cold, the bones for wading and the lenses for
-// recovery.
-pub spec fn is_sheltered(planet: Planet, was: Voyage, now: Voyage, ms: Step) -> Bool {
-  degrees = degrees_aboard(now)
+// Just how health changes. The hull plates build against heat, the bronze against cold and the
+// bones against wading, and the lenses speed recovery. The rates are in percent a second.
+pub spec fn health_after(
+  health: Int,
+  hauls: Hauls,
+  degrees: Int,
+  is_borne: Bool,
+  is_fed: Bool,
+  ms: Step,
+) -> Int {
+  opaque
   heat = if degrees > 40 { 1 + (degrees - 40) / 4 } else { 0 }
   cold = if degrees < -10 { 1 + (-10 - degrees) / 4 } else { 0 }
-  wading = if ground_under(planet, now).bears() { 0 } else { 6 }
-  hunger = if was.village.stores > 0 or finds_fruit(planet, was, now) { 0 } else { 3 }
-  harm = halved_by(was, :plates, heat)
-    + halved_by(was, :bronze, cold)
-    + halved_by(was, :bones, wading)
-    + hunger
-  recovery = if was.hauls.built.has(:lenses) { 4 } else { 2 }
-  if harm > 0 {
-    now.village.health == max(was.village.health - harm * ms, 0)
-  } else {
-    now.village.health == min(was.village.health + recovery * ms, 100_000)
-  }
+  harm = halved_by(hauls, :plates, heat)
+    + halved_by(hauls, :bronze, cold)
+    + halved_by(hauls, :bones, if is_borne { 0 } else { 6 })
+    + (if is_fed { 0 } else { 3 })
+  recovery = if hauls.built.has(:lenses) { 4 } else { 2 }
+  if harm > 0 { max(health - harm * ms, 0) } else { min(health + recovery * ms, 100_000) }
+}
+
+// The buildings that count are those from before the step.
+pub spec fn is_sheltered(planet: Planet, was: Voyage, now: Voyage, ms: Step) -> Bool {
+  is_borne = ground_under(planet, now).bears()
+  is_fed = was.village.stores > 0 or finds_fruit(planet, was, now)
+  now.village.health
+    == health_after(was.village.health, was.hauls, degrees_aboard(now), is_borne, is_fed, ms)
 }
 
 // A village is lost just when its health runs out, and to something that really was harming it.
@@ -252,11 +260,13 @@ pub spec fn is_sound(planet: Planet, now: Voyage) -> Bool {
     and now.atlas.calendar.longitude() == atlas.longitude_of(now.crawler.place)
 }
 
-// Each new year, landmark and building is announced, and nothing is that didn't happen.
+// Each new year, landmark, load and building is announced, and nothing is that didn't happen.
 pub spec fn is_announced(was: Voyage, now: Voyage, events: [Event]) -> Bool {
   events.count(event => event == :new_year) == now.atlas.lines.size - was.atlas.lines.size
     and (every haul: Haul {
       events.has(:built(haul)) == (now.hauls.built.has(haul) and not was.hauls.built.has(haul))
+        and events.has(:loaded(haul)) == (is_fetching(was, haul) and not is_fetching(now, haul))
+        and (if is_fetching(now, haul) { is_fetching(was, haul) })
     })
     and every landmark: Landmark {
       events.has(:charted(landmark))

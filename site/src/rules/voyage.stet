@@ -136,6 +136,9 @@ pub fn Voyage.advance(edit self, planet: Planet, wish: Vector, ms: Int) -> List<
   claim if laws.is_sound(planet, old self) { laws.is_sound(planet, self) }
   claim laws.is_announced(old self, self, result)
 
+  // A village that has chosen no haul is never saddled with a load, nor given a building.
+  claim if old @hauls.errand is none { identical(@hauls, old @hauls) }
+
   var events = List<Event>(), left = ms
   spec var run = laws.Run { moments: [self] }
   while left > 0 and @lost_to is none {
@@ -164,13 +167,27 @@ fn Voyage.take_step(edit self, planet: Planet, wish: Vector, ms: Step) -> List<E
 
   @elapsed_ms += ms
   var events = @travel(planet, wish, ms)
+  spec moved = self
   events.append(@harvest(planet))
   events.append(@survey(planet))
-  @village.endure(@degrees(), @ground(planet).bears(), @hauls.buildings(), ms)
+  prove laws.is_surveyed(planet, old self, self)
+  prove laws.finds_fruit(planet, old self, self) == laws.finds_fruit(planet, moved, self)
+  prove (@village.stores > 0)
+    == (old @village.stores > 0 or laws.finds_fruit(planet, old self, self))
+  @endure(planet, ms)
   if @village.health == 0 { @lost_to = @peril(planet) }
 
+  prove laws.is_endured(planet, old self, self, ms)
+  prove laws.is_sheltered(planet, old self, self, ms)
+
   // This comes last, so a building works from the next step on.
+  spec fared = self
   events.append(@run_errand(planet))
+  prove identical(self, Voyage { ..fared, hauls: @hauls })
+  prove laws.finds_fruit(planet, old self, self) == laws.finds_fruit(planet, old self, fared)
+  prove laws.is_surveyed(planet, old self, self)
+  prove laws.is_endured(planet, old self, self, ms)
+  prove laws.is_sheltered(planet, old self, self, ms)
   events
 }
 
@@ -256,8 +273,24 @@ fn Voyage.survey(edit self, planet: Planet) -> List<Event> {
   events
 }
 
+fn Voyage.endure(edit self, planet: Planet, ms: Step) {
+  spec was = old @village
+  claim @village.stores == max(was.stores - ms, 0)
+  claim @village.health == laws.health_after(
+    was.health,
+    @hauls,
+    @degrees(),
+    @ground(planet).bears(),
+    was.stores > 0,
+    ms,
+  )
+
+  @village.endure(@degrees(), @ground(planet).bears(), @hauls.buildings(), ms)
+}
+
 fn Voyage.run_errand(edit self, planet: Planet) -> List<Event> {
   claim laws.is_hauled(planet, old self, self)
+  claim identical(self, Voyage { ..old self, hauls: @hauls })
   claim laws.is_announced(old self, self, result)
 
   errand = copy (@hauls.errand else return [])
