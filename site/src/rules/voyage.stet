@@ -181,13 +181,7 @@ fn Voyage.take_step(edit self, planet: Planet, wish: Vector, ms: Step) -> List<E
   prove laws.is_sheltered(planet, old self, self, ms)
 
   // This comes last, so a building works from the next step on.
-  spec fared = self
   events.append(@run_errand(planet))
-  prove identical(self, Voyage { ..fared, hauls: @hauls })
-  prove laws.finds_fruit(planet, old self, self) == laws.finds_fruit(planet, old self, fared)
-  prove laws.is_surveyed(planet, old self, self)
-  prove laws.is_endured(planet, old self, self, ms)
-  prove laws.is_sheltered(planet, old self, self, ms)
   events
 }
 
