@@ -36,7 +36,17 @@ await withPage(async page => {
   await page.click("Set out");
   await page.press("ArrowUp", "ArrowUp");
   await page.press("p", "KeyP");
-  await page.click("Roll on");
+
+  // This gives the atlas hauls that are built, chosen, open and closed.
+  await page.run(() => {
+    const voyage = JSON.parse(localStorage.getItem("voyage"));
+    voyage.atlas.draft.landmarks = ["landfall", "bell", "kiln", "stones", "lighthouse"];
+    voyage.hauls = { errand: { haul: "jars", is_aboard: false }, built: [["plates", 0]] };
+    localStorage.setItem("voyage", JSON.stringify(voyage));
+    dispatchEvent(new StorageEvent("storage", { key: "voyage", storageArea: localStorage }));
+  });
+  await page.click("Continue the voyage");
+  await page.see("Fetch the jars");
 
   // From here on no save works, and the notice of that goes into whichever dialog is open.
   await page.run(() => {

@@ -1,7 +1,8 @@
 import json
 import test_tabs { BrowserTab, open_blank_tab, open_tab, wait }
-import ./helpers { hold, saved_voyage, set_out, take_up, tap, text_of, voyage_to }
+import ./helpers { hold, near_kiln, saved_voyage, set_out, take_up, tap, text_of, voyage_to }
 import ./rules/crawler { Crawler }
+import ./rules/fixtures { carrying, choosing, having_built }
 import ./rules/lookout
 import ./rules/village { Village }
 
@@ -45,6 +46,7 @@ test "every part of a saved voyage goes on after a reload, or after another tab'
     roads: trip.roads,
     is_on_road: true,
     picked: Map.of([7, 8], tile => (tile, 170_000)),
+    hauls: carrying(having_built(trip, [:jars, :plates]), :bones).hauls,
   }
 
   _ = was.atlas.chart(:bell)
@@ -104,6 +106,22 @@ test "a second tab follows the first one's voyage" {
   tab.press("p")
   wait(100ms)
   expect idle.is_visible("Continue the voyage")
+}
+
+test "a tab that's left in the atlas can't choose over the load that another tab has fetched" {
+  set_time_limit(2m)
+  idle = take_up(choosing(near_kiln([:landfall]), :jars))
+  idle.press("m")
+  expect idle.is_enabled("Choose the hull plates")
+  tab = open_tab("/")
+  tab.set_frame_rate(4)
+  tab.click("Continue the voyage")
+  hold(tab, "up", 2s)
+  tab.press("p")
+  wait(100ms)
+  idle.click("Continue the voyage")
+  idle.press("m")
+  expect idle.is_disabled("Choose the hull plates") and saved_voyage(idle).hauls.aboard() == :jars
 }
 
 test "once storage is full, a notice says so, play goes on, and a reload finds the last good save" {
