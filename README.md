@@ -16,7 +16,7 @@ It's written in Stet, whose pages are experimental. It has been tried only in Ch
 
 Steer with the arrow keys or W, A, S and D, or hold a pointer or a finger where you want to go. The
 sun is always up the screen. M opens the atlas, and P or Escape pauses. The voyage is saved in the
-browser at each pause, and every five seconds.
+browser at each pause, at each choice of a haul, and every five seconds.
 
 - **Stay between the dashed lines,** at -10 °C and 40 °C. Beyond them the village is harmed.
 - **Lakes** bear the crawler at 0 °C or colder, and **mud** at 30 °C or hotter. Crags never do. If
@@ -24,8 +24,8 @@ browser at each pause, and every five seconds.
 - **Fruit trees** fill the stores as you pass. None grows near the poles, where the way is short
   but slow.
 - **Tracks** are roads, which are faster than any open ground. They outlast a village that's lost,
-  but its atlas doesn't. If that atlas is complete, "Set out again" asks first.
-- **Beams of light** stand over the landmarks that you haven't charted.
+  but its atlas and its buildings don't. If that atlas is complete, "Set out again" asks first.
+- **Green beams of light** stand over the landmarks that you haven't charted.
 
 **A village can be saved for about 300 years,** which is some 15 hours of play. Old years' routes are
 kept whole, and each adds about 13 KB to the save, until the browser's 5 MB is full. After that the
@@ -98,6 +98,11 @@ These always hold:
   would mislead: on a lake it's at 0 °C or colder just when the lake bears the crawler, and on mud
   it's at 30 °C or hotter just when the mud does. It stays as near to the air's as that allows, so
   it's outside -10 to 40 °C just when heat or cold is harming the village.
+- The ninth landmark opens the atlas in place of a notice, so a haul that it opens shows only in the
+  list there.
+- Choosing a haul leaves the atlas open. "Give it up" doesn't ask first, even with a load aboard, and
+  "Set out again" asks only about a complete atlas, whatever has been built.
+- A haul's stop that's beyond the small map is marked by an arrow at its west end.
 
 ## The rules, and how they're checked
 
@@ -119,11 +124,16 @@ that panics.
 | Circling the way that the note says raises the Circuit. | Each note is chosen just when the village is that near its pole and that far behind. A move west that stays within the lost ground, and is less than half a turn, makes up just that much. It never lowers the Circuit's whole percent, and raises it if it's 7.2° or more. | That the way which it names is west on the screen, at both poles, and that the note is shown. |
 | Each circuit adds a line to the atlas. | The atlas has as many finished lines as there have been years, and no frame changes one. Each step adds its distance to the year's line, and counts as road, ice or baked mud just when the crawler is on that. | A line's route, title, wording and drawing. |
 | The map has no seam, even at the poles. | In the lattice that the tiles are made from, every border can be crossed both ways. Each cell has six neighbors, apart from six cells that have four. | That the tiles meet corner to corner and cover the sphere once, that the crawler never skips one, and that it and the camera pass smoothly over a pole. |
-| Tracks remain as roads. | Each tile that the crawler comes onto becomes a road, whatever it's made of. No other does, and no frame removes one. The crawler is driven as on a road just when its tile was one before it came. On firm ground, a road's top speed is higher than any open ground's. A new village gets all of the lost one's roads. | That the crawler reaches those speeds, and that roads are drawn and saved. |
+| Tracks remain as roads. | Each tile that the crawler comes onto becomes a road, whatever it's made of. No other does, and no frame removes one. The crawler is driven as on a road just when its tile was one before it came. On firm ground, a road's top speed is higher than any open ground's. A new village gets all of the lost one's roads. | That the crawler reaches those speeds, and that roads are saved, and drawn on the ground and on both maps. |
 | Routes near the poles are rougher. | Off the roads, the same firm ground is never faster nearer a pole, and is slower at the pole than at 45°, and at 45° than at the equator. | That the crawler's speed follows that, and that there's more scree and crag there. |
-| The twilight is safe. | In each step, a fed village on firm ground in the band loses no health, and any other that has some left does, even on a road. It's lost just when its health runs out, to something that was harming it, and then time stops. | How quickly. |
-| Fruit trees fill the stores. | Each step picks just the ripe groves on the crawler's tile and the next ones. That adds at least 15% to the stores, or fills them, and without it they fall by 1% a second. | That each grove adds exactly 15%, and where groves grow. |
+| The twilight is safe. | In each step, a fed village on firm ground in the band loses no health, and any other that has some left does, even on a road. It's lost just when its health runs out, to something that was harming it, and then time stops. That holds whatever it has built, so no building makes a harm harmless. | That the gauge shows it. |
+| Fruit trees fill the stores. | Each step picks just the ripe groves on the crawler's tile and the next ones. That adds at least 15% to the stores, or 25% with the Granary, or fills them, and without it they fall by 1% a second. | That each grove adds exactly that much, and where groves grow. |
 | Landmarks are charted by reaching them. | A step charts just those within 10 km, and that village never forgets one. The atlas is complete just when all nine are charted. A frame reports just the landmarks and the years that it added. | The notices and the beams. On random planets, that crags wall in no landmark, and that none in a lake or in mud can be charted from outside it. |
+| A haul can be chosen only while it's open. | A choice takes effect just when the village is alive and has no load aboard, and has charted both ends and not built it. A living village can always give one up, and a lost one can't. Neither loads or builds anything. A new village has no haul, no building and none open. | Which landmarks each haul joins, and the atlas's list and buttons. |
+| Each load is in one place, and a building was carried there. | At most one load is aboard, and none is both built and chosen or aboard. A step takes the chosen load aboard just within 10 km of its first landmark, and builds it just when it's aboard within 10 km of its second, in the year under way. No frame removes a building, and a frame reports just what it loaded and built. | The notices, the goal, the beam, the marks, the drawings, and the order of a year's buildings. That all five can be built in one voyage on the first planet. |
+| A load is heavy, except on a road that bears the crawler. | The crawler is driven as laden just when a load is aboard. Its share of its top speed is then 70%, or 100% on such a road. The first row holds with any load or building. | That its speed follows that share. |
+| Each building has its effect, from the step after it's built. | Just how much health changes in each step, with each halved harm rounded up before they're added. The Granary's groves are above. | That the gauges show it. |
+| A village that never chooses a haul drives and fares as before. | It never gets a load or a building, so it keeps all its top speed, and is harmed and mends at the old rates. | Nine random drives give the same health, stores and progress as they did before there were hauls. |
 | The lookout never advises stopping where that makes an overheated village hotter. | Above 40 °C, it gives one warning under a rising sun and another under a setting sun. No warning under a rising sun says "Stop". It warns of cold, wading and hunger just when each is the most pressing harm. | Telling whether the sun is rising, which is compared on every tile with what standing still does. That it names whatever has brought the crawler to a halt. |
 | What the game says of the sun is true on the side where the village is. | The warnings of heat, as above, and that the dawn side's notice never comes under a setting sun. | Where that notice begins, and where the small map turns round. The heading of a loss, and whether the title and the finished atlas say "sunrise" or "sunset". The hints for lakes and mud name an edge of the band, which holds on both sides. |
 
@@ -132,27 +142,32 @@ These are proved of the page itself, by Stet's experimental model of pages:
 - A frame doesn't change the voyage at the title or in a dialog.
 - "New planet" takes effect only after a yes, and so does "Set out again" if the atlas is complete.
   Which question was asked, and that an unfinished atlas gets none, are only tested.
+- No handler loads or builds anything, except by letting time pass or taking up a saved voyage.
 - Loading takes up the whole of the voyage that was read, so it can't ripen a picked grove. Writing
   the save and reading its text are only tested.
 
 No claim says that "Set out again" is offered only for a lost village.
 
 A saved voyage is checked as it's read: its meters, its tiles and its speed have to be in range, its
-lines have to match its years, and the crawler's place and heading have to be unit vectors. One that
-fails is put aside without a word, and a new voyage begins. One that was edited by hand can still
-have any distances, or put the crawler on a crag or away from its calendar's longitude.
+lines have to match its years, its chosen haul can't be built already, and the crawler's place and
+heading have to be unit vectors. One that fails is put aside without a word, and a new voyage
+begins. One that was edited by hand can still have any distances, loads or buildings, or put the
+crawler on a crag or away from its calendar's longitude.
 
-A pilot that searches for moves completes the atlas on the first planet and two others. A new planet
-is random, and isn't checked in that way. Page tests cover the controls, saving and the dialogs, and
-read back the gauges, the atlas and pixels of all three canvases. In eleven windows, they check that
-one piece of news and the advice leave the village, the gauges and the buttons in sight, and in
-fifteen, that the note by the Circuit gauge covers none of those and isn't covered. The scripts in
-test/ check what a page test can't: the contrast of text, Caps Lock, and leaving the window just as
-a key goes down. No test listens to the sound.
+A pilot that searches for moves completes the atlas on the first planet and two others, and on the
+first it goes on to make all five hauls. A new planet is random, and isn't checked in that way. Page
+tests cover the controls, saving and the dialogs, and read back the gauges, the atlas and pixels of
+all three canvases. In eleven windows, they check that one piece of news and the advice leave the
+village, the gauges and the buttons in sight, and in fifteen, that the note by the Circuit gauge
+covers none of those and isn't covered. In ten of phone size, they check that none of the ten goals
+of a haul covers anything. The scripts in test/ check what a page test can't: the contrast of text,
+Caps Lock, and leaving the window just as a key goes down. No test listens to the sound.
 
 On the atlas's map, the names are at least 12 pixels high, and the zoom buttons lie below the land.
 Tests measure that on three planets, in windows from 320 to 1,280 pixels wide, and check that no
-name covers another or is cut off. A device with a wider serif font has less room to spare.
+name covers another or is cut off. A device with a wider serif font has less room to spare. In
+twelve windows, tests check that the atlas opens with the whole map, its buttons and the hauls'
+heading in sight.
 
 ## The code
 
@@ -165,4 +180,4 @@ name covers another or is cut off. A device with a wider serif font has less roo
 
 The page uses Stet's look, icons, dialog, toasts, tooltips, shortcuts and zoomable. The steering keys
 are handled by hand, since shortcuts hears presses and not keys that are held. The atlas is a short
-journal with nothing to sort or filter, so it's a list and not a data_table.
+journal and five hauls, with nothing to sort or filter, so it has lists and no data_table.
