@@ -16,7 +16,7 @@ It's written in Stet, whose pages are experimental. It has been tried only in Ch
 
 Steer with the arrow keys or W, A, S and D, or hold a pointer or a finger where you want to go. The
 sun is always up the screen. M opens the atlas, and P or Escape pauses. The voyage is saved in the
-browser at each pause, at each choice of a haul, and every five seconds.
+browser at each pause, at each choice of a haul, at a second try, and every five seconds.
 
 - **Stay between the dashed lines,** at -10 °C and 40 °C. Beyond them the village is harmed.
 - **Lakes** bear the crawler at 0 °C or colder, and **mud** at 30 °C or hotter. Crags never do. If
@@ -24,7 +24,8 @@ browser at each pause, at each choice of a haul, and every five seconds.
 - **Fruit trees** fill the stores as you pass. None grows near the poles, where the way is short
   but slow.
 - **Tracks** are roads, which are faster than any open ground. They outlast a village that's lost,
-  but its atlas and its buildings don't. If that atlas is complete, "Set out again" asks first.
+  but its atlas and its buildings don't. If that atlas is complete, or the village is finished,
+  "Set out again" asks first.
 - **Green beams of light** stand over the landmarks that you haven't charted.
 
 **A village can be saved for about 300 years,** which is some 15 hours of play. Old years' routes are
@@ -64,6 +65,30 @@ These always hold:
 - No load or building changes which ground bears the crawler, or makes a harm harmless.
 - A village that never chooses a haul drives and fares exactly as it did before there were any.
 
+## A second try
+
+When the village is lost, "Try the year again" has the focus, and never asks first.
+
+- **The village goes back** to where and when the unfinished year began, facing as it did then, at a
+  standstill. Health and stores are full, every grove is ripe, and the sun waits until you steer.
+- **It keeps** its roads, charted landmarks and buildings, including that year's. The haul that was
+  chosen at the loss is still chosen.
+- **A load stays aboard only if it was also aboard when the year began.** Any other goes back to its
+  landmark, to be fetched again. Otherwise a loss would move it without its being carried.
+- **The year's line** starts its route and distances afresh, and keeps its "Charted" and "Built". It
+  says "Second try", also once it's finished.
+- **Each year can be tried again once.** After a second loss in one year, the dialog says "This year
+  has had its second try.", and "Set out again" has the focus. The next year has its own second try,
+  and so does a new village's first.
+- **All of this is saved.** A save from before there were second tries doesn't say where its year
+  began, so it gets the button from its next new year on.
+
+These always hold:
+
+- A second try never takes away a road, a charted landmark, a building or a finished year's line.
+- No year is tried more than twice, even after a reload or in another tab.
+- A village that's never lost drives and fares exactly as it did before there were second tries.
+
 ## Where the brief was silent
 
 - A year is a full trip **westward**. Travel to the east has to be made up, and the Circuit gauge
@@ -88,8 +113,9 @@ These always hold:
 - A crawler that meets crags or a shore at a steep slant can lodge in a notch, until it's steered
   away. The lookout names the nearest ground within 9 km ahead that won't bear it.
 - The dialog of a loss says that the atlas will be lost. "Keep it" or Escape declines the question
-  about a complete one, and a double click or a held Enter doesn't answer it. It goes unanswered if
-  another tab changes the voyage.
+  about a complete atlas or a finished village, and a double click or a held Enter doesn't answer
+  it. It goes unanswered if another tab changes the voyage. A village that has both is asked only
+  about its atlas.
 - If several fingers are down, the latest one steers.
 - A crawler that's wading can go on through the same material, or onto firm ground.
 - A road doesn't make water or soft mud bear the crawler.
@@ -100,8 +126,7 @@ These always hold:
   it's outside -10 to 40 °C just when heat or cold is harming the village.
 - The ninth landmark opens the atlas in place of a notice, so a haul that it opens shows only in the
   list there.
-- Choosing a haul leaves the atlas open. "Give it up" doesn't ask first, even with a load aboard, and
-  "Set out again" asks only about a complete atlas, whatever has been built.
+- Choosing a haul leaves the atlas open. "Give it up" doesn't ask first, even with a load aboard.
 - A haul's stop that's beyond the small map is marked by an arrow at its west end.
 
 ## The rules, and how they're checked
