@@ -14,9 +14,10 @@ import ./views/menus
 // Leaving a planet loses its roads and its atlas, so no handler may do that without asking.
 claim before game.settle_new_planet() { dialog.confirm returned true }
 
-// Nor may any give up a finished atlas for a new village. There's no third way to begin a voyage.
+// Nor may any give up a finished atlas or a finished village for a new one. There's no third way to
+// begin a voyage.
 claim before Voyage.successor(lost, _) {
-  not lost.atlas.is_complete() or dialog.confirm returned true
+  not (lost.atlas.is_complete() or lost.hauls.is_finished()) or dialog.confirm returned true
 }
 
 claim never uses game.begin except [game.set_out_again, game.settle_new_planet]

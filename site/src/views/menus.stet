@@ -82,15 +82,17 @@ pub view Lost(peril: Peril) {
   var is_asking = false
 
   fn abandon_village() {
-    if game.voyage.atlas.is_complete() { @is_asking = true } else { game.set_out_again() }
+    is_prized = game.voyage.atlas.is_complete() or game.voyage.hauls.is_finished()
+    if is_prized { @is_asking = true } else { game.set_out_again() }
   }
 
   // A task stops with its view, so the question goes if another tab replaces the voyage.
-  task ask_about_atlas {
+  task ask_before_setting_out {
     run while @is_asking
 
+    prize = if game.voyage.atlas.is_complete() { "atlas" } else { "village" }
     is_sure = await dialog.confirm(
-      "Give up the finished atlas?",
+      "Give up the finished {prize}?",
       accept: "Set out",
       decline: "Keep it",
       is_destructive: true,

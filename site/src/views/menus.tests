@@ -1,6 +1,7 @@
 import test_tabs { css, open_tab, wait }
 import ../helpers { hold, saved_voyage, set_out, take_up, tap, text_of, voyage_after, voyage_to }
-import ../rules/fixtures { warming }
+import ../rules/fixtures { having_built, warming }
+import ../rules/hauls { Haul }
 import ../rules/landmark { Landmark }
 import ../rules/village { Village }
 import ../rules/voyage { Voyage }
@@ -163,6 +164,41 @@ test "an unfinished atlas is said to go with its village, and goes without a que
   expect tab.count(css("dialog")) == 0 and text_of(tab, ".tally") == "0 of 9 landmarks charted"
 }
 
+const village_question = "Give up the finished village?"
+
+// The same, with this many buildings. No haul needs the South Spindle, which is the ninth landmark.
+fn lost_with_buildings(charted: Size, built: Size) -> Voyage {
+  hauls = having_built(voyage_to(20.0, 40), Haul.all[..built]).hauls
+  Voyage { ..lost_with(charted), hauls }
+}
+
+test "a finished village with the South Spindle uncharted is given up only after a yes" {
+  set_time_limit(2m)
+  lost = lost_with_buildings(8, 5)
+  tab = take_up(lost)
+  tab.click("Set out again")
+  expect tab.is_visible(village_question) and not tab.is_visible(question)
+  if each(true, false) { tab.click("Keep it") } else { tab.press("escape") }
+  expect not tab.is_visible(village_question) and saved_voyage(tab) == lost
+  tab.click("Set out again")
+  tab.click("Set out")
+  expect tab.count(css("dialog")) == 0 and saved_voyage(tab).hauls.built.is_empty()
+}
+
+test "a finished village with a finished atlas is asked about the atlas alone" {
+  tab = take_up(lost_with_buildings(9, 5))
+  tab.click("Set out again")
+  expect tab.is_visible(question) and not tab.is_visible(village_question)
+  tab.click("Set out")
+  expect tab.count(css("dialog")) == 0 and saved_voyage(tab).hauls.built.is_empty()
+}
+
+test "a village with four buildings and eight landmarks goes without a question" {
+  tab = take_up(lost_with_buildings(8, 4))
+  tab.click("Set out again")
+  expect tab.count(css("dialog")) == 0 and saved_voyage(tab).hauls.built.is_empty()
+}
+
 test "a held Enter asks about a finished atlas, and doesn't answer" {
   tab = take_up(lost_with(9))
   tab.key_down("enter")
@@ -180,14 +216,15 @@ test "a held Enter asks about a finished atlas, and doesn't answer" {
   expect not tab.is_visible(question) and saved_voyage(tab) == lost_with(9)
 }
 
-test "a double click asks about a finished atlas, and doesn't answer" {
+test "a double click asks about a finished atlas or village, and doesn't answer" {
   set_time_limit(2m)
-  tab = take_up(lost_with(9))
+  (lost, asked) = each((lost_with(9), question), (lost_with_buildings(8, 5), village_question))
+  tab = take_up(lost)
   for (width, height) in [(1280, 800), (390, 800), (320, 570), (800, 360), (568, 320)] {
     tab.resize(width, height)
     button = tab.bounding_box("Set out again")
     tab.double_click("Set out again")
-    expect tab.is_visible(question) and saved_voyage(tab) == lost_with(9)
+    expect tab.is_visible(asked) and saved_voyage(tab) == lost
 
     // Nor would a slow one, since neither answer comes up under the pointer.
     for answer in ["Set out", "Keep it"] { expect not tab.bounding_box(answer).overlaps(button) }
