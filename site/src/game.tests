@@ -47,6 +47,7 @@ test "every part of a saved voyage goes on after a reload, or after another tab'
     is_on_road: true,
     picked: Map.of([7, 8], tile => (tile, 170_000)),
     hauls: carrying(having_built(trip, [:jars, :plates]), :bones).hauls,
+    year_start: trip.year_start,
   }
 
   _ = was.atlas.chart(:bell)

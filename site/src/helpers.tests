@@ -6,7 +6,8 @@ import ./rules/ground { Ground }
 import ./rules/landmark { Landmark }
 import ./rules/planet { Planet, home_seed }
 import ./rules/sphere
-import ./rules/voyage { Voyage, read_saved }
+import ./rules/sun
+import ./rules/voyage { Voyage, YearStart, read_saved }
 
 // Opens the page, and waits for the camera to come down to the village.
 pub fn set_out() -> BrowserTab {
@@ -31,6 +32,11 @@ pub fn voyage_to(latitude: F64, west: Size) -> Voyage {
       ground: Ground { material: :meadow, degrees: 15 },
       is_road: false,
     })
+
+    if degree % 360 == 0 {
+      crawler = Crawler(planet, to, sun.position(degree * 500))
+      voyage.year_start = YearStart { elapsed_ms: degree * 500, crawler, aboard: none }
+    }
 
     from = to
   }

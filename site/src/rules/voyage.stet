@@ -20,6 +20,9 @@ const ripening_ms = sun.day_ms / 2
 
 pub type Event = harvested(TileId) | charted(Landmark) | new_year | loaded(Haul) | built(Haul)
 
+// When and where a year began, and the load that was aboard then.
+pub data YearStart is Json { elapsed_ms: Size, crawler: Crawler, aboard: Haul? }
+
 pub data Voyage is Json {
   seed: u32,
   elapsed_ms: Size = 0,
@@ -35,6 +38,9 @@ pub data Voyage is Json {
   picked: Map<TileId, Size> = Map(),
   lost_to: Peril? = none,
   hauls: Hauls = Hauls(),
+
+  // A save from before there were second tries has none, until its next new year.
+  year_start: YearStart? = none,
 }
 
 pub fn Voyage.new(planet: Planet) -> Voyage {
@@ -43,7 +49,13 @@ pub fn Voyage.new(planet: Planet) -> Voyage {
   claim result.hauls.errand is none and result.hauls.built.is_empty()
 
   crawler = Crawler(planet, start, sun.position(0))
-  Voyage { seed: planet.seed, crawler, atlas: Atlas(start), roads: Roads(crawler.tile, start) }
+  Voyage {
+    seed: planet.seed,
+    crawler,
+    atlas: Atlas(start),
+    roads: Roads(crawler.tile, start),
+    year_start: YearStart { elapsed_ms: 0, crawler, aboard: none },
+  }
 }
 
 // A new village follows in the tracks of the old.
@@ -63,9 +75,13 @@ pub fn Voyage.successor(self, planet: Planet) -> Voyage {
 // Saved text may have been damaged. Reading it checks the types' rules, which leaves the floats.
 pub fn read_saved(text: Str) -> Voyage? {
   voyage = try json.try_decode<Voyage>(text)
-  (place, heading, speed) = (voyage.crawler.place, voyage.crawler.heading, voyage.crawler.speed)
-  are_units = [place, heading].all(vector => vector.length().is_near(1.0, 1e-6))
-  if are_units and 0.0 <= speed <= top_speed { voyage } else { none }
+  if voyage.year_start is some(began) and not is_possible(began.crawler) { return none }
+  if is_possible(voyage.crawler) { voyage } else { none }
+}
+
+fn is_possible(crawler: Crawler) -> Bool {
+  are_units = [crawler.place, crawler.heading].all(vector => vector.length().is_near(1.0, 1e-6))
+  are_units and 0.0 <= crawler.speed <= top_speed
 }
 
 pub fn Voyage.sun(self) -> Vector { sun.position(@elapsed_ms) }
@@ -165,6 +181,7 @@ fn Voyage.take_step(edit self, planet: Planet, wish: Vector, ms: Step) -> List<E
   claim if laws.is_sound(planet, old self) { laws.is_sound(planet, self) }
   claim laws.is_announced(old self, self, result)
 
+  years = @atlas.lines.size
   @elapsed_ms += ms
   var events = @travel(planet, wish, ms)
   spec moved = self
@@ -180,8 +197,12 @@ fn Voyage.take_step(edit self, planet: Planet, wish: Vector, ms: Step) -> List<E
   prove laws.is_endured(planet, old self, self, ms)
   prove laws.is_sheltered(planet, old self, self, ms)
 
-  // This comes last, so a building works from the next step on.
+  // This comes after the harm and the harvest, so a building works from the next step on.
   events.append(@run_errand(planet))
+  if @atlas.lines.size > years {
+    @year_start = YearStart { elapsed_ms: @elapsed_ms, crawler: @crawler, aboard: @hauls.aboard() }
+  }
+
   events
 }
 

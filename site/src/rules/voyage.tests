@@ -39,6 +39,28 @@ test "a village that keeps up with dusk makes a year in a day, unharmed" {
   expect voyage.atlas.lines[0].road_km < 10.0 and voyage.atlas.lines[1].road_km > 1170.0
 }
 
+test "a voyage remembers the step that began its year, even if it comes that way again" {
+  planet = paved(_ => :meadow)
+  var voyage = Voyage(planet)
+  first = YearStart { elapsed_ms: 0, crawler: voyage.crawler, aboard: none }
+  for _ in 0..179 {
+    voyage.village.take_in_harvest([])
+    _ = voyage.follow_dusk(planet, 14, 1)
+  }
+
+  while voyage.atlas.lines.is_empty() {
+    expect voyage.year_start == first
+    _ = voyage.advance(planet, copy voyage.crawler.heading, 25)
+  }
+
+  second = YearStart { elapsed_ms: voyage.elapsed_ms, crawler: voyage.crawler, aboard: none }
+  for (west, ms) in [(-10.0, 3000), (10.0, 5000)] {
+    _ = voyage.advance(planet, sphere.tangent(start, sphere.place_at(20.0, west)), ms)
+    expect (voyage.atlas.calendar.progress > 360_000) == (west > 0.0)
+    expect voyage.year_start == second
+  }
+}
+
 test "a road is faster than the meadow that it crosses" {
   planet = paved(_ => :meadow)
   var first = Voyage(planet), second = Voyage(planet)
@@ -214,6 +236,16 @@ test "a saved voyage reads back, unless it has been tampered with" {
     voyage.crawler.heading = Vector.zero()
   }
 
+  expect read_saved(json.encode(voyage)) is none
+}
+
+test "a saved voyage whose year began nowhere, or facing no way, isn't read" {
+  var voyage = Voyage(Planet(home_seed))
+  crawler = each(
+    Crawler { ..voyage.crawler, place: Vector.zero() },
+    Crawler { ..voyage.crawler, heading: Vector.zero() },
+  )
+  voyage.year_start = YearStart { elapsed_ms: 0, crawler, aboard: none }
   expect read_saved(json.encode(voyage)) is none
 }
 
