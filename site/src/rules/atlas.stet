@@ -16,6 +16,7 @@ pub data Line is Json {
   ice_km: F64 = 0.0,
   baked_km: F64 = 0.0,
   landmarks: List<Landmark> = [],
+  is_second_try: Bool = false,
 }
 
 // `draft` is the line for the year that's under way.
@@ -65,6 +66,12 @@ pub fn Atlas.record(edit self, stretch: Stretch) {
     @draft.route.push(stretch.to)
     @lines.push(replace(edit @draft, Line { route: [stretch.to] }))
   }
+}
+
+// Begins the year's second try, from the place where its first began.
+pub fn Atlas.restart_year(edit self, place: Vector) {
+  @calendar = @calendar.restarted_at(longitude_of(place))
+  @draft = Line { route: [place], landmarks: @draft.landmarks, is_second_try: true }
 }
 
 pub fn longitude_of(place: Vector) -> Longitude {

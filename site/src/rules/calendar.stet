@@ -56,6 +56,12 @@ pub fn Calendar.moved_to(self, longitude: Longitude) -> Calendar {
   Calendar { progress, farthest: max(@farthest, progress) }
 }
 
+// Forgets all that was traveled this year, for a village that's back where the year began.
+pub fn Calendar.restarted_at(self, longitude: Longitude) -> Calendar {
+  progress = @years() * full_turn + longitude
+  Calendar { progress, farthest: progress }
+}
+
 // A move west over lost ground makes up just that much of it. It can't finish the year, so it never
 // lowers the Circuit.
 pub proof fn going_west_raises_the_circuit(start: Calendar, angle: Int) {

@@ -78,6 +78,11 @@ pub fn Hauls.choose(edit self, haul: Haul) {
 
 pub fn Hauls.give_up(edit self) { @errand = none }
 
+// Any load goes back to its landmark, and its haul is still chosen.
+pub fn Hauls.put_back(edit self) {
+  if edit @errand is some(errand) { errand.is_aboard = false }
+}
+
 // The crawler has reached the errand's stop, so the load comes aboard or is built.
 pub fn Hauls.arrive(edit self, year: Size) {
   Errand { haul, is_aboard } = @errand else return

@@ -132,6 +132,26 @@ pub fn Voyage.give_up(edit self) {
   if @lost_to is none { @hauls.give_up() }
 }
 
+pub fn Voyage.may_try_again(self) -> Bool {
+  @lost_to is not none and @year_start is not none and not @atlas.draft.is_second_try
+}
+
+// Puts a lost village back at the start of its year.
+pub fn Voyage.try_again(edit self) {
+  if not @may_try_again() { return }
+  began = copy (@year_start else return)
+  @elapsed_ms = began.elapsed_ms
+  @crawler = Crawler { ..began.crawler, speed: 0.0 }
+  @village = Village {}
+  @atlas.restart_year(@crawler.place)
+  @is_on_road = @roads.has(@crawler.tile)
+  @picked.clear()
+  @lost_to = none
+
+  // A load that hadn't been carried this far can't come back with the village.
+  if @hauls.aboard() != began.aboard { @hauls.put_back() }
+}
+
 // Time passes in short steps however slow the frames are, so that the crawler can't skip a tile.
 pub fn Voyage.advance(edit self, planet: Planet, wish: Vector, ms: Int) -> List<Event> {
   // It takes lawful steps, and does nothing else.

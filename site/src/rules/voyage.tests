@@ -283,6 +283,19 @@ test "whichever number in a save is damaged, it's refused or the crawler still m
   }
 }
 
+test "whichever number in a lost village's save is damaged, its second try moves as a crawler can" {
+  planet = Planet(home_seed)
+  number = each("1000000000", "-1000000000", "0", "1", "-1", `"NaN"`, `"Infinity"`)
+  for text in damaged(json.encode(Voyage { ..Voyage(planet), lost_to: :cold }), number) {
+    var voyage = read_saved(text) else continue
+    voyage.try_again()
+    from = copy voyage.crawler.place
+    _ = voyage.advance(planet, copy voyage.crawler.heading, 25)
+    expect voyage.lost_to is none and 0.0 < voyage.crawler.speed <= 0.064 * 1.45
+    expect (voyage.crawler.place - from).length() <= 0.064 * 1.45 * 0.025
+  }
+}
+
 test "a voyage that's saved at full speed on a road reads back" {
   planet = paved(_ => :meadow)
   var voyage = Voyage(planet)
