@@ -108,6 +108,8 @@ data Model {
   chosen: Haul? = none,
   places: Map<Haul, Place> = Map.of(Haul.all, haul => (haul, Place.landmark)),
   order: List<Haul> = [],
+  places_at_new_year: Map<Haul, Place> = Map(),
+  tries: Int = 1,
 }
 
 fn Model.choose(edit self, haul: Haul) {
@@ -133,14 +135,27 @@ fn Model.visit(edit self, landmark: Landmark) {
   }
 }
 
+fn Model.begin_year(edit self) {
+  @places_at_new_year = @places
+  @tries = 1
+}
+
+fn Model.try_again(edit self) {
+  @tries += 1
+  for haul, edit place in @places {
+    if place == :aboard and @places_at_new_year.get(haul) != :aboard { place = :landmark }
+  }
+}
+
 test "whatever the player does, each load is where a plain model has it, even after a reload" {
   set_time_limit(2m)
   planet = paved(_ => :meadow)
   var rng = random.new(1), finished = 0, loads_returned = 0
+  var laden_tries = List<Bool>()
   for _ in 0..20 {
     var voyage = Voyage(planet), model = Model {}
     for _ in 0..400 {
-      match rng.below(20) {
+      match rng.below(22) {
         0 => {
           if voyage.hauls.aboard() is not none { loads_returned += 1 }
           voyage.give_up()
@@ -152,10 +167,20 @@ test "whatever the player does, each load is where a plain model has it, even af
           voyage.choose(haul)
           model.choose(haul)
         }
+        7 | 8 => {
+          var lost = Voyage { ..voyage, lost_to: :cold }
+          lost.try_again()
+          expect (lost.lost_to is none) == (model.tries == 1)
+          if lost.lost_to is not none { continue }
+          if voyage.hauls.aboard() is not none { laden_tries.push(lost.hauls.aboard() is not none) }
+          voyage = lost
+          model.try_again()
+        }
         else => {
-          landmark = Landmark.all[rng.below(9)]
+          (landmark, years) = (Landmark.all[rng.below(9)], voyage.atlas.lines.size)
           _ = voyage.visit(planet, landmark)
           model.visit(landmark)
+          if voyage.atlas.lines.size > years { model.begin_year() }
         }
       }
 
@@ -164,13 +189,18 @@ test "whatever the player does, each load is where a plain model has it, even af
         haul => (voyage.hauls.aboard() == haul) == (model.places[haul] == :aboard)
       )
       expect voyage.hauls.is_finished() == (model.order.size == 5)
+      expect Landmark.all.all(
+        landmark => voyage.atlas.has_charted(landmark) == model.charted.has(landmark)
+      )
     }
 
     if voyage.hauls.is_finished() { finished += 1 }
   }
 
-  // The runs did get to the end, and did give up loads on the way.
+  // The runs did get to the end, and did give up loads on the way. Second tries both kept and lost
+  // them.
   expect finished > 3 and loads_returned > 10
+  expect laden_tries.has(true) and laden_tries.has(false)
 }
 
 test "a save that has a load both aboard and built isn't read" {
