@@ -119,6 +119,12 @@ pub fn give_up() {
   @saved.set(@voyage)
 }
 
+pub fn try_again() {
+  @voyage.try_again()
+  @saved.set(@voyage)
+  resume()
+}
+
 fn begin(take next: Voyage) {
   @voyage = next
   @saved.set(@voyage)

@@ -61,3 +61,18 @@ test "a load that's given up leaves the picture at once" {
   wait(250ms)
   expect changed_spots(laden, colors(tab)) == [5]
 }
+
+test "a building is still drawn in a second try at the year that built it" {
+  set_time_limit(2m)
+  bare = voyage_to(20.0, 5)
+  seen = [bare, having_built(bare, [:plates])].map(voyage => {
+    tab = take_up(Voyage { ..voyage, lost_to: :cold })
+    tab.click("Try the year again")
+    wait(250ms)
+    picture = colors(tab)
+    tab.close()
+    picture
+  })
+
+  expect changed_spots(seen[0], seen[1]) == [0]
+}

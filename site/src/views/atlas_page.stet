@@ -76,6 +76,7 @@ view Year(year: Int, line: Line, title: Str) {
   <li style.border-color={chart.ink(year)}>
     <b>"Year {year + 1}: {title}"</b>
     <small>{line.summary()}</small>
+    if line.is_second_try { <small>"Second try"</small> }
     if not line.landmarks.is_empty() {
       <small>"Charted: {line.landmarks.map(landmark => landmark.title).join(", ")}"</small>
     }

@@ -86,6 +86,15 @@ test "an earlier village's road is on both maps before the next has moved, and g
   expect roads_shown(tab) == [false, false]
 }
 
+test "the first try's track is a road on both maps as the second begins" {
+  set_time_limit(2m)
+  tab = set_out()
+  hold(tab, "up", 5s)
+  wait(25s)
+  tab.click("Try the year again")
+  expect roads_shown(tab) == [true, true]
+}
+
 test "a road that crosses the map's edge isn't drawn back across the map" {
   var voyage = voyage_to(20.0, 1)
   voyage.roads.lay(7, 7, sphere.place_at(-5.0, 357.0))

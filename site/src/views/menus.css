@@ -53,6 +53,9 @@ h1 {
 
 .hauling b { color: var(--cream); }
 
+/* Its own row keeps "Set out again" below the place where that button's question has its answers. */
+.second-try { flex-basis: 100%; }
+
 .ice { --swatch: linear-gradient(#27649a 50%, #bfdff2 50%); }
 .clay { --swatch: linear-gradient(#d67c4c 50%, #5e3534 50%); }
 .fruit { --swatch: radial-gradient(circle, #ffb63c 32%, #1f7050 36%); }

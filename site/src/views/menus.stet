@@ -8,13 +8,15 @@ import ../rules/sun { Course }
 import ../rules/village { Peril }
 
 pub view Title() {
+  live is_new = game.voyage.elapsed_ms == 0 and not game.voyage.atlas.draft.is_second_try
+
   <section class="title">
     <h1>"Keeping Up " <span>"with Dusk"</span></h1>
     <p class="lede">
       "The day scorches and the night freezes, so the village rolls west forever, in the twilight between. Chart the planet's {Landmark.all.size} landmarks, and don't let the {game.voyage.sun_course().twilight} get away."
     </p>
     <button class="primary" autofocus on.click={game.resume()}>
-      if game.voyage.elapsed_ms == 0 { "Set out" } else { "Continue the voyage" }
+      if @is_new { "Set out" } else { "Continue the voyage" }
     </button>
     <Primer/>
   </section>
@@ -79,6 +81,7 @@ table epitaph(peril: Peril, sun: Course) -> Str {
 
 pub view Lost(peril: Peril) {
   live years = game.voyage.atlas.lines.size.with_noun("full year", "full years")
+  live may_try_again = game.voyage.may_try_again()
   var is_asking = false
 
   fn abandon_village() {
@@ -109,10 +112,22 @@ pub view Lost(peril: Peril) {
     <p>
       "Its tracks remain, as roads for whoever sets out next. Its atlas will be lost when they do."
     </p>
+    if game.voyage.atlas.draft.is_second_try { <p>"This year has had its second try."</p> }
     <footer>
+      if @may_try_again {
+        <button class="primary second-try" autofocus on.click={game.try_again()}>
+          "Try the year again"
+        </button>
+      }
       <button on.click={await abandon_planet()}>"New planet"</button>
       <button on.click={game.show(:atlas)}>"Read its atlas"</button>
-      <button class="primary" autofocus on.click={abandon_village()}>"Set out again"</button>
+      <button
+        class.primary={not @may_try_again}
+        autofocus={not @may_try_again}
+        on.click={abandon_village()}
+      >
+        "Set out again"
+      </button>
     </footer>
   </AlertDialog>
 }

@@ -193,6 +193,15 @@ test "a finished village with a finished atlas is asked about the atlas alone" {
   expect tab.count(css("dialog")) == 0 and saved_voyage(tab).hauls.built.is_empty()
 }
 
+test "a second try asks nothing, whatever is finished" {
+  set_time_limit(2m)
+  (charted, built) = each((8, 5), (9, 5), (8, 4))
+  tab = take_up(lost_with_buildings(charted, built))
+  tab.click("Try the year again")
+  expect tab.count(css("dialog")) == 0 and saved_voyage(tab).hauls.built.size == built
+  expect text_of(tab, ".tally") == "{charted} of 9 landmarks charted"
+}
+
 test "a village with four buildings and eight landmarks goes without a question" {
   tab = take_up(lost_with_buildings(8, 4))
   tab.click("Set out again")
@@ -201,6 +210,7 @@ test "a village with four buildings and eight landmarks goes without a question"
 
 test "a held Enter asks about a finished atlas, and doesn't answer" {
   tab = take_up(lost_with(9))
+  tab.focus("Set out again")
   tab.key_down("enter")
   for _ in 0..5 {
     expect tab.is_visible(question)
