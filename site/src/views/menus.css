@@ -54,7 +54,11 @@ h1 {
 .hauling b { color: var(--cream); }
 
 /* Its own row keeps "Set out again" below the place where that button's question has its answers. */
-.second-try { flex-basis: 100%; }
+.second-try {
+  flex-basis: 100%;
+
+  ~ button { flex-grow: 1; }
+}
 
 .ice { --swatch: linear-gradient(#27649a 50%, #bfdff2 50%); }
 .clay { --swatch: linear-gradient(#d67c4c 50%, #5e3534 50%); }
@@ -74,6 +78,17 @@ h1 {
 
     > :not(:first-child) { margin-block: 0.5rem 0; }
     .primer { grid-template-columns: 1fr 1fr; gap: 0.2rem 1rem; }
+  }
+}
+
+/* A finger's buttons are taller, and there may be two rows of them. */
+@media (max-height: 24rem) {
+  dialog.lost {
+    width: 32rem;
+    padding-block: 0.8rem;
+
+    > p { margin-block: 0.5rem 0; }
+    > footer { margin-top: 0.8rem; }
   }
 }
 

@@ -104,7 +104,7 @@ pub view Lost(peril: Peril) {
     if is_sure { game.set_out_again() }
   }
 
-  <AlertDialog aria-label="The village is lost" on.close={}>
+  <AlertDialog class="lost" aria-label="The village is lost" on.close={}>
     <h2>{epitaph(peril, game.voyage.sun_course())}</h2>
     <p>
       "The village lasted {@years}, and charted {game.voyage.atlas.charted_count()} of {Landmark.all.size} landmarks."

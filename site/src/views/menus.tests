@@ -1,4 +1,5 @@
-import test_tabs { css, open_tab, wait }
+import json
+import test_tabs { BrowserTab, css, open_blank_tab, open_tab, wait }
 import ../helpers { hold, saved_voyage, set_out, take_up, tap, text_of, voyage_after, voyage_to }
 import ../rules/fixtures { having_built, warming }
 import ../rules/hauls { Haul }
@@ -226,9 +227,17 @@ test "a held Enter asks about a finished atlas, and doesn't answer" {
   expect not tab.is_visible(question) and saved_voyage(tab) == lost_with(9)
 }
 
+// The same loss at a year's first try, at its second, and in a save from before there were two.
+fn each_kind_of(lost: Voyage) -> List<Voyage> {
+  var again = copy lost
+  again.try_again()
+  [lost, Voyage { ..lost, atlas: again.atlas }, Voyage { ..lost, year_start: none }]
+}
+
 test "a double click asks about a finished atlas or village, and doesn't answer" {
-  set_time_limit(2m)
-  (lost, asked) = each((lost_with(9), question), (lost_with_buildings(8, 5), village_question))
+  set_time_limit(3m)
+  (prized, asked) = each((lost_with(9), question), (lost_with_buildings(8, 5), village_question))
+  lost = copy each_kind_of(prized)[each(0..3)]
   tab = take_up(lost)
   for (width, height) in [(1280, 800), (390, 800), (320, 570), (800, 360), (568, 320)] {
     tab.resize(width, height)
@@ -255,4 +264,42 @@ test "a question about the atlas goes if another tab moves on, so it can't be ab
   other.click("Set out")
   wait(100ms)
   expect not tab.is_visible(question) and tab.is_visible(css(".title"))
+}
+
+fn expect_all_in_sight(tab: BrowserTab, width: Int, height: Int) {
+  dialog = tab.bounding_box(css("dialog"))
+  expect 0.0 < dialog.x and dialog.x + dialog.width < F64(width)
+  expect 0.0 < dialog.y and dialog.y + dialog.height < F64(height)
+  for part in tab.bounding_boxes(css("dialog :is(h2, p, button)")) {
+    expect dialog.x < part.x and part.x + part.width < dialog.x + dialog.width
+    expect dialog.y < part.y and part.y + part.height < dialog.y + dialog.height
+  }
+}
+
+test "the dialog of a loss opens with its heading and all its buttons in sight on a small phone" {
+  set_time_limit(3m)
+  tab = open_blank_tab()
+  if each(true, false) { tab.add_touch_screen() }
+  tab.visit("/")
+  tab.set_frame_rate(2)
+
+  // These are the commonest heading and the longest.
+  frozen = Voyage { ..voyage_to(20.0, 18), lost_to: :cold }
+  burned = Voyage { ..voyage_after(97, 20.0), lost_to: :heat }
+  var buttons = List<Int>()
+  for lost in [frozen] + each_kind_of(burned) {
+    tab.store(:local, "voyage", json.encode(lost))
+    wait(1s)
+    tab.click("Continue the voyage")
+    for (width, height) in [(320, 570), (568, 320)] {
+      tab.click("Read its atlas")
+      tab.resize(width, height)
+      tab.click("Close")
+      expect_all_in_sight(tab, width, height)
+    }
+
+    buttons.push(tab.count(css("dialog button")))
+  }
+
+  expect buttons == [4, 4, 3, 3]
 }
