@@ -120,6 +120,10 @@ pub fn give_up() {
 }
 
 pub fn try_again() {
+  // Another tab may have had this try already, and this one may not have heard yet.
+  @saved.read_again()
+  if @phase != :lost { return }
+
   @voyage.try_again()
   @saved.set(@voyage)
   resume()

@@ -1,10 +1,11 @@
 // "Try the year again", as a player meets it.
 import json
-import test_tabs { BrowserTab, css, wait }
+import test_tabs { BrowserTab, css, open_tab, wait }
 import ./helpers { hold, near_kiln, saved_voyage, set_out, take_up, tap, text_of, voyage_to }
 import ./rules/fixtures { choosing, having_built }
 import ./rules/planet { Planet, home_seed }
-import ./rules/village { Village }
+import ./rules/sphere { Vector }
+import ./rules/village { Village, percent }
 import ./rules/voyage { Voyage }
 
 with test_tabs
@@ -132,4 +133,50 @@ test "a save from before there were second tries gets the button from its next n
     == (if is_driven { "{try_again} | {others}" } else { others })
   expect tab.is_focused(if is_driven { try_again } else { "Set out again" })
   expect tab.count(css("dialog p")) == 2
+}
+
+fn frozen() -> Voyage { Voyage { ..voyage_to(20.0, 18), lost_to: :cold } }
+
+test "a second try that's taken in one tab is gone from another" {
+  set_time_limit(2m)
+  idle = take_up(frozen())
+  tab = open_tab("/")
+  tab.set_frame_rate(4)
+  tab.click("Continue the voyage")
+  expect idle.is_visible(try_again)
+  tab.click(try_again)
+  wait(100ms)
+  expect not idle.is_visible(try_again)
+  tap(tab, "down")
+  freeze(tab)
+  idle.click("Continue the voyage")
+  expect idle.is_visible(spent) and not idle.is_visible(try_again)
+}
+
+test "a tab that hasn't yet heard of another's second try takes that up, and doesn't make a third" {
+  set_time_limit(2m)
+  var other = frozen()
+  other.try_again()
+  _ = other.advance(Planet(home_seed), Vector.zero(), each(1000, 30_000))
+  tab = take_up(frozen())
+  tab.store(:local, "voyage", json.encode(other), is_heard: false)
+  tab.click(try_again)
+  wait(100ms)
+  expect saved_voyage(tab) == other
+  tab.click("Continue the voyage")
+  expect tab.is_visible(spent) == (other.lost_to is not none)
+  expect text_of(tab, ".stores b") == "{percent(other.village.stores)}%"
+}
+
+test "a year has just one second try even while nothing can be saved" {
+  set_time_limit(2m)
+  tab = take_up(voyage_to(20.0, 18))
+  tab.set_storage_full(true)
+  tap(tab, "down")
+  freeze(tab)
+  tab.click(try_again)
+  expect readings(tab) == "Year 1 | 0% | 100% | 100% | 15 °C | Meadow road | 20° N"
+  tap(tab, "down")
+  freeze(tab)
+  expect tab.is_visible(spent) and not tab.is_visible(try_again)
 }
