@@ -6,7 +6,7 @@ import ./rules/fixtures { choosing, having_built }
 import ./rules/planet { Planet, home_seed }
 import ./rules/sphere { Vector }
 import ./rules/village { Village, percent }
-import ./rules/voyage { Voyage }
+import ./rules/voyage { Voyage, YearStart }
 
 with test_tabs
 
@@ -104,6 +104,17 @@ test "a grove that was picked has its fruit back" {
   expect not saved_voyage(tab).is_ripe(planet, grove)
   tab.click(try_again)
   expect saved_voyage(tab).is_ripe(planet, grove)
+}
+
+test "fruit is drawn again even for a village that was lost in the step that began its year" {
+  var lost = voyage_to(25.0, 25)
+  _ = lost.advance(Planet(home_seed), Vector.zero(), 2000)
+  lost.year_start = YearStart { elapsed_ms: lost.elapsed_ms, crawler: lost.crawler, aboard: none }
+  tab = take_up(Voyage { ..lost, lost_to: :cold })
+  expect tab.color_at(css(".stage"), 690.0, 396.0).r < 100
+  tab.click(try_again)
+  wait(250ms)
+  expect tab.color_at(css(".stage"), 690.0, 396.0).r > 220
 }
 
 test "the year's landmarks, its building and the chosen haul are kept, even after a reload" {

@@ -67,8 +67,14 @@ fn paint(canvas: HTMLCanvasElement) {
 }
 
 // The picture is the same for as long as these are, so a game that's at rest isn't painted again.
-live picture_key =
-  (game.planet.seed, game.voyage.elapsed_ms, game.voyage.hauls.errand, @descent, @size)
+live picture_key = (
+  game.planet.seed,
+  game.voyage.elapsed_ms,
+  game.voyage.lost_to,
+  game.voyage.hauls.errand,
+  @descent,
+  @size,
+)
 
 fn animate(canvas: HTMLCanvasElement) {
   paint(canvas)
