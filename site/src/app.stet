@@ -4,6 +4,7 @@ import widgets/toasts
 import widgets/tooltips
 import ./controls
 import ./game { Phase }
+import ./rules/atlas { Atlas }
 import ./rules/hauls { Hauls }
 import ./rules/voyage { Voyage }
 import ./stage { Stage }
@@ -24,6 +25,9 @@ claim never uses game.begin except [game.set_out_again, game.settle_new_planet]
 
 // No handler can load or build anything. Only the voyage's own steps do.
 claim never uses Hauls.arrive except [Voyage.advance]
+
+// Nor can any start a year afresh, except by the second try that the voyage allows.
+claim never uses Atlas.restart_year except [Voyage.try_again]
 
 const commands = [
   Command { id: Phase.paused, label: "Pause", keys: "escape" },

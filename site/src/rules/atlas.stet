@@ -58,6 +58,7 @@ pub fn Atlas.record(edit self, stretch: Stretch) {
   }
 
   claim (@lines.get(old @lines.size) else @draft).landmarks == old @draft.landmarks
+  claim (@lines.get(old @lines.size) else @draft).is_second_try == old @draft.is_second_try
   claim every landmark: Landmark { @has_charted(landmark) == old @has_charted(landmark) }
 
   @draft.extend(stretch)

@@ -3,7 +3,7 @@
 //
 // They spell out their own numbers and don't call the voyage's methods, so that a slip there can't
 // change them too.
-import ./atlas { Stretch }
+import ./atlas { Line, Stretch }
 import ./crawler { Crawler }
 import ./globe { TileId }
 import ./ground { Ground }
@@ -198,6 +198,33 @@ pub spec fn is_judged(planet: Planet, now: Voyage) -> Bool {
   }
 }
 
+// The calendar is where the crawler is, less than a turn into the year, with no ground to make up.
+spec fn is_at_new_year(now: Voyage) -> Bool {
+  progress = now.atlas.lines.size * 360_000 + atlas.longitude_of(now.crawler.place)
+  now.atlas.calendar.progress == progress and now.atlas.calendar.farthest == progress
+}
+
+// The year is at its first try, and a second would come back to this moment.
+pub spec fn is_first_try_from_here(now: Voyage) -> Bool {
+  began = now.year_start else return false
+  began.elapsed_ms == now.elapsed_ms
+    and identical(began.crawler, now.crawler)
+    and (every haul: Haul { (began.aboard == haul) == is_carrying(now, haul) })
+    and not now.atlas.draft.is_second_try
+}
+
+// The step that begins a year is remembered as it ends. No other step changes where the year began,
+// and none changes which try a line was.
+pub spec fn is_remembered(was: Voyage, now: Voyage) -> Bool {
+  line = now.atlas.lines.get(was.atlas.lines.size) else now.atlas.draft
+  if line.is_second_try != was.atlas.draft.is_second_try { return false }
+  if now.atlas.lines.size == was.atlas.lines.size {
+    return identical(now.year_start, was.year_start)
+  }
+
+  is_first_try_from_here(now) and is_at_new_year(now)
+}
+
 pub spec fn is_step(planet: Planet, was: Voyage, now: Voyage, wish: Vector, ms: Step) -> Bool {
   opaque
   now.seed == was.seed
@@ -211,6 +238,7 @@ pub spec fn is_step(planet: Planet, was: Voyage, now: Voyage, wish: Vector, ms: 
     and is_sheltered(planet, was, now, ms)
     and is_judged(planet, now)
     and is_hauled(planet, was, now)
+    and is_remembered(was, now)
 }
 
 // Steps take 25 ms, apart from a shorter one that ends at `end_ms`, and none follows a loss.
@@ -237,6 +265,41 @@ pub spec fn changes_only_the_errand(was: Voyage, now: Voyage) -> Bool {
   identical(now, Voyage { ..was, hauls: now.hauls }) and identical(now.hauls.built, was.hauls.built)
 }
 
+// A lost village may try its year again, if it knows where that began and hasn't done so already.
+pub spec fn is_for_trying_again(now: Voyage) -> Bool {
+  now.lost_to is not none and now.year_start is not none and not now.atlas.draft.is_second_try
+}
+
+// The village is back where and when its year began, at rest, restored, and with no grove picked.
+// The same haul is chosen, and its load is aboard just if it was both at the loss and back then.
+pub spec fn is_tried_again(was: Voyage, now: Voyage) -> Bool {
+  began = was.year_start else return false
+  line = Line {
+    route: [began.crawler.place],
+    landmarks: was.atlas.draft.landmarks,
+    is_second_try: true,
+  }
+
+  now.seed == was.seed
+    and now.elapsed_ms == began.elapsed_ms
+    and identical(now.crawler, Crawler { ..began.crawler, speed: 0.0 })
+    and now.village.health == 100_000
+    and now.village.stores == 100_000
+    and now.lost_to is none
+    and now.picked.is_empty()
+    and is_at_new_year(now)
+    and identical(now.atlas.draft, line)
+    and identical(now.atlas.lines, was.atlas.lines)
+    and identical(now.roads, was.roads)
+    and now.is_on_road == was.roads.has(began.crawler.tile)
+    and identical(now.year_start, was.year_start)
+    and identical(now.hauls.built, was.hauls.built)
+    and now.hauls.errand?.haul == was.hauls.errand?.haul
+    and every haul: Haul {
+      is_carrying(now, haul) == (is_carrying(was, haul) and began.aboard == haul)
+    }
+}
+
 // The rest says what a player must never find, however many steps have passed.
 
 // No road, building, charted landmark or finished line of the atlas is ever lost, and no line is
@@ -253,10 +316,22 @@ pub spec fn loses_nothing(was: Voyage, now: Voyage) -> Bool {
     and every haul, year in was.hauls.built { now.hauls.built.get(haul) == year }
 }
 
-// The crawler is never off its own track or on a crag, and the calendar is never anywhere else.
+// A year that has had its second try never gets another.
+pub spec fn gains_no_try(was: Voyage, now: Voyage) -> Bool {
+  if was.atlas.draft.is_second_try and now.atlas.lines.size == was.atlas.lines.size {
+    now.atlas.draft.is_second_try
+  }
+}
+
+spec fn is_on_track(planet: Planet, now: Voyage, tile: TileId) -> Bool {
+  now.roads.has(tile) and planet.terrain.get(tile)?.material != :crag
+}
+
+// The crawler is never off its own track or on a crag, nor would a second try put it there, and the
+// calendar is never anywhere else.
 pub spec fn is_sound(planet: Planet, now: Voyage) -> Bool {
-  now.roads.has(now.crawler.tile)
-    and planet.terrain.get(now.crawler.tile)?.material != :crag
+  is_on_track(planet, now, now.crawler.tile)
+    and (if now.year_start is some(began) { is_on_track(planet, now, began.crawler.tile) })
     and now.atlas.calendar.longitude() == atlas.longitude_of(now.crawler.place)
 }
 

@@ -47,6 +47,7 @@ pub fn Voyage.new(planet: Planet) -> Voyage {
   // A reload makes the planet again from this.
   claim result.seed == planet.seed
   claim result.hauls.errand is none and result.hauls.built.is_empty()
+  claim laws.is_first_try_from_here(result)
 
   crawler = Crawler(planet, start, sun.position(0))
   Voyage {
@@ -67,6 +68,7 @@ pub fn Voyage.successor(self, planet: Planet) -> Voyage {
     and result.atlas.lines.is_empty()
   claim result.hauls.errand is none and result.hauls.built.is_empty()
   claim every haul: Haul { not result.is_open(haul) }
+  claim laws.is_first_try_from_here(result)
 
   fresh = Voyage(planet)
   Voyage { ..fresh, roads: @roads, is_on_road: @roads.has(fresh.crawler.tile) }
@@ -133,11 +135,24 @@ pub fn Voyage.give_up(edit self) {
 }
 
 pub fn Voyage.may_try_again(self) -> Bool {
+  claim result == laws.is_for_trying_again(self)
+
   @lost_to is not none and @year_start is not none and not @atlas.draft.is_second_try
 }
 
 // Puts a lost village back at the start of its year.
 pub fn Voyage.try_again(edit self) {
+  claim if laws.is_for_trying_again(old self) {
+    laws.is_tried_again(old self, self)
+  } else {
+    identical(self, old self)
+  }
+
+  claim laws.loses_nothing(old self, self)
+  claim every planet: Planet {
+    if laws.is_sound(planet, old self) { laws.is_sound(planet, self) }
+  }
+
   if not @may_try_again() { return }
   began = copy (@year_start else return)
   @elapsed_ms = began.elapsed_ms
@@ -169,6 +184,7 @@ pub fn Voyage.advance(edit self, planet: Planet, wish: Vector, ms: Int) -> List<
   claim if old @lost_to is not none { identical(self, old self) and result.is_empty() }
 
   claim laws.loses_nothing(old self, self)
+  claim laws.gains_no_try(old self, self)
   claim if laws.is_sound(planet, old self) { laws.is_sound(planet, self) }
   claim laws.is_announced(old self, self, result)
 
@@ -198,6 +214,7 @@ fn Voyage.take_step(edit self, planet: Planet, wish: Vector, ms: Step) -> List<E
   proved require @lost_to is none
   claim laws.is_step(planet, old self, self, wish, ms)
   claim laws.loses_nothing(old self, self)
+  claim laws.gains_no_try(old self, self)
   claim if laws.is_sound(planet, old self) { laws.is_sound(planet, self) }
   claim laws.is_announced(old self, self, result)
 
