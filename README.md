@@ -127,6 +127,12 @@ These always hold:
 - The ninth landmark opens the atlas in place of a notice, so a haul that it opens shows only in the
   list there.
 - Choosing a haul leaves the atlas open. "Give it up" doesn't ask first, even with a load aboard.
+- A second try goes back to the end of the step that began the year, even if that's in the heat or
+  on ground that has given way. Driving east over the first meridian and back doesn't move it.
+- After a second try at the first year, the title says "Continue the voyage", though no time has
+  passed.
+- While nothing can be saved, a year still has just one second try. But a reload then goes back to
+  the last save that fitted, which may be from before that try.
 - A haul's stop that's beyond the small map is marked by an arrow at its west end.
 
 ## The rules, and how they're checked
@@ -159,15 +165,22 @@ that panics.
 | A load is heavy, except on a road that bears the crawler. | The crawler is driven as laden just when a load is aboard. Its share of its top speed is then 70%, or 100% on such a road. The first row holds with any load or building. | That its speed follows that share. |
 | Each building has its effect, from the step after it's built. | Just how much health changes in each step, with each halved harm rounded up before they're added. The Granary's groves are above. | That the gauges show it. |
 | A village that never chooses a haul drives and fares as before. | It never gets a load or a building, so it keeps all its top speed, and is harmed and mends at the old rates. | Nine random drives give the same health, stores and progress as they did before there were hauls. |
+| A second try goes back to where and when the year began. | A new village, and each step that begins a year, remember that moment's time, crawler and load, and no other step changes them. A second try restores that time, place, heading and calendar, at a standstill, with full health and stores and no grove picked. The year's line is blank but for its landmarks and its mark, and no step changes a line's mark. | That the sun then waits, that the gauges, the maps and the atlas show it, and that an older save gets the button only from its next new year. |
+| A second try takes nothing away. | The roads, the charted landmarks, the buildings, the finished lines and the chosen haul are all kept. A load is aboard afterward just if it was both at the loss and when the year began. | That they're drawn and saved. |
+| No year is tried more than twice. | A second try takes effect just when the village is lost, knows where its year began, and hasn't had one that year. Until the next year, no frame gives that try back. Each new year and new village starts at its first try. | That this lasts through a reload and holds in another tab, and the dialog's buttons, words and focus. |
+| A village that's never lost drives and fares as before. | A second try does nothing to a living village, and its steps still keep all the rules above. | The nine random drives above, whose figures are unchanged. |
 | The lookout never advises stopping where that makes an overheated village hotter. | Above 40 °C, it gives one warning under a rising sun and another under a setting sun. No warning under a rising sun says "Stop". It warns of cold, wading and hunger just when each is the most pressing harm. | Telling whether the sun is rising, which is compared on every tile with what standing still does. That it names whatever has brought the crawler to a halt. |
 | What the game says of the sun is true on the side where the village is. | The warnings of heat, as above, and that the dawn side's notice never comes under a setting sun. | Where that notice begins, and where the small map turns round. The heading of a loss, and whether the title and the finished atlas say "sunrise" or "sunset". The hints for lakes and mud name an edge of the band, which holds on both sides. |
 
 These are proved of the page itself, by Stet's experimental model of pages:
 
 - A frame doesn't change the voyage at the title or in a dialog.
-- "New planet" takes effect only after a yes, and so does "Set out again" if the atlas is complete.
-  Which question was asked, and that an unfinished atlas gets none, are only tested.
+- "New planet" takes effect only after a yes, and so does "Set out again" if the atlas is complete
+  or the village is finished. Which question was asked, and that any other village gets none, are
+  only tested.
 - No handler loads or builds anything, except by letting time pass or taking up a saved voyage.
+- No handler starts a year's line afresh, except by a second try, taking up a saved voyage or
+  beginning a new one.
 - Loading takes up the whole of the voyage that was read, so it can't ripen a picked grove. Writing
   the save and reading its text are only tested.
 
@@ -175,9 +188,9 @@ No claim says that "Set out again" is offered only for a lost village.
 
 A saved voyage is checked as it's read: its meters, its tiles and its speed have to be in range, its
 lines have to match its years, its chosen haul can't be built already, and the crawler's place and
-heading have to be unit vectors. One that fails is put aside without a word, and a new voyage
-begins. One that was edited by hand can still have any distances, loads or buildings, or put the
-crawler on a crag or away from its calendar's longitude.
+heading have to be unit vectors, both now and at the year's start. One that fails is put aside
+without a word, and a new voyage begins. One that was edited by hand can still have any distances,
+loads, buildings or second tries, or put the crawler on a crag or away from its calendar's longitude.
 
 A pilot that searches for moves completes the atlas on the first planet and two others, and on the
 first it goes on to make all five hauls. A new planet is random, and isn't checked in that way. Page
@@ -185,8 +198,10 @@ tests cover the controls, saving and the dialogs, and read back the gauges, the 
 all three canvases. In eleven windows, they check that one piece of news and the advice leave the
 village, the gauges and the buttons in sight, and in fifteen, that the note by the Circuit gauge
 covers none of those and isn't covered. In ten of phone size, they check that none of the ten goals
-of a haul covers anything. The scripts in test/ check what a page test can't: the contrast of text,
-Caps Lock, and leaving the window just as a key goes down. No test listens to the sound.
+of a haul covers anything. At 320 by 570 and 568 by 320, with a mouse and with a finger, they check
+that the dialog of a loss opens with all of it in sight. The scripts in test/ check what a page test
+can't: the contrast of text, Caps Lock, and leaving the window just as a key goes down. No test
+listens to the sound.
 
 On the atlas's map, the names are at least 12 pixels high, and the zoom buttons lie below the land.
 Tests measure that on three planets, in windows from 320 to 1,280 pixels wide, and check that no
