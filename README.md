@@ -137,40 +137,45 @@ These always hold:
 
 ## The rules, and how they're checked
 
-The page moves the game on by calling `Voyage.advance`. That's proved to take steps of at most 25 ms
-until the time is up or the village is lost, and every step is proved to keep the laws in
-site/src/rules/laws.stet. So the rules below hold of whole frames, and not just of their parts.
+For each picture, or *frame*, the game moves on in *steps* of at most 25 ms, until the frame's time
+is up or the village is lost. `Voyage.advance` is proved to do just that, and every step is proved
+to keep the laws in site/src/rules/laws.stet.
 
-The proofs stop at the geometry, which is in floating point. They take as given the sun's place, the
-temperature of a place, the tile that it's on, its longitude, distances, and where a move ends. Those
-are only tested, by examples and after every step of random drives. A claim says nothing of a call
-that panics.
+All the rules in the table share three gaps:
+
+- **The proofs are about the rules, and not about how the page uses them.** It's only tested that
+  each frame, key and button applies the right rule and changes nothing else. So a second try is
+  proved to keep the roads, but that "Try the year again" does just that is only tested. The few
+  things that are proved of the page follow the table.
+- **Geometry is only tested,** by examples and after every step of random drives. That's the sun's
+  place, distances, where a move ends, and a place's temperature, tile and longitude.
+- **A proof says nothing of a call that panics,** which is to say one that stops with an error.
 
 | Rule | Proved | Only tested |
 |-|-|-|
-| Whether ground bears the crawler depends on its material and its present temperature. | Each material bears at just the temperatures above. No steering takes the crawler from a tile that bears it to one that doesn't, or onto a crag. It rolls straight on if the ground there bears it, or if it's wading and that's more of the same. It's brought to a halt only if all nine ways that it tries are shut. | Its speed and its turning, and so that it does reach a far shore. |
-| The thermometer is true of the ground and of the air. | On a lake or on mud, its reading is on the bearing side of the mark just when that ground bears the crawler. Elsewhere it's the air's. It's outside the band just when the air is, provided that the air is within ten degrees of the tile. | That they're within four degrees, at every corner of every tile, and that the number and the needle show the reading. |
+| Whether ground bears the crawler depends on its material and its present temperature. | Each material bears at just the temperatures above. No steering takes the crawler from a tile that bears it to one that doesn't, or onto a crag. It rolls straight on if the ground there bears it, or if it's wading and that's more of the same. Otherwise it tries four slants to each side, and halts only if all are shut. | Its speed and its turning, and so that it does reach a far shore. |
+| The thermometer is true of the ground and of the air. | On a lake or on mud, its reading is on the bearing side of the mark just when that ground bears the crawler. Elsewhere it's the air's. It's outside the band just when the air is, provided that the air is within ten degrees of the tile. | That the air and the tile are within four degrees, at every corner of every tile, and that the number and the needle show the reading. |
 | Shortcuts mean flirting with an edge. | Lakes and mud each bear at some safe temperature, and never more than ten degrees inside the band. Their top speed is then higher than meadow's or scree's. | That both can be crossed unharmed, and that planets have them. |
 | A year takes a full trip round the axis, and doubling back never adds one. | Each step moves the calendar to the crawler's longitude. A year is added just when the net angle traveled west reaches another full turn, and is never taken away. Retracing a route exactly adds none. Coming back on the other side of a pole can add one, since that goes round the axis. | That the longitudes add up to the turns that were really made, which is compared with another count near each pole. |
-| Circling the way that the note says raises the Circuit. | Each note is chosen just when the village is that near its pole and that far behind. A move west that stays within the lost ground, and is less than half a turn, makes up just that much. It never lowers the Circuit's whole percent, and raises it if it's 7.2° or more. | That the way which it names is west on the screen, at both poles, and that the note is shown. |
+| Circling the way that the note says raises the Circuit. | Each note is chosen just when the village is beyond 75° toward its pole, and has lost more than a quarter turn. A move west that stays within the lost ground, and is less than half a turn, makes up just that much. It never lowers the Circuit's whole percent, and raises it if it's 7.2° or more. | That the way which it names is west on the screen, at both poles, and that the note is shown. |
 | Each circuit adds a line to the atlas. | The atlas has as many finished lines as there have been years, and no frame changes one. Each step adds its distance to the year's line, and counts as road, ice or baked mud just when the crawler is on that. | A line's route, title, wording and drawing. |
-| The map has no seam, even at the poles. | In the lattice that the tiles are made from, every border can be crossed both ways. Each cell has six neighbors, apart from six cells that have four. | That the tiles meet corner to corner and cover the sphere once, that the crawler never skips one, and that it and the camera pass smoothly over a pole. |
+| The map has no seam, even at the poles. | In the grid that the tiles are made from, every border can be crossed both ways. Each cell has six neighbors, apart from six cells that have four. | That the tiles meet corner to corner and cover the sphere once, that the crawler never skips one, and that it and the camera pass smoothly over a pole. |
 | Tracks remain as roads. | Each tile that the crawler comes onto becomes a road, whatever it's made of. No other does, and no frame removes one. The crawler is driven as on a road just when its tile was one before it came. On firm ground, a road's top speed is higher than any open ground's. A new village gets all of the lost one's roads. | That the crawler reaches those speeds, and that roads are saved, and drawn on the ground and on both maps. |
 | Routes near the poles are rougher. | Off the roads, the same firm ground is never faster nearer a pole, and is slower at the pole than at 45°, and at 45° than at the equator. | That the crawler's speed follows that, and that there's more scree and crag there. |
-| The twilight is safe. | In each step, a fed village on firm ground in the band loses no health, and any other that has some left does, even on a road. It's lost just when its health runs out, to something that was harming it, and then time stops. That holds whatever it has built, so no building makes a harm harmless. | That the gauge shows it. |
-| Fruit trees fill the stores. | Each step picks just the ripe groves on the crawler's tile and the next ones. That adds at least 15% to the stores, or 25% with the Granary, or fills them, and without it they fall by 1% a second. | That each grove adds exactly that much, and where groves grow. |
+| The twilight is safe. | A fed village on firm ground in the band loses no health. Any other loses some in each step, even on a road. It's lost just when its health runs out, to something that was harming it, and then time stops. That holds whatever it has built, so no building makes a harm harmless. | That the gauge shows it. |
+| Fruit trees fill the stores. | Each step picks just the ripe groves on the crawler's tile and the next ones. Picking adds at least 15% to the stores, or 25% with the Granary, or fills them. Otherwise they fall by 1% a second. | That each grove adds exactly that much, and where groves grow. |
 | Landmarks are charted by reaching them. | A step charts just those within 10 km, and that village never forgets one. The atlas is complete just when all nine are charted. A frame reports just the landmarks and the years that it added. | The notices and the beams. On random planets, that crags wall in no landmark, and that none in a lake or in mud can be charted from outside it. |
 | A haul can be chosen only while it's open. | A choice takes effect just when the village is alive and has no load aboard, and has charted both ends and not built it. A living village can always give one up, and a lost one can't. Neither loads or builds anything. A new village has no haul, no building and none open. | Which landmarks each haul joins, and the atlas's list and buttons. |
 | Each load is in one place, and a building was carried there. | At most one load is aboard, and none is both built and chosen or aboard. A step takes the chosen load aboard just within 10 km of its first landmark, and builds it just when it's aboard within 10 km of its second, in the year under way. No frame removes a building, and a frame reports just what it loaded and built. | The notices, the goal, the beam, the marks, the drawings, and the order of a year's buildings. That all five can be built in one voyage on the first planet. |
-| A load is heavy, except on a road that bears the crawler. | The crawler is driven as laden just when a load is aboard. Its share of its top speed is then 70%, or 100% on such a road. The first row holds with any load or building. | That its speed follows that share. |
-| Each building has its effect, from the step after it's built. | Just how much health changes in each step, with each halved harm rounded up before they're added. The Granary's groves are above. | That the gauges show it. |
+| A load is heavy, except on a road that bears the crawler. | The crawler is driven as laden just when a load is aboard. Its share of its top speed is then 70%, or 100% on such a road. No load or building changes which ground bears it. | That its speed follows that share. |
+| Each building has its effect, from the step after it's built. | Health changes by just the amount that the buildings allow, with each halved harm rounded up before they're added. For the Granary, see the row on fruit trees. | That the gauges show it. |
 | A village that never chooses a haul drives and fares as before. | It never gets a load or a building, so it keeps all its top speed, and is harmed and mends at the old rates. | Nine random drives give the same health, stores and progress as they did before there were hauls. |
-| A second try goes back to where and when the year began. | A new village, and each step that begins a year, remember that moment's time, crawler and load, and no other step changes them. A second try restores that time, place, heading and calendar, at a standstill, with full health and stores and no grove picked. The year's line is blank but for its landmarks and its mark, and no step changes a line's mark. | That the sun then waits, that the gauges, the maps and the atlas show it, and that an older save gets the button only from its next new year. |
+| A second try goes back to where and when the year began. | A new village, and each step that begins a year, remember that moment's time, crawler and load, and no other step changes them. A second try restores that time, place, heading and calendar, at a standstill, with full health and stores and no grove picked. The year's line keeps its landmarks, starts its route and distances afresh, and is marked "Second try". No step adds or removes that mark. | That the sun then waits, that the gauges, the maps and the atlas show it, and that an older save gets the button only from its next new year. |
 | A second try takes nothing away. | The roads, the charted landmarks, the buildings, the finished lines and the chosen haul are all kept. A load is aboard afterward just if it was both at the loss and when the year began. | That they're drawn and saved. |
-| No year is tried more than twice. | A second try takes effect just when the village is lost, knows where its year began, and hasn't had one that year. Until the next year, no frame gives that try back. Each new year and new village starts at its first try. | That this lasts through a reload and holds in another tab, and the dialog's buttons, words and focus. |
+| No year is tried more than twice. | A second try takes effect just when the village is lost, knows where its year began, and hasn't had one that year. Until the next year, no frame gives that try back. Each new year and new village starts at its first try. | That this lasts through a reload and holds in another tab, and the dialog's buttons, words and focus. It doesn't last through a reload while nothing can be saved. |
 | A village that's never lost drives and fares as before. | A second try does nothing to a living village, and its steps still keep all the rules above. | The nine random drives above, whose figures are unchanged. |
 | The lookout never advises stopping where that makes an overheated village hotter. | Above 40 °C, it gives one warning under a rising sun and another under a setting sun. No warning under a rising sun says "Stop". It warns of cold, wading and hunger just when each is the most pressing harm. | Telling whether the sun is rising, which is compared on every tile with what standing still does. That it names whatever has brought the crawler to a halt. |
-| What the game says of the sun is true on the side where the village is. | The warnings of heat, as above, and that the dawn side's notice never comes under a setting sun. | Where that notice begins, and where the small map turns round. The heading of a loss, and whether the title and the finished atlas say "sunrise" or "sunset". The hints for lakes and mud name an edge of the band, which holds on both sides. |
+| What the game says of the sun is true on the side where the village is. | The warnings of heat fit the sun's course, as in the row above. The dawn side's notice never comes under a setting sun. | Where that notice begins, and where the small map turns round. The heading of a loss, and whether the title and the finished atlas say "sunrise" or "sunset". The hints for lakes and mud name an edge of the band, which holds on both sides. |
 
 These are proved of the page itself, by Stet's experimental model of pages:
 
@@ -178,13 +183,14 @@ These are proved of the page itself, by Stet's experimental model of pages:
 - "New planet" takes effect only after a yes, and so does "Set out again" if the atlas is complete
   or the village is finished. Which question was asked, and that any other village gets none, are
   only tested.
-- No handler loads or builds anything, except by letting time pass or taking up a saved voyage.
-- No handler starts a year's line afresh, except by a second try, taking up a saved voyage or
-  beginning a new one.
+- The rule that loads and builds is used only as time passes, and the rule that starts a year's line
+  afresh only in a second try. That doesn't stop a button from replacing the hauls or the atlas
+  outright.
 - Loading takes up the whole of the voyage that was read, so it can't ripen a picked grove. Writing
   the save and reading its text are only tested.
 
-No claim says that "Set out again" is offered only for a lost village.
+It isn't proved that "Set out again" is offered only for a lost village, or that nothing but it and
+"New planet" can discard one.
 
 A saved voyage is checked as it's read: its meters, its tiles and its speed have to be in range, its
 lines have to match its years, its chosen haul can't be built already, and the crawler's place and
