@@ -1,5 +1,5 @@
 import json
-import test_tabs { BrowserTab, TestColor, css, open_blank_tab, open_tab, wait }
+import test_tabs { BoundingBox, BrowserTab, TestColor, css, open_blank_tab, open_tab, wait }
 import ./rules/atlas { Stretch }
 import ./rules/crawler { Crawler }
 import ./rules/ground { Ground }
@@ -75,6 +75,45 @@ pub fn take_up(voyage: Voyage) -> BrowserTab {
   tab.click("Continue the voyage")
   wait(2s)
   tab
+}
+
+// The same on a touch screen of this size.
+pub fn take_up_by_touch(voyage: Voyage, width: Int, height: Int) -> BrowserTab {
+  tab = open_blank_tab()
+  tab.add_touch_screen()
+  tab.resize(width, height)
+  tab.store(:local, "voyage", json.encode(voyage))
+  tab.visit("/")
+  tab.set_frame_rate(4)
+  tab.tap(css(".title button"))
+  wait(2s)
+  tab
+}
+
+pub type Pointer = mouse | finger
+
+// Presses on whatever is at this point of the window, until `lift`.
+pub fn press_at(tab: BrowserTab, pointer: Pointer, at: (F64, F64)) {
+  front = css(if tab.count(css("dialog")) == 0 { "main" } else { "dialog:last-of-type" })
+  box = tab.bounding_box(front)
+  match pointer {
+    :finger => tab.finger_down(front, at.0 - box.x, at.1 - box.y)
+    :mouse => {
+      tab.point_at(front, at.0 - box.x, at.1 - box.y)
+      tab.pointer_down()
+    }
+  }
+}
+
+pub fn lift(tab: BrowserTab, pointer: Pointer) {
+  match pointer {
+    :finger => tab.finger_up()
+    :mouse => tab.pointer_up()
+  }
+}
+
+pub fn middle_of(box: BoundingBox) -> (F64, F64) {
+  (box.x + box.width / 2.0, box.y + box.height / 2.0)
 }
 
 pub fn hold(tab: BrowserTab, key: Str, time: Duration) {
