@@ -1,10 +1,11 @@
 // Which presses count, when a dialog comes up under the player's hand.
+import json
 import test_tabs { BoundingBox, BrowserTab, becomes_true, css, wait }
 import ./helpers {
-  lift, middle_of, near_kiln, press_at, saved_voyage, take_up, take_up_by_touch, tap, text_of,
+  Pointer, lift, middle_of, press_at, saved_voyage, take_up, take_up_by_touch, tap, text_of,
   voyage_to,
 }
-import ./rules/fixtures { carrying, having_built }
+import ./rules/fixtures { carrying, choosing, having_built }
 import ./rules/hauls { Haul }
 import ./rules/landmark { Landmark }
 import ./rules/planet { Planet, home_seed }
@@ -79,4 +80,128 @@ test "a finger that steers to the ninth landmark doesn't give up the load as it 
   wait(1s)
   tab.tap("Give it up")
   expect saved_voyage(tab).hauls.errand is none
+}
+
+// The ways in which a dialog opens by itself.
+type Interruption = loss | ninth_landmark | fifth_building
+
+// Its next step opens the dialog, whichever way that goes.
+fn on_the_brink_of(interruption: Interruption) -> Voyage {
+  var at_kiln = Voyage { ..voyage_to(3.0, 131), elapsed_ms: 61_000 }
+  match interruption {
+    :loss => starving()
+    :ninth_landmark => {
+      for landmark in Landmark.all {
+        if landmark != :kiln { _ = at_kiln.atlas.chart(landmark) }
+      }
+
+      choosing(at_kiln, :bronze)
+    }
+    :fifth_building => carrying(having_built(at_kiln, Haul.all[1..]), :plates)
+  }
+}
+
+// Each button that's in front and in sight, and a corner that's outside any dialog.
+fn spots(tab: BrowserTab) -> List<(F64, F64)> {
+  buttons = tab.bounding_boxes(css(":is(dialog:last-of-type, .title) button:enabled"))
+  [(4.0, 4.0)] + buttons.map(middle_of).filter(spot => spot.1 < 370.0)
+}
+
+// All that a press could change.
+fn state_of(tab: BrowserTab) -> List<Text> {
+  [tab.screen(), json.encode(saved_voyage(tab)), text_of(tab, ":focus")]
+}
+
+// Holds a mouse and a finger on each spot that `change` brings up, from before it does.
+fn expect_held_presses_do_nothing(tab: BrowserTab, change: fn(), undo: fn()) {
+  change()
+  for spot in spots(tab) {
+    undo()
+    wait(1s)
+    for pointer in Pointer.all { press_at(tab, pointer, spot) }
+
+    change()
+    wait(1s)
+    was = state_of(tab)
+    for pointer in Pointer.all {
+      lift(tab, pointer)
+      expect state_of(tab) == was
+    }
+  }
+}
+
+fn go_back_to(tab: BrowserTab, voyage: Voyage) {
+  tab.store(:local, "voyage", json.encode(voyage))
+  tab.press_in("Continue the voyage", "enter")
+}
+
+test "a press does nothing in any dialog that opens by itself while it's down" {
+  set_time_limit(3m)
+  voyage = on_the_brink_of(each(Interruption.all))
+  tab = take_up_by_touch(voyage, 844, 390)
+  expect_held_presses_do_nothing(tab, () => tap(tab, "up"), () => go_back_to(tab, voyage))
+}
+
+test "a press does nothing in the first half second of any dialog that opens by itself" {
+  set_time_limit(3m)
+  pointer = each(Pointer.all)
+  tab = take_up_by_touch(on_the_brink_of(each(Interruption.all)), 844, 390)
+  tab.set_frame_rate(60)
+  tab.key_down("up")
+  wait_for_dialog(tab, 1s)
+  was = state_of(tab)
+  for pause in [0ms, 450ms] {
+    wait(pause)
+    for spot in spots(tab) {
+      press_at(tab, pointer, spot)
+      lift(tab, pointer)
+      expect state_of(tab) == was
+    }
+  }
+
+  // Nor does one that's held for longer, and slides as if to scroll.
+  top = tab.bounding_box(css("dialog h2")).y
+  press_at(tab, pointer, middle_of(tab.bounding_box(css("dialog"))))
+  wait(1s)
+  if pointer == :finger { tab.finger_move(css("dialog"), 300.0, 20.0) }
+  lift(tab, pointer)
+  expect state_of(tab) == was and tab.bounding_box(css("dialog h2")).y == top
+}
+
+// Presses a key, or Enter on the button that has this label.
+fn use_key(tab: BrowserTab, key: Str) {
+  if key is "m" | "p" | "escape" { tab.press(key) } else { tab.press_in(key, "enter") }
+}
+
+// The keys that lead to a screen, the one that changes its buttons, and the one that goes back.
+table Detour      | before: List<Text>  | change: Str         | back: Str {
+  atlas           | []                  | "m"                 | "escape"
+  pause           | []                  | "p"                 | "escape"
+  question_asked  | ["p"]               | "New planet"        | "escape"
+  question_closed | ["p", "New planet"] | "escape"            | "New planet"
+  haul_chosen     | ["m", "Give it up"] | "Choose the bronze" | "Give it up"
+  haul_given_up   | ["m"]               | "Give it up"        | "Choose the bronze"
+}
+
+test "a press does nothing on any screen that a key brings up while it's down" {
+  set_time_limit(3m)
+  detour = each(Detour.all)
+  tab = take_up_by_touch(choosing(voyage_to(20.0, 1), :bronze), 844, 390)
+  for key in detour.before { use_key(tab, key) }
+
+  expect_held_presses_do_nothing(
+    tab,
+    () => use_key(tab, detour.change),
+    () => use_key(tab, detour.back),
+  )
+}
+
+test "a press does nothing at the title if another tab brings that up while it's down" {
+  set_time_limit(2m)
+  tab = take_up_by_touch(voyage_to(20.0, 1), 844, 390)
+  expect_held_presses_do_nothing(
+    tab,
+    () => tab.store(:local, "voyage", json.encode(voyage_to(20.0, 2))),
+    () => go_back_to(tab, voyage_to(20.0, 1)),
+  )
 }
