@@ -28,6 +28,12 @@ browser at each pause, at each choice of a haul, at a second try, and every five
   "Set out again" asks first.
 - **Green beams of light** stand over the landmarks that you haven't charted.
 
+These always hold:
+
+- **A press works only a button that was there when it began.** In a dialog that opens by itself, as
+  at a loss, the ninth landmark or the fifth building, one that begins in the first half second does
+  nothing either, whenever it ends. Keys work at once.
+
 **A village can be saved for about 300 years,** which is some 15 hours of play. Old years' routes are
 kept whole, and each adds about 13 KB to the save, until the browser's 5 MB is full. After that the
 game goes on, but a notice says that it couldn't be saved, and a reload goes back to the last save

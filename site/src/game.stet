@@ -3,6 +3,7 @@ import storage
 import widgets/toasts
 import ./chimes
 import ./controls
+import ./presses
 import ./rules/hauls { Haul }
 import ./rules/landmark { Landmark, note }
 import ./rules/planet { Planet, home_seed }
@@ -32,6 +33,7 @@ fn load() {
   @voyage = @saved.found else return
   if @planet.seed != @voyage.seed { @planet = Planet(@voyage.seed) }
   controls.let_go()
+  presses.drop_held()
   @phase = :title
 }
 
@@ -39,7 +41,14 @@ fn load() {
 pub fn show(next: Phase) {
   if @phase == :driving { @saved.set(@voyage) }
   controls.let_go()
+  presses.drop_held()
   @phase = next
+}
+
+// Opens a dialog that the player didn't ask for.
+fn interrupt(next: Phase) {
+  show(next)
+  presses.drop_until_noticed()
 }
 
 pub fn resume() {
@@ -68,7 +77,7 @@ pub fn advance(wish: Vector, ms: Int) {
   for event in events { announce(event) }
 
   if @voyage.lost_to is not none {
-    show(:lost)
+    interrupt(:lost)
   } else if @voyage.elapsed_ms % ms_between_saves < ms {
     @saved.set(@voyage)
   }
@@ -92,7 +101,7 @@ fn announce(event: Event) {
   chimes.ring(tune_for(event))
   match event {
     :harvested(_) => {}
-    :charted(_) if @voyage.atlas.is_complete() => show(:atlas)
+    :charted(_) if @voyage.atlas.is_complete() => interrupt(:atlas)
     :charted(landmark) => toasts.show(news_of(landmark), duration: 7s)
     :new_year => if @voyage.atlas.lines.last() is some(line) {
       toasts.show("{line.title()} goes into the atlas: {line.summary()}", duration: 7s)
@@ -103,7 +112,7 @@ fn announce(event: Event) {
         "The village has built the {haul.builds.title}. {haul.builds.effect}.",
         duration: 7s,
       )
-      if @voyage.hauls.is_finished() { show(:atlas) }
+      if @voyage.hauls.is_finished() { interrupt(:atlas) }
     }
   }
 }
@@ -112,11 +121,13 @@ fn announce(event: Event) {
 pub fn choose(haul: Haul) {
   @voyage.choose(haul)
   @saved.set(@voyage)
+  presses.drop_held()
 }
 
 pub fn give_up() {
   @voyage.give_up()
   @saved.set(@voyage)
+  presses.drop_held()
 }
 
 pub fn try_again() {

@@ -141,6 +141,7 @@ test "the fifth building opens the atlas and finishes the village, which can rol
   expect tab.is_visible("The village is finished.") and not tab.is_visible("The atlas is complete")
   expect tab.is_visible("Built: Stove, Granary, Pontoons, Sunroom, Sunshade")
   finished_at = saved_voyage(tab).elapsed_ms
+  wait(1s)
   tab.click("Close")
   hold(tab, "up", 1s)
   expect tab.count(css("dialog")) == 0

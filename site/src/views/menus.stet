@@ -2,6 +2,7 @@
 import widgets/dialog { AlertDialog, Dialog }
 import widgets/shortcuts
 import ../game
+import ../presses
 import ../rules/ground { baking_point, freezing_point, laden_percent }
 import ../rules/landmark { Landmark }
 import ../rules/sun { Course }
@@ -59,13 +60,20 @@ pub view Paused() {
   </Dialog>
 }
 
+// A question brings up its answers, and then brings back the buttons that it covered.
+fn ask(question: Str, detail: Str = "", accept: Str, decline: Str) -> Bool {
+  presses.drop_held()
+  is_sure = await dialog.confirm(question, detail: detail, accept: accept, decline: decline, is_destructive: true)
+  presses.drop_held()
+  is_sure
+}
+
 fn abandon_planet() {
-  is_sure = await dialog.confirm(
+  is_sure = await ask(
     "Leave this planet?",
     detail: "Its roads and its atlas will be lost.",
     accept: "Leave",
     decline: "Stay",
-    is_destructive: true,
   )
   if is_sure { game.settle_new_planet() }
 }
@@ -94,12 +102,7 @@ pub view Lost(peril: Peril) {
     run while @is_asking
 
     prize = if game.voyage.atlas.is_complete() { "atlas" } else { "village" }
-    is_sure = await dialog.confirm(
-      "Give up the finished {prize}?",
-      accept: "Set out",
-      decline: "Keep it",
-      is_destructive: true,
-    )
+    is_sure = await ask("Give up the finished {prize}?", accept: "Set out", decline: "Keep it")
     @is_asking = false
     if is_sure { game.set_out_again() }
   }
