@@ -63,7 +63,13 @@ pub view Paused() {
 // A question brings up its answers, and then brings back the buttons that it covered.
 fn ask(question: Str, detail: Str = "", accept: Str, decline: Str) -> Bool {
   presses.drop_held()
-  is_sure = await dialog.confirm(question, detail: detail, accept: accept, decline: decline, is_destructive: true)
+  is_sure = await dialog.confirm(
+    question,
+    detail: detail,
+    accept: accept,
+    decline: decline,
+    is_destructive: true,
+  )
   presses.drop_held()
   is_sure
 }

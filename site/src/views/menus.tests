@@ -1,6 +1,9 @@
 import json
 import test_tabs { BrowserTab, css, open_blank_tab, open_tab, wait }
-import ../helpers { hold, saved_voyage, set_out, take_up, tap, text_of, voyage_after, voyage_to }
+import ../helpers {
+  hold, middle_of, press_at, saved_voyage, set_out, take_up, take_up_by_touch, tap, text_of,
+  voyage_after, voyage_to,
+}
 import ../rules/fixtures { having_built, warming }
 import ../rules/hauls { Haul }
 import ../rules/landmark { Landmark }
@@ -302,4 +305,21 @@ test "the dialog of a loss opens with its heading and all its buttons in sight o
   }
 
   expect buttons == [4, 4, 3, 3]
+}
+
+test "a second tap where the title's button was doesn't discard a village that can try again" {
+  set_time_limit(2m)
+  lost = lost_with_buildings(8, 4)
+  tab = take_up_by_touch(lost, 390, 800)
+  tab.reload()
+  spot = middle_of(tab.bounding_box("Continue the voyage"))
+  for _ in 0..2 {
+    press_at(tab, :finger, spot)
+    tab.finger_up()
+    wait(600ms)
+  }
+
+  expect saved_voyage(tab) == lost
+  expect tab.is_visible("Give up this village?")
+    and tab.is_visible("It can still try the year again.")
 }
