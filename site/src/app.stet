@@ -6,6 +6,7 @@ import ./controls
 import ./game { Phase }
 import ./rules/atlas { Atlas }
 import ./rules/hauls { Hauls }
+import ./rules/laws
 import ./rules/voyage { Voyage }
 import ./stage { Stage }
 import ./views/atlas_page { AtlasPage }
@@ -15,12 +16,18 @@ import ./views/menus
 // Leaving a planet loses its roads and its atlas, so no handler may do that without asking.
 claim before game.settle_new_planet() { dialog.confirm returned true }
 
-// Nor may any give up a finished atlas or a finished village for a new one. There's no third way to
-// begin a voyage.
+// Nor may any give up a finished atlas or a finished village for a new one.
 claim before Voyage.successor(lost, _) {
   not (lost.atlas.is_complete() or lost.hauls.is_finished()) or dialog.confirm returned true
 }
 
+// Nor a village that has charted anything, while a second try could still save it.
+claim before Voyage.successor(lost, _) {
+  not (laws.is_for_trying_again(lost) and lost.atlas.charted_count() > 0)
+    or dialog.confirm returned true
+}
+
+// There's no third way to begin a voyage.
 claim never uses game.begin except [game.set_out_again, game.settle_new_planet]
 
 // No handler can load or build anything. Only the voyage's own steps do.
