@@ -24,8 +24,8 @@ browser at each pause, at each choice of a haul, at a second try, and every five
 - **Fruit trees** fill the stores as you pass. None grows near the poles, where the way is short
   but slow.
 - **Tracks** are roads, which are faster than any open ground. They outlast a village that's lost,
-  but its atlas and its buildings don't. If that atlas is complete, or the village is finished,
-  "Set out again" asks first.
+  but its atlas and its buildings don't. "Set out again" asks first if that atlas is complete, if
+  the village is finished, or if it has charted a landmark and can still try its year again.
 - **Green beams of light** stand over the landmarks that you haven't charted.
 
 These always hold:
@@ -119,9 +119,9 @@ These always hold:
 - A crawler that meets crags or a shore at a steep slant can lodge in a notch, until it's steered
   away. The lookout names the nearest ground within 9 km ahead that won't bear it.
 - The dialog of a loss says that the atlas will be lost. "Keep it" or Escape declines the question
-  about a complete atlas or a finished village, and a double click or a held Enter doesn't answer
-  it. It goes unanswered if another tab changes the voyage. A village that has both is asked only
-  about its atlas.
+  that "Set out again" asks, and a double click or a held Enter doesn't answer it. It goes
+  unanswered if another tab changes the voyage. Just one is asked: about a complete atlas, or else a
+  finished village, or else one that can still try again.
 - If several fingers are down, the latest one steers.
 - A crawler that's wading can go on through the same material, or onto firm ground.
 - A road doesn't make water or soft mud bear the crawler.
@@ -186,9 +186,9 @@ All the rules in the table share three gaps:
 These are proved of the page itself, by Stet's experimental model of pages:
 
 - A frame doesn't change the voyage at the title or in a dialog.
-- "New planet" takes effect only after a yes, and so does "Set out again" if the atlas is complete
-  or the village is finished. Which question was asked, and that any other village gets none, are
-  only tested.
+- "New planet" takes effect only after a yes, and so does "Set out again" if the atlas is complete,
+  the village is finished, or it has charted a landmark and can still try its year again. Which
+  question was asked, that any other village gets none, and counting the landmarks are only tested.
 - The rule that loads and builds is used only as time passes, and the rule that starts a year's line
   afresh only in a second try. That doesn't stop a button from replacing the hauls or the atlas
   outright.

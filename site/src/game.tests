@@ -174,6 +174,7 @@ test "a new village starts on the road that the lost one left, and inherits noth
   lost.lost_to = :hunger
   tab = take_up(lost)
   tab.click("Set out again")
+  tab.click("Set out")
   expect saved_voyage(tab).roads == lost.roads
   expect text_of(tab, "h1") == "Year 1" and text_of(tab, ".gauge b") == "0% | 100% | 100%"
   expect text_of(tab, ".tally") == "0 of 9 landmarks charted"

@@ -158,6 +158,7 @@ test "a lost village can't choose or give up, and the next has its roads but no 
   expect states(tab)[2] == "Open" and choices(tab).is_empty() and tab.is_disabled("Give it up")
   tab.click("Close")
   tab.click("Set out again")
+  tab.click("Set out")
   tab.press("m")
   expect states(tab) == List.filled(5, "Chart both to open it") and choices(tab).is_empty()
   expect saved_voyage(tab).roads == lost.roads and saved_voyage(tab).hauls == hauls.Hauls()

@@ -7,6 +7,7 @@ import ../rules/ground { baking_point, freezing_point, laden_percent }
 import ../rules/landmark { Landmark }
 import ../rules/sun { Course }
 import ../rules/village { Peril }
+import ../rules/voyage { Voyage }
 
 pub view Title() {
   live is_new = game.voyage.elapsed_ms == 0 and not game.voyage.atlas.draft.is_second_try
@@ -93,22 +94,32 @@ table epitaph(peril: Peril, sun: Course) -> Str {
   :hunger | _        => "The stores ran out"
 }
 
+// The question that "Set out again" asks first, if any, and its detail.
+fn doubt_about(lost: Voyage) -> (Text, Text)? {
+  if lost.atlas.is_complete() { return ("Give up the finished atlas?", "") }
+  if lost.hauls.is_finished() { return ("Give up the finished village?", "") }
+  if lost.may_try_again() and lost.atlas.charted_count() > 0 {
+    return ("Give up this village?", "It can still try the year again.")
+  }
+
+  none
+}
+
 pub view Lost(peril: Peril) {
   live years = game.voyage.atlas.lines.size.with_noun("full year", "full years")
   live may_try_again = game.voyage.may_try_again()
   var is_asking = false
 
   fn abandon_village() {
-    is_prized = game.voyage.atlas.is_complete() or game.voyage.hauls.is_finished()
-    if is_prized { @is_asking = true } else { game.set_out_again() }
+    if doubt_about(game.voyage) is none { game.set_out_again() } else { @is_asking = true }
   }
 
   // A task stops with its view, so the question goes if another tab replaces the voyage.
   task ask_before_setting_out {
     run while @is_asking
 
-    prize = if game.voyage.atlas.is_complete() { "atlas" } else { "village" }
-    is_sure = await ask("Give up the finished {prize}?", accept: "Set out", decline: "Keep it")
+    (question, detail) = doubt_about(game.voyage) else return
+    is_sure = await ask(question, detail: detail, accept: "Set out", decline: "Keep it")
     @is_asking = false
     if is_sure { game.set_out_again() }
   }

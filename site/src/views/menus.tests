@@ -7,6 +7,7 @@ import ../helpers {
 import ../rules/fixtures { having_built, warming }
 import ../rules/hauls { Haul }
 import ../rules/landmark { Landmark }
+import ../rules/planet { Planet, home_seed }
 import ../rules/village { Village }
 import ../rules/voyage { Voyage }
 
@@ -159,8 +160,8 @@ test "a finished atlas that's given up leaves a new village with just the old ro
   expect saved_voyage(tab).roads == lost_with(9).roads
 }
 
-test "an unfinished atlas is said to go with its village, and goes without a question" {
-  tab = take_up(lost_with(8))
+test "an unfinished atlas is said to go with its village, and goes unasked after a second try" {
+  tab = take_up(each_kind_of(lost_with(8))[1])
   expect tab.is_visible(
     "Its tracks remain, as roads for whoever sets out next. Its atlas will be lost when they do."
   )
@@ -206,10 +207,33 @@ test "a second try asks nothing, whatever is finished" {
   expect text_of(tab, ".tally") == "{charted} of 9 landmarks charted"
 }
 
-test "a village with four buildings and eight landmarks goes without a question" {
-  tab = take_up(lost_with_buildings(8, 4))
+const savable_question = "Give up this village?"
+
+test "a village that can try its year again is given up only after a yes" {
+  set_time_limit(2m)
+  lost = each(lost_with_buildings(8, 4), lost_with(1))
+  tab = take_up(lost)
+  for decline in ["enter", "escape", "click"] {
+    tab.click("Set out again")
+    expect tab.is_visible(savable_question) and tab.is_focused("Keep it")
+    if decline == "click" { tab.click("Keep it") } else { tab.press(decline) }
+    expect not tab.is_visible(savable_question) and saved_voyage(tab) == lost
+  }
+
   tab.click("Set out again")
-  expect tab.count(css("dialog")) == 0 and saved_voyage(tab).hauls.built.is_empty()
+  tab.click("Set out")
+  expect tab.count(css("dialog")) == 0
+  expect saved_voyage(tab) == lost.successor(Planet(home_seed))
+}
+
+test "an unfinished village goes without a question if it has no landmark or no second try" {
+  set_time_limit(2m)
+  kinds = each_kind_of(lost_with_buildings(8, 4))
+  lost = each(lost_with(0), kinds[1], kinds[2])
+  tab = take_up(lost)
+  tab.click("Set out again")
+  expect tab.count(css("dialog")) == 0
+  expect saved_voyage(tab) == lost.successor(Planet(home_seed))
 }
 
 test "a held Enter asks about a finished atlas, and doesn't answer" {
@@ -237,10 +261,13 @@ fn each_kind_of(lost: Voyage) -> List<Voyage> {
   [lost, Voyage { ..lost, atlas: again.atlas }, Voyage { ..lost, year_start: none }]
 }
 
-test "a double click asks about a finished atlas or village, and doesn't answer" {
+test "a double click asks about a finished or savable village, and doesn't answer" {
   set_time_limit(3m)
-  (prized, asked) = each((lost_with(9), question), (lost_with_buildings(8, 5), village_question))
-  lost = copy each_kind_of(prized)[each(0..3)]
+  (lost, asked) = each(
+    each_kind_of(lost_with(9)).map(lost => (lost, question))
+      + each_kind_of(lost_with_buildings(8, 5)).map(lost => (lost, village_question))
+      + [(lost_with(1), savable_question)]
+  )
   tab = take_up(lost)
   for (width, height) in [(1280, 800), (390, 800), (320, 570), (800, 360), (568, 320)] {
     tab.resize(width, height)
@@ -320,6 +347,5 @@ test "a second tap where the title's button was doesn't discard a village that c
   }
 
   expect saved_voyage(tab) == lost
-  expect tab.is_visible("Give up this village?")
-    and tab.is_visible("It can still try the year again.")
+  expect tab.is_visible(savable_question) and tab.is_visible("It can still try the year again.")
 }
