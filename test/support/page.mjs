@@ -75,7 +75,20 @@ async function open(send, url) {
     await send("Input.dispatchKeyEvent", { type: "keyUp", key, code }, sessionId);
   }
 
-  return { run, see, click, frames, press };
+  const command = (method, params) => send(method, params, sessionId);
+
+  async function becomePhone(width, height) {
+    await command("Emulation.setDeviceMetricsOverride", { width, height, deviceScaleFactor: 1, mobile: true });
+    await command("Emulation.setTouchEmulationEnabled", { enabled: true, maxTouchPoints: 5 });
+  }
+
+  // `type` is "Start", "Move" or "End", and each finger is [x, y] on the screen.
+  function touch(type, ...fingers) {
+    const touchPoints = fingers.map(([x, y], id) => ({ x, y, id }));
+    return command("Input.dispatchTouchEvent", { type: `touch${type}`, touchPoints });
+  }
+
+  return { run, see, click, frames, press, command, becomePhone, touch };
 }
 
 export async function withPage(steps) {
