@@ -122,7 +122,9 @@ These always hold:
   that "Set out again" asks, and a double click or a held Enter doesn't answer it. It goes
   unanswered if another tab changes the voyage. Just one is asked: about a complete atlas, or else a
   finished village, or else one that can still try again.
-- If several fingers are down, the latest one steers.
+- If several fingers are down, the latest one steers. But while a pinch has left the page enlarged,
+  two fingers on the planet zoom it and don't steer, and one steers once it has been alone for half a
+  second.
 - A crawler that's wading can go on through the same material, or onto firm ground.
 - A road doesn't make water or soft mud bear the crawler.
 - A tile bears by the temperature of its center, and the village is harmed by the air round the

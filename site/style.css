@@ -32,6 +32,8 @@ main {
   height: 100%;
   touch-action: none;
   user-select: none;
+
+  &.enlarged { touch-action: pinch-zoom; }
 }
 
 button.primary {

@@ -94,6 +94,7 @@ fn animate(canvas: HTMLCanvasElement) {
 pub view Stage() {
   <canvas
     class="stage"
+    class.enlarged={controls.is_enlarged}
     role="img"
     aria-label="The planet"
     on.mount={await animate(element)}
