@@ -1,6 +1,10 @@
-import test_tabs { css, open_blank_tab, open_tab, wait }
-import ./helpers { hold, saved_voyage, set_out, take_up, text_of, voyage_to }
+import test_tabs { BrowserTab, css, open_blank_tab, open_tab, wait }
+import ./helpers {
+  Pointer, hold, lift, middle_of, press_at, saved_voyage, set_out, take_up, take_up_by_touch,
+  text_of, voyage_to,
+}
 import ./rules/sphere
+import ./rules/voyage { Voyage }
 
 with test_tabs
 
@@ -149,4 +153,25 @@ test "one key drives over the pole to the dawn side, and going back adds no year
 test "random clicks and keys break nothing" {
   set_time_limit(3m)
   expect set_out().run_random_steps(40) succeeds
+}
+
+// Presses for a twentieth of a second, with a frame in that time.
+fn prod(tab: BrowserTab, pointer: Pointer, at: (F64, F64)) {
+  press_at(tab, pointer, at)
+  wait(50ms)
+  lift(tab, pointer)
+}
+
+test "a double click or tap on the second try doesn't start the sun" {
+  set_time_limit(2m)
+  pointer = each(Pointer.all)
+  tab = take_up_by_touch(Voyage { ..voyage_to(20.0, 18), lost_to: :cold }, 390, 800)
+  tab.set_frame_rate(20)
+  button = middle_of(tab.bounding_box("Try the year again"))
+  prod(tab, pointer, button)
+  wait(100ms)
+  prod(tab, pointer, button)
+  wait(3s)
+  expect tab.has_text(css(".advice"), "The sun waits")
+  expect text_of(tab, ".degrees") == "15 °C" and text_of(tab, ".stores b") == "100%"
 }
