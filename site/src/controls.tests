@@ -3,6 +3,7 @@ import ./helpers {
   Pointer, hold, lift, middle_of, press_at, saved_voyage, set_out, take_up, take_up_by_touch,
   text_of, voyage_to,
 }
+import ./rules/planet { Planet, home_seed }
 import ./rules/sphere
 import ./rules/voyage { Voyage }
 
@@ -172,6 +173,75 @@ test "a double click or tap on the second try doesn't start the sun" {
   wait(100ms)
   prod(tab, pointer, button)
   wait(3s)
-  expect tab.has_text(css(".advice"), "The sun waits")
+  expect is_waiting(tab)
   expect text_of(tab, ".degrees") == "15 °C" and text_of(tab, ".stores b") == "100%"
+}
+
+// Every button that returns to the game, after any that lead to it. "" is outside the dialog.
+table WayBack    | buttons: List<Text> {
+  set_out        | ["Set out"]
+  continue_on    | ["Continue the voyage"]
+  roll_on        | ["Pause", "Roll on"]
+  outside_pause  | ["Pause", ""]
+  new_planet     | ["Pause", "New planet", "Leave"]
+  close          | ["Atlas", "Close"]
+  outside_atlas  | ["Atlas", ""]
+  second_try     | ["Try the year again"]
+  set_out_again  | ["Set out again"]
+  after_question | ["Set out again", "Set out"]
+}
+
+fn come_back(way: WayBack, pointer: Pointer) -> BrowserTab {
+  var voyage = if way == :set_out { Voyage(Planet(home_seed)) } else { voyage_to(20.0, 18) }
+  if way is :second_try | :set_out_again | :after_question { voyage.lost_to = :cold }
+  if way == :after_question { _ = voyage.atlas.chart(:bell) }
+  tab = take_up_by_touch(voyage, 390, 800)
+  if way is :set_out | :continue_on { tab.reload() }
+  for i, button in way.buttons {
+    wait(1s)
+    if i == way.buttons.size - 1 { tab.set_frame_rate(20) }
+    prod(tab, pointer, if button == "" { (4.0, 4.0) } else { middle_of(tab.bounding_box(button)) })
+  }
+
+  expect is_waiting(tab)
+  tab
+}
+
+fn is_waiting(tab: BrowserTab) -> Bool { tab.has_text(css(".advice"), "The sun waits") }
+
+const ahead = (195.0, 300.0)
+
+test "a press in the half second after any way back steers only if it's still held after that" {
+  set_time_limit(2m)
+  (way, pointer) = (each(WayBack.all), each(Pointer.all))
+  tab = come_back(way, pointer)
+  prod(tab, pointer, ahead)
+  press_at(tab, pointer, ahead)
+  wait(440ms)
+  expect is_waiting(tab)
+  wait(400ms)
+  expect not is_waiting(tab)
+}
+
+test "a key steers at once after a button, and a press that's too soon doesn't turn it aside" {
+  tab = come_back(:second_try, :mouse)
+  press_at(tab, :mouse, (20.0, 417.0))
+  wait(100ms)
+  hold(tab, "up", 350ms)
+  expect not is_waiting(tab)
+  tab.press("p")
+  crawler = saved_voyage(tab).crawler
+  expect crawler.speed > 0.01
+    and crawler.heading.dot(Voyage(Planet(home_seed)).crawler.heading) > 0.99
+}
+
+test "a press steers at once after a dialog's own key has closed it" {
+  set_time_limit(2m)
+  (opens, closes) = each(("p", "p"), ("m", "m"), ("p", "escape"))
+  tab = take_up_by_touch(voyage_to(20.0, 18), 390, 800)
+  tab.press(opens)
+  tab.press(closes)
+  press_at(tab, :finger, ahead)
+  wait(250ms)
+  expect not is_waiting(tab)
 }
