@@ -33,6 +33,9 @@ These always hold:
 - **A press works only a button that was there when it began.** In a dialog that opens by itself, as
   at a loss, the ninth landmark or the fifth building, one that begins in the first half second does
   nothing either, whenever it ends. Keys work at once.
+- **After any break, the sun waits until you mean to steer.** For half a second after a button, or a
+  click outside a dialog, returns to the game, a press doesn't steer. If it's still held after that,
+  it does. Keys steer at once.
 
 **A village can be saved for about 300 years,** which is some 15 hours of play. Old years' routes are
 kept whole, and each adds about 13 KB to the save, until the browser's 5 MB is full. After that the

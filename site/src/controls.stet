@@ -34,10 +34,12 @@ task watch_zoom {
   }
 }
 
-// No pointer steers until this ends, and then one that's still held does.
-action hesitate() {
+// No pointer steers until this ends, and then one that's still held does. The time counts from the
+// next frame, since a new planet may take a while to make.
+pub action hesitate() {
   restart if running
 
+  _ = await Window.next_frame()
   await sleep(500ms)
 }
 

@@ -1,6 +1,7 @@
 // Drops the presses that weren't meant for what they'd work. A finger clicks whatever is under it
 // as it lifts, and a player who's steering needs a moment to see that a dialog has opened.
 import browser
+import ./controls
 
 const time_to_notice = 500ms
 
@@ -29,9 +30,7 @@ task watch_presses {
   window.on_touchstart(event => drop_if_stray(event), capture: true, passive: false)
   window.on_mousedown(event => drop_if_stray(event), capture: true)
   window.on_contextmenu(event => drop_if_stray(event), capture: true)
-
-  // A click that a key made has a count of 0.
-  window.on_click(event => if event.detail > 0 { drop_if_stray(event) }, capture: true)
+  window.on_click(event => note_click(event), capture: true)
   await sleep(forever)
 }
 
@@ -41,6 +40,14 @@ fn note_press(event: browser.PointerEvent) {
 
   // The planet has to hear of it, since a press that's held there steers.
   if event.target_element?.closest("dialog") is not none { drop_if_stray(event) }
+}
+
+fn note_click(event: MouseEvent) {
+  // A click that a key made has a count of 0.
+  if event.detail > 0 { drop_if_stray(event) }
+
+  // If this returns to the game, the second half of a double click will land on the planet.
+  if event.target_element?.closest("dialog, .title") is not none { controls.hesitate() }
 }
 
 fn drop_if_stray(event: Event) {
