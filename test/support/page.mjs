@@ -88,17 +88,19 @@ async function open(send, url) {
     return command("Input.dispatchTouchEvent", { type: `touch${type}`, touchPoints });
   }
 
-  return { run, see, click, frames, press, command, becomePhone, touch };
+  const crashGraphics = () => send("Browser.crashGpuProcess");
+
+  return { run, see, click, frames, press, command, becomePhone, touch, crashGraphics };
 }
 
-export async function withPage(steps) {
+export async function withPage(steps, moreFlags = []) {
   const server = createServer(serve).listen(0, "127.0.0.1");
   await once(server, "listening");
   const profile = mkdtempSync(join(tmpdir(), "dusk-"));
 
   // Chromium's sandbox can't be used by root, and the only page that it opens here is our own.
   const flags = ["--headless", "--no-sandbox", "--remote-debugging-pipe", `--user-data-dir=${profile}`];
-  const chromium = spawn(process.env.CHROME_PATH ?? process.env.CHROME ?? "chromium", flags, {
+  const chromium = spawn(process.env.CHROME_PATH ?? process.env.CHROME ?? "chromium", [...flags, ...moreFlags], {
     stdio: ["ignore", "ignore", "ignore", "pipe", "pipe"],
     timeout: 300_000,
   });
