@@ -1,7 +1,8 @@
 // Opens the built site in Chromium, for the few checks that Stet's page tests can't make.
 import { spawn } from "node:child_process";
 import { once } from "node:events";
-import { mkdtempSync, readFileSync, rmSync, existsSync } from "node:fs";
+import { mkdtempSync, readFileSync, existsSync } from "node:fs";
+import { rm } from "node:fs/promises";
 import { createServer } from "node:http";
 import { tmpdir } from "node:os";
 import { extname, join } from "node:path";
@@ -38,7 +39,8 @@ function connect(chromium) {
 async function open(send, url) {
   const { targetId } = await send("Target.createTarget", { url: "about:blank" });
   const { sessionId } = await send("Target.attachToTarget", { targetId, flatten: true });
-  await send("Page.navigate", { url }, sessionId);
+  const load = () => send("Page.navigate", { url }, sessionId);
+  await load();
 
   // Calls a function in the page, where it sees only its arguments.
   async function run(code, ...args) {
@@ -90,7 +92,7 @@ async function open(send, url) {
 
   const crashGraphics = () => send("Browser.crashGpuProcess");
 
-  return { run, see, click, frames, press, command, becomePhone, touch, crashGraphics };
+  return { load, run, see, click, frames, press, command, becomePhone, touch, crashGraphics };
 }
 
 export async function withPage(steps, moreFlags = []) {
@@ -111,6 +113,6 @@ export async function withPage(steps, moreFlags = []) {
     chromium.kill();
     await exited;
     server.close();
-    rmSync(profile, { recursive: true, force: true, maxRetries: 20 });
+    await rm(profile, { recursive: true, force: true, maxRetries: 20 });
   }
 }
