@@ -17,6 +17,15 @@ const descent_seconds = 1.4
 // How far the camera has come down from orbit, from 0 to 1.
 var descent = 0.0
 
+// How many times the browser has handed a canvas back blank, as it does after a restart of its
+// graphics. Whatever was painted before then has to be painted again.
+pub var wipes = 0
+
+task count_wipes {
+  window.on_contextrestored(_ => @wipes += 1, capture: true)
+  await sleep(forever)
+}
+
 live size = vec2(F64(viewport.width), F64(viewport.height))
 
 // Gives the canvas as many pixels as the screen has there, within reason, and returns a pen that
@@ -74,6 +83,7 @@ live picture_key = (
   game.voyage.hauls.errand,
   @descent,
   @size,
+  @wipes,
 )
 
 fn animate(canvas: HTMLCanvasElement) {

@@ -19,14 +19,17 @@ const share_ahead = 0.84
 live is_dawn = lookout.is_dawn(game.voyage)
 live haul_stop = lookout.haul_stop(game.planet, game.voyage)
 
-// The painted land, the seed of its planet, and the roads that have been added to it.
-var sheet: (u32, OffscreenCanvas)? = none
+// The painted land is good for as long as these stay the same.
+live sheet_key = (game.planet.seed, stage.wipes)
+
+// That land, its key, and the roads that have been added to it.
+var sheet: ((u32, Int), OffscreenCanvas)? = none
 var painted_roads = Map<TileId, Size>()
 
 fn land_sheet() -> OffscreenCanvas {
-  if @sheet is some((seed, kept)) and seed == game.planet.seed { return kept }
+  if @sheet is some((key, kept)) and key == @sheet_key { return kept }
   painted = chart.paint_sheet(game.planet)
-  @sheet = (game.planet.seed, painted)
+  @sheet = (@sheet_key, painted)
   @painted_roads.clear()
   painted
 }
@@ -43,6 +46,14 @@ fn paint_whole(canvas: HTMLCanvasElement) {
   chart.draw_marks(pen, game.planet, game.voyage, 3.0, pole_x)
 }
 
+fn keep_whole_painted(canvas: HTMLCanvasElement) {
+  loop {
+    painted = @sheet_key
+    paint_whole(canvas)
+    await until @sheet_key != painted
+  }
+}
+
 // The names are laid over the canvas, so that they needn't shrink with it, and the village is laid
 // over the names.
 pub view WholeMap(scale: F64) {
@@ -51,7 +62,7 @@ pub view WholeMap(scale: F64) {
       class="whole-map"
       role="img"
       aria-label="The planet's map, with a line for each year"
-      on.mount={paint_whole(element)}
+      on.mount={await keep_whole_painted(element)}
     ></canvas>
     <div class="pins" style.--pin-scale={1.0 / scale.sqrt()}>
       if @haul_stop is some(site) {
@@ -115,8 +126,7 @@ fn repeat_sideways(pen: CanvasRenderingContext2D, draw: fn()) {
   }
 }
 
-live strip_key =
-  (game.planet.seed, game.voyage.elapsed_ms / ms_between_strips, game.voyage.hauls.errand)
+live strip_key = (@sheet_key, game.voyage.elapsed_ms / ms_between_strips, game.voyage.hauls.errand)
 
 fn follow_village(canvas: HTMLCanvasElement) {
   // This begins again after another tab's voyage is taken up, which may have other roads.
