@@ -349,3 +349,19 @@ test "a second tap where the title's button was doesn't discard a village that c
   expect saved_voyage(tab) == lost
   expect tab.is_visible(savable_question) and tab.is_visible("It can still try the year again.")
 }
+
+test "the question about leaving the planet goes if another tab drives on" {
+  set_time_limit(2m)
+  tab = set_out()
+  tab.press("p")
+  tab.click("New planet")
+  expect tab.is_visible("Leave this planet?")
+  other = open_tab("/")
+  other.set_frame_rate(4)
+  other.click("Set out")
+  hold(other, "up", 2s)
+  other.press("p")
+  wait(100ms)
+  expect tab.count(css("dialog")) == 0 and tab.is_visible(css(".title"))
+  expect saved_voyage(tab).seed == home_seed
+}
