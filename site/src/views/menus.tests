@@ -365,3 +365,26 @@ test "the question about leaving the planet goes if another tab drives on" {
   expect tab.count(css("dialog")) == 0 and tab.is_visible(css(".title"))
   expect saved_voyage(tab).seed == home_seed
 }
+
+test "whichever question is open goes unanswered if another tab changes the voyage" {
+  set_time_limit(2m)
+  (voyage, button) = each(
+    (lost_with(9), "Set out again"),
+    (lost_with_buildings(8, 5), "Set out again"),
+    (lost_with(1), "Set out again"),
+    (lost_with(1), "New planet"),
+    (voyage_to(20.0, 40), "New planet"),
+  )
+  tab = take_up_by_touch(voyage, 390, 800)
+  if voyage.lost_to is none { tab.press("p") }
+  tab.click(button)
+  expect tab.count(css("dialog")) == 2
+
+  // This is lost too, so the question could come back with its dialog.
+  other = lost_with(2)
+  tab.store(:local, "voyage", json.encode(other))
+  wait(1s)
+  expect tab.count(css("dialog")) == 0 and tab.is_visible(css(".title"))
+  tab.click("Continue the voyage")
+  expect tab.count(css("dialog")) == 1 and saved_voyage(tab) == other
+}
