@@ -122,9 +122,9 @@ These always hold:
 - A crawler that meets crags or a shore at a steep slant can lodge in a notch, until it's steered
   away. The lookout names the nearest ground within 9 km ahead that won't bear it.
 - The dialog of a loss says that the atlas will be lost. "Keep it" or Escape declines the question
-  that "Set out again" asks, and a double click or a held Enter doesn't answer it. It goes
-  unanswered if another tab changes the voyage. Just one is asked: about a complete atlas, or else a
-  finished village, or else one that can still try again.
+  that "Set out again" asks, and a double click or a held Enter doesn't answer it. Just one is asked:
+  about a complete atlas, or else a finished village, or else one that can still try again.
+- Any question, including "Leave this planet?", goes unanswered if another tab changes the voyage.
 - If several fingers are down, the latest one steers. But while a pinch has left the page enlarged,
   two fingers on the planet zoom it and don't steer, and one steers once it has been alone for half a
   second.

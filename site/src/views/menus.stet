@@ -55,14 +55,16 @@ pub view Paused() {
       " build up the village. Chart both ends of one, choose it in the atlas, and follow the pink beam to fetch its load and deliver it. A load slows you to {laden_percent}%, except on a firm road."
     </p>
     <footer>
-      <button on.click={await abandon_planet()}>"New planet"</button>
+      <NewPlanet/>
       <button class="primary" autofocus on.click={game.resume()}>"Roll on"</button>
     </footer>
   </Dialog>
 }
 
-// A question brings up its answers, and then brings back the buttons that it covered.
-fn ask(question: Str, detail: Str = "", accept: Str, decline: Str) -> Bool {
+// Call this from a view's task. That stops with its view, so the question goes if another tab
+// replaces the voyage.
+fn ask(question: Str, detail: Str, accept: Str, decline: Str) -> Bool {
+  // A question brings up its answers, and then brings back the buttons that it covered.
   presses.drop_held()
   is_sure = await dialog.confirm(
     question,
@@ -75,14 +77,23 @@ fn ask(question: Str, detail: Str = "", accept: Str, decline: Str) -> Bool {
   is_sure
 }
 
-fn abandon_planet() {
-  is_sure = await ask(
-    "Leave this planet?",
-    detail: "Its roads and its atlas will be lost.",
-    accept: "Leave",
-    decline: "Stay",
-  )
-  if is_sure { game.settle_new_planet() }
+view NewPlanet() {
+  var is_asking = false
+
+  task ask_before_leaving {
+    run while @is_asking
+
+    is_sure = await ask(
+      "Leave this planet?",
+      detail: "Its roads and its atlas will be lost.",
+      accept: "Leave",
+      decline: "Stay",
+    )
+    @is_asking = false
+    if is_sure { game.settle_new_planet() }
+  }
+
+  <button on.click={@is_asking = true}>"New planet"</button>
 }
 
 table epitaph(peril: Peril, sun: Course) -> Str {
@@ -114,7 +125,6 @@ pub view Lost(peril: Peril) {
     if doubt_about(game.voyage) is none { game.set_out_again() } else { @is_asking = true }
   }
 
-  // A task stops with its view, so the question goes if another tab replaces the voyage.
   task ask_before_setting_out {
     run while @is_asking
 
@@ -139,7 +149,7 @@ pub view Lost(peril: Peril) {
           "Try the year again"
         </button>
       }
-      <button on.click={await abandon_planet()}>"New planet"</button>
+      <NewPlanet/>
       <button on.click={game.show(:atlas)}>"Read its atlas"</button>
       <button
         class.primary={not @may_try_again}
