@@ -388,3 +388,16 @@ test "whichever question is open goes unanswered if another tab changes the voya
   tab.click("Continue the voyage")
   expect tab.count(css("dialog")) == 1 and saved_voyage(tab) == other
 }
+
+test "a lost village's complete atlas says nothing of rolling on, until its second try" {
+  set_time_limit(2m)
+  tab = take_up(lost_with(9))
+  tab.click("Read its atlas")
+  expect text_of(tab, ".triumph") == "Every landmark is charted."
+  tab.click("Close")
+  tab.click("Try the year again")
+  tab.press("m")
+  expect text_of(tab, ".triumph")
+    == "Every landmark is charted, and the village will tell of you for as long as it rolls."
+      + " The sunset still needs following, if you'd like to go on."
+}
