@@ -401,3 +401,14 @@ test "a lost village's complete atlas says nothing of rolling on, until its seco
     == "Every landmark is charted, and the village will tell of you for as long as it rolls."
       + " The sunset still needs following, if you'd like to go on."
 }
+
+test "whatever a lost village had finished, its atlas says just that, and that its year never was" {
+  set_time_limit(2m)
+  (charted, built) = (each(8, 9), each(4, 5))
+  tab = take_up_by_touch(each_kind_of(lost_with_buildings(charted, built))[each(0..2)], 390, 800)
+  tab.click("Read its atlas")
+  var said = List<Text>()
+  if built == 5 { said.push("The village is finished.") }
+  if charted == 9 { said.push("Every landmark is charted.") }
+  expect tab.texts(css(".triumph")) == said and text_of(tab, ".years b") == "Year 1: Never finished"
+}
