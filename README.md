@@ -137,6 +137,7 @@ These always hold:
   it's outside -10 to 40 °C just when heat or cold is harming the village.
 - The ninth landmark opens the atlas in place of a notice, so a haul that it opens shows only in the
   list there.
+- While the village is lost, its complete atlas says only "Every landmark is charted."
 - Choosing a haul leaves the atlas open. "Give it up" doesn't ask first, even with a load aboard.
 - A second try goes back to the end of the step that began the year, even if that's in the heat or
   on ground that has given way. Driving east over the first meridian and back doesn't move it.

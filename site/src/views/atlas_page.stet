@@ -48,7 +48,11 @@ view Triumphs() {
     if game.voyage.hauls.is_finished() { <p class="triumph">"The village is finished."</p> }
     if game.voyage.atlas.is_complete() {
       <p class="triumph">
-        "Every landmark is charted, and the village will tell of you for as long as it rolls. The {game.voyage.sun_course().twilight} still needs following, if you'd like to go on."
+        if game.voyage.lost_to is none {
+          "Every landmark is charted, and the village will tell of you for as long as it rolls. The {game.voyage.sun_course().twilight} still needs following, if you'd like to go on."
+        } else {
+          "Every landmark is charted."
+        }
       </p>
     }
   </div>
