@@ -412,3 +412,13 @@ test "whatever a lost village had finished, its atlas says just that, and that i
   if charted == 9 { said.push("Every landmark is charted.") }
   expect tab.texts(css(".triumph")) == said and text_of(tab, ".years b") == "Year 1: Never finished"
 }
+
+test "the pause screen opens at its heading on a small phone, and Enter still rolls on" {
+  set_time_limit(2m)
+  (width, height) = each((320, 570), (568, 320))
+  tab = take_up_by_touch(voyage_to(20.0, 1), width, height)
+  tab.tap("Pause")
+  expect tab.bounding_box(css("dialog h2")).y > tab.bounding_box(css("dialog")).y
+  tab.press("enter")
+  expect tab.count(css("dialog")) == 0 and tab.has_text(css(".advice"), "The sun waits")
+}
