@@ -422,3 +422,31 @@ test "the pause screen opens at its heading on a small phone, and Enter still ro
   tab.press("enter")
   expect tab.count(css("dialog")) == 0 and tab.has_text(css(".advice"), "The sun waits")
 }
+
+fn starts_at_its_heading(tab: BrowserTab, screen: Str) -> Bool {
+  top = tab.bounding_box(css(screen)).y
+  0.0 <= top <= tab.bounding_box(css("{screen} :is(h1, h2)")).y
+}
+
+test "every screen opens at its heading on a small phone" {
+  set_time_limit(2m)
+  (width, height) = each((320, 570), (568, 320), (360, 640), (667, 375))
+  tab = take_up_by_touch(voyage_to(20.0, 1), width, height)
+  var scrolled = List<Text>()
+  for button in ["Atlas", "Pause"] {
+    tab.click(button)
+    if not starts_at_its_heading(tab, "dialog") { scrolled.push(button) }
+    tab.press("escape")
+  }
+
+  tab.store(:local, "voyage", json.encode(lost_with(1)))
+  if not starts_at_its_heading(tab, ".title") { scrolled.push("the title") }
+  for button in ["Continue the voyage", "Set out again", "Keep it", "New planet"] {
+    tab.press_in(button, "enter")
+    if button != "Keep it" and not starts_at_its_heading(tab, "dialog:last-of-type") {
+      scrolled.push(button)
+    }
+  }
+
+  expect scrolled == []
+}
