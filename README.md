@@ -145,6 +145,8 @@ These always hold:
   passed.
 - While nothing can be saved, a year still has just one second try. But a reload then goes back to
   the last save that fitted, which may be from before that try.
+- The pause screen opens at its top, even where that leaves "Roll on", which has the focus, out of
+  sight.
 - If the browser restarts its graphics, the planet and both maps come back by themselves.
 - A haul's stop that's beyond the small map is marked by an arrow at its west end.
 

@@ -38,9 +38,12 @@ view Primer() {
   </ul>
 }
 
+// On a small phone, the focus on "Roll on" would leave this scrolled to its foot.
 pub view Paused() {
   <Dialog
+    id="paused"
     class="paused"
+    on.mount={Window.scroll("paused", 0, 0)}
     aria-label="Paused"
     on.close={game.resume()}
     on.keydown={if shortcuts.keys_of(event) == "p" and not event.repeat { game.resume() }}
