@@ -26,10 +26,9 @@ task watch_presses {
   window.on_pointerdown(event => note_press(event), capture: true)
   window.on_pointerup(event => @latest = event.pointer_id, capture: true)
 
-  // These would scroll, move the focus, open a menu and work a button.
+  // These would scroll, move the focus and work a button.
   window.on_touchstart(event => drop_if_stray(event), capture: true, passive: false)
   window.on_mousedown(event => drop_if_stray(event), capture: true)
-  window.on_contextmenu(event => drop_if_stray(event), capture: true)
   window.on_click(event => note_click(event), capture: true)
   await sleep(forever)
 }
