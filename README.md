@@ -30,18 +30,18 @@ browser at each pause, at each choice of a haul, at a second try, and every five
 
 These always hold:
 
-- **A press works only a button that was there when it began.** In a dialog that opens by itself, as
-  at a loss, the ninth landmark or the fifth building, one that begins in the first half second does
-  nothing either, whenever it ends. Keys work at once.
+- **Nothing is discarded, given up or chosen by a press that began before its button came up.** A
+  loss, the ninth landmark and the fifth building each open a dialog by themselves, and a press that
+  begins in its first half second does nothing either, whenever it ends. Keys work at once.
 - **After any break, the sun waits until you mean to steer.** For half a second after a button, or a
   click outside a dialog, returns to the game, a press doesn't steer. If it's still held after that,
   it does. Keys steer at once.
 
-**A village can be saved for about 300 years,** which is some 15 hours of play. Old years' routes are
-kept whole, and each adds about 13 KB to the save, until the browser's 5 MB is full. After that the
-game goes on, but a notice says that it couldn't be saved, and a reload goes back to the last save
-that fitted. A new village or a new planet starts an empty atlas, so saving works again. The picture
-also slows as the years and the roads build up.
+**A village can be saved for about 200 years,** which is some 10 hours of play. Old years' routes are
+kept whole, and a winding one adds 20 to 31 KB to the save, until the browser's 5 MB is full. After
+that the game goes on, but a notice says that it couldn't be saved, and a reload goes back to the last
+save that fitted. A new village or a new planet starts an empty atlas, so saving works again. The
+picture also slows as the years and the roads build up.
 
 ## Hauls
 
@@ -95,8 +95,17 @@ When the village is lost, "Try the year again" has the focus, and never asks fir
 These always hold:
 
 - A second try never takes away a road, a charted landmark, a building or a finished year's line.
-- No year is tried more than twice, even after a reload or in another tab.
+- No year is tried more than twice, even in another tab, or after a reload if that try was saved.
 - A village that's never lost drives and fares exactly as it did before there were second tries.
+
+## Settled by the owner
+
+- A press on a notice doesn't steer, though one on a gauge or the small map does.
+- A save that can't be read is put aside silently, and a new voyage begins.
+- A second try can begin in harm, if the year began in the heat or the cold, or on ground that had
+  given way.
+- While nothing can be saved, a reload can repeat a second try, since it goes back to the last save
+  that fitted. Without a reload, a year still has just one.
 
 ## Where the brief was silent
 
@@ -125,6 +134,8 @@ These always hold:
   that "Set out again" asks, and a double click or a held Enter doesn't answer it. Just one is asked:
   about a complete atlas, or else a finished village, or else one that can still try again.
 - Any question, including "Leave this planet?", goes unanswered if another tab changes the voyage.
+- A dialog that the player brings up takes a new press at once. That includes the dialog of a loss,
+  after "Continue the voyage". A new press also steers at once after P, M or Escape closes a dialog.
 - If several fingers are down, the latest one steers. But while a pinch has left the page enlarged,
   two fingers on the planet zoom it and don't steer, and one steers once it has been alone for half a
   second.
@@ -139,12 +150,10 @@ These always hold:
   list there.
 - While the village is lost, its complete atlas says only "Every landmark is charted."
 - Choosing a haul leaves the atlas open. "Give it up" doesn't ask first, even with a load aboard.
-- A second try goes back to the end of the step that began the year, even if that's in the heat or
-  on ground that has given way. Driving east over the first meridian and back doesn't move it.
+- A second try goes back to the end of the step that began the year. Driving east over the first
+  meridian and back doesn't move it.
 - After a second try at the first year, the title says "Continue the voyage", though no time has
   passed.
-- While nothing can be saved, a year still has just one second try. But a reload then goes back to
-  the last save that fitted, which may be from before that try.
 - The pause screen opens at its top, even where that leaves "Roll on", which has the focus, out of
   sight.
 - If the browser restarts its graphics, the planet and both maps come back by themselves.
@@ -221,8 +230,12 @@ village, the gauges and the buttons in sight, and in fifteen, that the note by t
 covers none of those and isn't covered. In ten of phone size, they check that none of the ten goals
 of a haul covers anything. At 320 by 570 and 568 by 320, with a mouse and with a finger, they check
 that the dialog of a loss opens with all of it in sight. The scripts in test/ check what a page test
-can't: the contrast of text, Caps Lock, and leaving the window just as a key goes down. No test
-listens to the sound.
+can't: the contrast of text, Caps Lock, leaving the window just as a key goes down, undoing a zoom,
+and a restart of the browser's graphics. No test listens to the sound.
+
+Which presses count is only tested, and touch is only emulated. Tests hold a mouse and a finger on
+each button in sight of each screen that can come up under them, and press just after each of the ten
+ways back into the game.
 
 On the atlas's map, the names are at least 12 pixels high, and the zoom buttons lie below the land.
 Tests measure that on three planets, in windows from 320 to 1,280 pixels wide, and check that no
@@ -237,7 +250,8 @@ heading in sight.
 - proofs/found has proofs that took a long search, which `stet prove` writes and reuses.
 - site/src/draw paints the planet and the chart.
 - site/src/views has the dashboard, the maps and the dialogs.
-- In site/src, game.stet has the state, controls.stet the input and stage.stet the frame loop.
+- In site/src, game.stet has the state, controls.stet the steering and stage.stet the frame loop.
+  presses.stet drops the presses that weren't meant for a button.
 
 The page uses Stet's look, icons, dialog, toasts, tooltips, shortcuts and zoomable. The steering keys
 are handled by hand, since shortcuts hears presses and not keys that are held. The atlas is a short
