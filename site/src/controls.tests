@@ -24,6 +24,86 @@ test "the crawler drives toward a pointer only while it's held down" {
   expect text_of(tab, ".latitude") == "10° N"
 }
 
+// What the atlas says of the distance that has been driven this year.
+fn km_driven(tab: BrowserTab) -> Text {
+  tab.press("m")
+  text_of(tab, ".years small")
+}
+
+fn hold_mouse(tab: BrowserTab, at: (F64, F64), time: Duration) {
+  press_at(tab, :mouse, at)
+  wait(time)
+  lift(tab, :mouse)
+}
+
+test "a pointer that's half as far into the throttle drives half as far" {
+  set_time_limit(2m)
+  (y, km) = each((307.0, "32 km"), (354.0, "16 km"))
+  tab = set_out()
+  hold_mouse(tab, (640.0, y), 3s)
+  expect km_driven(tab) == km
+}
+
+test "a pointer that's held on the village starts the sun, and drives nowhere" {
+  tab = set_out()
+  hold_mouse(tab, (640.0, 410.0), 2s)
+  expect not is_waiting(tab) and text_of(tab, ".degrees") == "6 °C"
+  expect km_driven(tab) == "0 km" and saved_voyage(tab).atlas.draft.km < 0.001
+}
+
+test "a press on the small map or on a gauge steers toward it" {
+  set_time_limit(2m)
+  (part, latitude) = each((".strip canvas", "24° N"), (".health", "16° N"))
+  tab = set_out()
+  hold_mouse(tab, middle_of(tab.bounding_box(css(part))), 2s)
+  expect text_of(tab, ".latitude") == latitude
+}
+
+test "a press on a notice doesn't steer" {
+  set_time_limit(2m)
+  tab = take_up(voyage_to(14.0, 30))
+  hold(tab, "up", 2s)
+  tab.press("p")
+  tab.press("p")
+  expect tab.has_text(css(".toast"), "First Landfall is charted.")
+  hold_mouse(tab, middle_of(tab.bounding_box(css(".toast"))), 2s)
+  expect is_waiting(tab)
+}
+
+test "two keys steer between their ways, and are no faster than one" {
+  tab = set_out()
+  tab.key_down("up")
+  hold(tab, "right", 3s)
+  expect text_of(tab, ".latitude") == "26° N" and text_of(tab, ".degrees") == "17 °C"
+  expect km_driven(tab) == "31 km"
+}
+
+test "a pointer wins over a key" {
+  tab = set_out()
+  tab.key_down("down")
+  hold_mouse(tab, (640.0, 200.0), 3s)
+
+  // That's 32 of the 1,181 km that it is round the planet here.
+  expect text_of(tab, ".circuit b") == "2%" and km_driven(tab) == "32 km"
+}
+
+test "a key doesn't steer with Ctrl or Alt, and Command lets go of one that's held" {
+  set_time_limit(2m)
+  tab = set_out()
+  for modifier in ["ctrl", "alt"] {
+    tab.key_down(modifier)
+    hold(tab, "up", 1s)
+    tab.key_up(modifier)
+    expect is_waiting(tab) and text_of(tab, ".stores b") == "100%"
+  }
+
+  tab.key_down("up")
+  wait(2s)
+  tab.press("meta")
+  wait(3s)
+  expect km_driven(tab) == "26 km" and saved_voyage(tab).crawler.speed < 0.001
+}
+
 test "W, A, S and D steer as the arrow keys do" {
   set_time_limit(2m)
 

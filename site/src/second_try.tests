@@ -94,6 +94,19 @@ test "the second year goes back to its own start, whether or not the first had a
   expect lines(tab) == [first_line, "Year 2: Under way | 0 km | Second try"]
 }
 
+test "a second try can begin in the heat, which does no harm until the village is steered" {
+  set_time_limit(2m)
+  tab = take_up(Voyage { ..voyage_to(20.0, 358), elapsed_ms: 172_000 })
+  hold(tab, "up", 1500ms)
+  expect text_of(tab, "h1") == "Year 2"
+  freeze(tab)
+  tab.click(try_again)
+  wait(3s)
+  expect text_of(tab, ".degrees") == "45 °C" and text_of(tab, ".health b") == "100%"
+  tap(tab, "up")
+  expect text_of(tab, ".advice p") == "Too hot! Stop, or drive away from the sun."
+}
+
 test "a grove that was picked has its fruit back" {
   set_time_limit(2m)
   tab = take_up(voyage_to(25.0, 25))
@@ -190,4 +203,14 @@ test "a year has just one second try even while nothing can be saved" {
   tap(tab, "down")
   freeze(tab)
   expect tab.is_visible(spent) and not tab.is_visible(try_again)
+}
+
+test "a second try that couldn't be saved is offered again after a reload" {
+  set_time_limit(2m)
+  tab = take_up(frozen())
+  tab.set_storage_full(true)
+  tab.click(try_again)
+  expect not tab.is_visible(try_again)
+  reload(tab)
+  expect tab.is_focused(try_again) and not tab.is_visible(spent)
 }

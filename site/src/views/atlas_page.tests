@@ -48,6 +48,27 @@ test "the map shades the half that's east of the sunset" {
   expect is_shaded == [true, false, false, true]
 }
 
+test "six years in a row each have a color of their own, and the seventh has the first's" {
+  tab = take_up(voyage_to(20.0, 6 * 360 + 5))
+  tab.press("m")
+  colors = List.filled_by(7, i => tab.attribute(css(".years li:nth-child({i + 1})"), "style"))
+  expect Set.of(colors[..6]).size == 6 and colors[6] == colors[0]
+}
+
+test "the atlas says how to reach each landmark that isn't charted" {
+  tab = set_out()
+  tab.press("m")
+  (meadow, island) = ("In open meadow.", "On an island. Cross at the cold edge.")
+  (mud, scree) = ("Ringed by mud. Cross at the warm edge.", "Out on the scree. Bring full stores.")
+  names = tab.texts(css(".landmarks b")).map(heading => "{heading.cut(',').0}")
+  hints = tab.texts(css(".landmarks small"))
+  expect List.filled_by(names.size, i => (names[i][..], hints[i][..])) == [
+    ("First Landfall", meadow), ("Drowned Bell", island), ("Old Kiln", mud),
+    ("Singing Stones", meadow), ("Stranded Lighthouse", island), ("Giant's Ribs", mud),
+    ("Blind Observatory", scree), ("North Spindle", scree), ("South Spindle", scree),
+  ]
+}
+
 test "reaching a landmark charts it, and the next one is named" {
   tab = take_up(voyage_to(14.0, 30))
   hold(tab, "up", 2s)
@@ -66,7 +87,11 @@ test "the last landmark completes the atlas, and the village can roll on" {
   tab = take_up(voyage)
   hold(tab, "up", 2s)
   expect tab.is_visible("The atlas is complete")
+
+  // It opens in place of a notice, so only its list says that the last hauls are open.
+  expect tab.texts(css(".hauls .state")) == List.filled(5, "Open")
   tab.click("Close")
+  expect tab.count(css(".toast")) == 0
   hold(tab, "up", 1s)
   expect not tab.is_visible("The atlas is complete")
   expect text_of(tab, ".goal > *") == "9 of 9 landmarks charted"

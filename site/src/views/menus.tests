@@ -70,6 +70,33 @@ test "a village that starves or sinks is told so" {
   expect text_of(tab, "dialog h2") == heading
 }
 
+test "the dialog of a loss counts full years, and only its buttons close it" {
+  set_time_limit(2m)
+  tab = take_up(Voyage { ..voyage_to(20.0, 400), lost_to: :cold })
+  summary = "The village lasted 1 full year, and charted 0 of 9 landmarks."
+  for key in ["escape", "m", "p"] {
+    tab.press(key)
+    expect tab.is_visible(summary) and tab.count(css("dialog")) == 1
+  }
+
+  press_at(tab, :mouse, (4.0, 4.0))
+  tab.pointer_up()
+  expect tab.is_visible(summary) and tab.count(css("dialog")) == 1
+}
+
+test "a lost village can leave for a new planet, which has none of its years or roads" {
+  set_time_limit(2m)
+  tab = take_up(Voyage { ..voyage_to(20.0, 400), lost_to: :cold })
+  tab.click("New planet")
+  expect tab.is_visible("Leave this planet?")
+  expect tab.is_visible("Its roads and its atlas will be lost.")
+  tab.click("Leave")
+  wait(2s)
+  expect text_of(tab, "h1") == "Year 1" and text_of(tab, ".ground") == "Meadow"
+  expect saved_voyage(tab).seed != home_seed and saved_voyage(tab).roads.ruts.size == 1
+  expect tab.has_text(css(".advice"), "The sun waits")
+}
+
 test "a pause at dawn doesn't say to hang back for a lake or to run ahead for mud" {
   tab = take_up(voyage_after(97, 20.0))
   tab.press("p")
