@@ -1,7 +1,7 @@
 // Which way the player is steering, by the keys or by a pointer that's held down.
-import browser
 import vectors { vec2 }
 import ./draw/camera { Point }
+import ./presses
 
 // A pointer gives no throttle this near to the village, and full throttle this far from it.
 const idle_pixels = 16.0
@@ -14,34 +14,9 @@ var held_keys = Set<Text>()
 // The pointers that are down, in the order that they were pressed. The latest one steers.
 var holds = List<Hold>()
 
-// Whether a pinch has left the page enlarged. Two fingers are then for undoing that.
-pub var is_enlarged = false
-
-live steering_hold = if hesitate.running or (@is_enlarged and @holds.size > 1) {
-  none
-} else {
-  @holds.last()
-}
+live steering_hold = if presses.may_steer(@holds.size) { @holds.last() } else { none }
 
 pub live is_steering = not @held_keys.is_empty() or @steering_hold is not none
-
-task watch_zoom {
-  in_sight = window.visual_viewport else return
-  loop {
-    // The page's width is rounded, so it may be a little more than what's in sight.
-    @is_enlarged = F64(document.document_element.client_width) - in_sight.width > 1.0
-    _ = await in_sight.next_resize()
-  }
-}
-
-// No pointer steers until this ends, and then one that's still held does. The time counts from the
-// next frame, since a new planet may take a while to make.
-pub action hesitate() {
-  restart if running
-
-  _ = await Window.next_frame()
-  await sleep(500ms)
-}
 
 // These go by where a key is, so the same four letters' places work on any keyboard.
 table push_of(code: Str) -> Point? {
@@ -68,7 +43,7 @@ pub fn press_pointer(event: PointerEvent) {
   // A mouse keeps its id from one press to the next, and its last release may have been missed.
   lift_pointer(event)
   @holds.push(Hold { pointer: event.id, at: vec2(event.x, event.y) })
-  wait_for_pinch(event)
+  if event.touch { presses.note_finger() }
 }
 
 pub fn move_pointer(event: PointerEvent) {
@@ -79,12 +54,7 @@ pub fn move_pointer(event: PointerEvent) {
 
 pub fn lift_pointer(event: PointerEvent) {
   @holds.retain(hold => hold.pointer != event.id)
-  wait_for_pinch(event)
-}
-
-// A pinch's fingers neither land nor lift together.
-fn wait_for_pinch(event: PointerEvent) {
-  if event.touch and @is_enlarged { hesitate() }
+  if event.touch { presses.note_finger() }
 }
 
 pub fn let_go() {

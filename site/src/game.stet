@@ -32,14 +32,19 @@ fn load() {
 
   @voyage = @saved.found else return
   if @planet.seed != @voyage.seed { @planet = Planet(@voyage.seed) }
-  controls.let_go()
-  presses.drop_held()
-  @phase = :title
+
+  // `show` would save it again, which could overwrite what the other tab has saved since.
+  change_screen(:title)
 }
 
-// A key that's let go in a dialog is never reported, so each break lets go of them all.
 pub fn show(next: Phase) {
   if @phase == :driving { @saved.set(@voyage) }
+  change_screen(next)
+}
+
+// Nothing that's held carries over to the next screen. A key that's let go in a dialog is never
+// reported, and a press would work whichever button came up under it.
+fn change_screen(next: Phase) {
   controls.let_go()
   presses.drop_held()
   @phase = next
@@ -117,17 +122,20 @@ fn announce(event: Event) {
   }
 }
 
-// These are done in the atlas, where no frame would save them.
 pub fn choose(haul: Haul) {
   @voyage.choose(haul)
-  @saved.set(@voyage)
-  presses.drop_held()
+  show_changed_hauls()
 }
 
 pub fn give_up() {
   @voyage.give_up()
+  show_changed_hauls()
+}
+
+// The atlas stays open, so no frame would save the change. Its list now has other buttons.
+fn show_changed_hauls() {
   @saved.set(@voyage)
-  presses.drop_held()
+  change_screen(:atlas)
 }
 
 pub fn try_again() {

@@ -168,6 +168,19 @@ test "a press does nothing in the first half second of any dialog that opens by 
   expect state_of(tab) == was and tab.bounding_box(css("dialog h2")).y == top
 }
 
+test "a press steers at once if a key closes an atlas that has only just opened by itself" {
+  set_time_limit(2m)
+  tab = take_up(on_the_brink_of(:ninth_landmark))
+  tab.set_frame_rate(20)
+  tab.key_down("up")
+  wait_for_dialog(tab, 1s)
+  tab.press("m")
+  expect tab.has_text(css(".advice"), "The sun waits")
+  press_at(tab, :mouse, (640.0, 200.0))
+  wait(100ms)
+  expect not tab.has_text(css(".advice"), "The sun waits")
+}
+
 // Presses a key, or Enter on the button that has this label.
 fn use_key(tab: BrowserTab, key: Str) {
   if key is "m" | "p" | "escape" { tab.press(key) } else { tab.press_in(key, "enter") }

@@ -7,6 +7,7 @@ import ./draw/camera { Camera, Point, driving_shot, orbit_shot }
 import ./draw/scene { Scene }
 import ./draw/world
 import ./game
+import ./presses
 import ./rules/sphere { Vector }
 
 // A hidden tab gets no frames, so a long gap counts as a short one.
@@ -104,7 +105,7 @@ fn animate(canvas: HTMLCanvasElement) {
 pub view Stage() {
   <canvas
     class="stage"
-    class.enlarged={controls.is_enlarged}
+    class.enlarged={presses.is_enlarged}
     role="img"
     aria-label="The planet"
     on.mount={await animate(element)}
