@@ -1,7 +1,7 @@
-import test_tabs { BrowserTab, css, open_blank_tab, open_tab, wait }
+import test_tabs { BrowserTab, css, wait }
 import ./helpers {
-  Pointer, hold, lift, middle_of, press_at, saved_voyage, set_out, take_up, take_up_by_touch,
-  text_of, voyage_to,
+  Pointer, hold, hold_at, is_waiting, middle_of, open_title, phone, press_at, saved_voyage, set_out,
+  take_up, text_of, voyage_to,
 }
 import ./rules/planet { Planet, home_seed }
 import ./rules/sphere
@@ -30,23 +30,17 @@ fn km_driven(tab: BrowserTab) -> Text {
   text_of(tab, ".years small")
 }
 
-fn hold_mouse(tab: BrowserTab, at: (F64, F64), time: Duration) {
-  press_at(tab, :mouse, at)
-  wait(time)
-  lift(tab, :mouse)
-}
-
 test "a pointer that's half as far into the throttle drives half as far" {
   set_time_limit(2m)
   (y, km) = each((307.0, "32 km"), (354.0, "16 km"))
   tab = set_out()
-  hold_mouse(tab, (640.0, y), 3s)
+  hold_at(tab, :mouse, (640.0, y), 3s)
   expect km_driven(tab) == km
 }
 
 test "a pointer that's held on the village starts the sun, and drives nowhere" {
   tab = set_out()
-  hold_mouse(tab, (640.0, 410.0), 2s)
+  hold_at(tab, :mouse, (640.0, 410.0), 2s)
   expect not is_waiting(tab) and text_of(tab, ".degrees") == "6 °C"
   expect km_driven(tab) == "0 km" and saved_voyage(tab).atlas.draft.km < 0.001
 }
@@ -55,7 +49,7 @@ test "a press on the small map or on a gauge steers toward it" {
   set_time_limit(2m)
   (part, latitude) = each((".strip canvas", "24° N"), (".health", "16° N"))
   tab = set_out()
-  hold_mouse(tab, middle_of(tab.bounding_box(css(part))), 2s)
+  hold_at(tab, :mouse, middle_of(tab.bounding_box(css(part))), 2s)
   expect text_of(tab, ".latitude") == latitude
 }
 
@@ -66,7 +60,7 @@ test "a press on a notice doesn't steer" {
   tab.press("p")
   tab.press("p")
   expect tab.has_text(css(".toast"), "First Landfall is charted.")
-  hold_mouse(tab, middle_of(tab.bounding_box(css(".toast"))), 2s)
+  hold_at(tab, :mouse, middle_of(tab.bounding_box(css(".toast"))), 2s)
   expect is_waiting(tab)
 }
 
@@ -81,7 +75,7 @@ test "two keys steer between their ways, and are no faster than one" {
 test "a pointer wins over a key" {
   tab = set_out()
   tab.key_down("down")
-  hold_mouse(tab, (640.0, 200.0), 3s)
+  hold_at(tab, :mouse, (640.0, 200.0), 3s)
 
   // That's 32 of the 1,181 km that it is round the planet here.
   expect text_of(tab, ".circuit b") == "2%" and km_driven(tab) == "32 km"
@@ -119,8 +113,7 @@ test "W, A, S and D steer as the arrow keys do" {
 }
 
 test "the keys do nothing at the title" {
-  tab = open_tab("/")
-  tab.set_frame_rate(4)
+  tab = open_title()
   for key in ["m", "p", "escape"] {
     tab.press(key)
     expect tab.count(css("dialog")) == 0 and tab.is_visible("Set out")
@@ -138,13 +131,7 @@ test "a dialog's key closes it again, but not as part of the browser's own short
 }
 
 test "a finger steers on a phone, where nothing runs off the screen" {
-  tab = open_blank_tab()
-  tab.add_touch_screen()
-  tab.resize(390, 800)
-  tab.visit("/")
-  tab.set_frame_rate(4)
-  tab.tap("Set out")
-  wait(2s)
+  tab = set_out(touch_screen: phone)
   tab.finger_down(css(".stage"), 20.0, 417.0)
   tab.finger_move(css(".stage"), 370.0, 417.0)
   wait(2s)
@@ -211,12 +198,12 @@ test "leaving the tab lets go of the keys, and the sun waits" {
   tab = set_out()
   tab.key_down("w")
   wait(1s)
-  expect not tab.has_text(css(".advice"), "The sun waits")
+  expect not is_waiting(tab)
   tab.hide()
   wait(1m)
   tab.show()
   wait(5s)
-  expect tab.has_text(css(".advice"), "The sun waits") and text_of(tab, ".stores b") == "99%"
+  expect is_waiting(tab) and text_of(tab, ".stores b") == "99%"
 }
 
 test "one key drives over the pole to the dawn side, and going back adds no year" {
@@ -237,16 +224,12 @@ test "random clicks and keys break nothing" {
 }
 
 // Presses for a twentieth of a second, with a frame in that time.
-fn prod(tab: BrowserTab, pointer: Pointer, at: (F64, F64)) {
-  press_at(tab, pointer, at)
-  wait(50ms)
-  lift(tab, pointer)
-}
+fn prod(tab: BrowserTab, pointer: Pointer, at: (F64, F64)) { hold_at(tab, pointer, at, 50ms) }
 
 test "a double click or tap on the second try doesn't start the sun" {
   set_time_limit(2m)
   pointer = each(Pointer.all)
-  tab = take_up_by_touch(Voyage { ..voyage_to(20.0, 18), lost_to: :cold }, 390, 800)
+  tab = take_up(Voyage { ..voyage_to(20.0, 18), lost_to: :cold }, touch_screen: phone)
   tab.set_frame_rate(20)
   button = middle_of(tab.bounding_box("Try the year again"))
   prod(tab, pointer, button)
@@ -275,7 +258,7 @@ fn come_back(way: WayBack, pointer: Pointer) -> BrowserTab {
   var voyage = if way == :set_out { Voyage(Planet(home_seed)) } else { voyage_to(20.0, 18) }
   if way is :second_try | :set_out_again | :after_question { voyage.lost_to = :cold }
   if way == :after_question { _ = voyage.atlas.chart(:bell) }
-  tab = take_up_by_touch(voyage, 390, 800)
+  tab = take_up(voyage, touch_screen: phone)
   if way is :set_out | :continue_on { tab.reload() }
   for i, button in way.buttons {
     wait(1s)
@@ -286,8 +269,6 @@ fn come_back(way: WayBack, pointer: Pointer) -> BrowserTab {
   expect is_waiting(tab)
   tab
 }
-
-fn is_waiting(tab: BrowserTab) -> Bool { tab.has_text(css(".advice"), "The sun waits") }
 
 const ahead = (195.0, 300.0)
 
@@ -318,7 +299,7 @@ test "a key steers at once after a button, and a press that's too soon doesn't t
 test "a press steers at once after a dialog's own key has closed it" {
   set_time_limit(2m)
   (opens, closes) = each(("p", "p"), ("m", "m"), ("p", "escape"))
-  tab = take_up_by_touch(voyage_to(20.0, 18), 390, 800)
+  tab = take_up(voyage_to(20.0, 18), touch_screen: phone)
   tab.press(opens)
   tab.press(closes)
   press_at(tab, :finger, ahead)

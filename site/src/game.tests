@@ -1,6 +1,8 @@
-import json
-import test_tabs { BrowserTab, open_blank_tab, open_tab, wait }
-import ./helpers { hold, near_kiln, saved_voyage, set_out, take_up, tap, text_of, voyage_to }
+import test_tabs { open_blank_tab, wait }
+import ./helpers {
+  follow, hold, near_kiln, nudge, open_title, reload, saved_voyage, set_out, take_up, text_of,
+  voyage_to,
+}
 import ./rules/crawler { Crawler }
 import ./rules/fixtures { carrying, choosing, having_built }
 import ./rules/lookout
@@ -13,21 +15,19 @@ test "a voyage goes on from where it was after a reload" {
   hold(tab, "up", 2s)
   tab.press("p")
   expect saved_voyage(tab).elapsed_ms == 2000
-  tab.reload()
-  tab.click("Continue the voyage")
+  reload(tab)
   hold(tab, "up", 4s)
   expect 5000 <= saved_voyage(tab).elapsed_ms < 5250
 }
 
 test "a grove that was picked is still bare after a reload" {
   tab = take_up(Voyage { ..voyage_to(25.0, 25), village: Village { stores: 50_000 } })
-  tap(tab, "up")
+  nudge(tab, "up")
   expect text_of(tab, ".stores b") == "65%"
   tab.press("p")
   expect saved_voyage(tab).picked.size == 1
-  tab.reload()
-  tab.click("Continue the voyage")
-  tap(tab, "up")
+  reload(tab)
+  nudge(tab, "up")
   expect text_of(tab, ".stores b") == "65%"
 }
 
@@ -53,7 +53,9 @@ test "every part of a saved voyage goes on after a reload, or after another tab'
   _ = was.atlas.chart(:bell)
   was.roads.lay(7, was.crawler.tile, was.crawler.place)
 
-  tab = if each(true, false) { take_up(was) } else { follow(was) }
+  is_from_another_tab = each(false, true)
+  tab = if is_from_another_tab { set_out() } else { take_up(was) }
+  if is_from_another_tab { follow(tab, was) }
 
   // Only a voyage that's under way is saved, so opposite keys let one frame pass.
   tab.key_down("down")
@@ -62,15 +64,6 @@ test "every part of a saved voyage goes on after a reload, or after another tab'
   tab.press("p")
   _ = was.advance(world, Vector.zero(), 250)
   expect saved_voyage(tab) == was
-}
-
-// Opens the page on a new voyage, which another tab then replaces with this one.
-fn follow(other: Voyage) -> BrowserTab {
-  tab = set_out()
-  tab.store(:local, "voyage", json.encode(other))
-  tab.click("Continue the voyage")
-  wait(2s)
-  tab
 }
 
 test "leaving the tab saves the voyage" {
@@ -100,7 +93,7 @@ test "a frame that's a second late costs the village only a quarter of a second"
 }
 
 test "a second tab follows the first one's voyage" {
-  idle = open_tab("/")
+  idle = open_title()
   tab = set_out()
   expect idle.is_visible("Set out")
   hold(tab, "up", 1s)
@@ -114,8 +107,7 @@ test "a tab that's left in the atlas can't choose over the load that another tab
   idle = take_up(choosing(near_kiln([:landfall]), :jars))
   idle.press("m")
   expect idle.is_enabled("Choose the hull plates")
-  tab = open_tab("/")
-  tab.set_frame_rate(4)
+  tab = open_title()
   tab.click("Continue the voyage")
   hold(tab, "up", 2s)
   tab.press("p")
@@ -133,8 +125,7 @@ test "once storage is full, a notice says so, play goes on, and a reload finds t
   tab.click("Roll on")
   hold(tab, "up", 5s)
   expect tab.screen().contains("couldn't be saved") and text_of(tab, ".stores b") == "94%"
-  tab.reload()
-  tab.click("Continue the voyage")
+  reload(tab)
   expect text_of(tab, ".stores b") == "99%"
 }
 

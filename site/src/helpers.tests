@@ -1,5 +1,5 @@
 import json
-import test_tabs { BoundingBox, BrowserTab, TestColor, css, open_blank_tab, open_tab, wait }
+import test_tabs { BoundingBox, BrowserTab, TestColor, css, open_blank_tab, wait }
 import ./rules/atlas { Stretch }
 import ./rules/crawler { Crawler }
 import ./rules/ground { Ground }
@@ -8,15 +8,6 @@ import ./rules/planet { Planet, home_seed }
 import ./rules/sphere
 import ./rules/sun
 import ./rules/voyage { Voyage, YearStart, read_saved }
-
-// Opens the page, and waits for the camera to come down to the village.
-pub fn set_out() -> BrowserTab {
-  tab = open_tab("/")
-  tab.set_frame_rate(4)
-  tab.click("Set out")
-  wait(2s)
-  tab
-}
 
 // A voyage that has come `west` degrees over meadow, and is at this latitude at sunset. It kept to
 // 20° N until its last degree.
@@ -59,38 +50,71 @@ pub fn near_kiln(charted: [Landmark]) -> Voyage {
   voyage
 }
 
+// The size of an upright phone's screen.
+pub const phone = (390, 800)
+
+pub type Pointer = mouse | finger
+
+// Opens a tab at the title, which shares its storage with any others. It's 1280 by 800, unless it's
+// given the size of a touch screen.
+pub fn open_title(saved: Voyage? = none, touch_screen: (Int, Int)? = none) -> BrowserTab {
+  tab = open_blank_tab()
+  if touch_screen is some((width, height)) {
+    tab.add_touch_screen()
+    tab.resize(width, height)
+  }
+
+  if saved is some(voyage) { store_voyage(tab, voyage) }
+  tab.visit("/")
+  tab.set_frame_rate(4)
+  tab
+}
+
+// Presses the title's button, and waits for the camera to come down to the village.
+fn leave_title(tab: BrowserTab, is_new: Bool, pointer: Pointer) {
+  button = if is_new { "Set out" } else { "Continue the voyage" }
+  if pointer == :finger { tab.tap(button) } else { tab.click(button) }
+  wait(2s)
+}
+
+// Opens the game on a voyage that was saved earlier, or on a new one.
+pub fn take_up(saved: Voyage?, touch_screen: (Int, Int)? = none) -> BrowserTab {
+  tab = open_title(saved: saved, touch_screen: touch_screen)
+  pointer: Pointer = if touch_screen is none { :mouse } else { :finger }
+  leave_title(tab, (saved?.elapsed_ms else 0) == 0, pointer)
+  tab
+}
+
+pub fn set_out(touch_screen: (Int, Int)? = none) -> BrowserTab {
+  take_up(none, touch_screen: touch_screen)
+}
+
+// Reloads the page, and goes on with the voyage.
+pub fn reload(tab: BrowserTab) {
+  tab.reload()
+  leave_title(tab, false, :mouse)
+}
+
+// An open page takes this for another tab's save, and goes back to its title.
+pub fn store_voyage(tab: BrowserTab, voyage: Voyage, is_heard: Bool = true) {
+  tab.store(:local, "voyage", json.encode(voyage), is_heard: is_heard)
+}
+
+// Another tab saves this voyage, and this one goes on with it.
+pub fn follow(tab: BrowserTab, voyage: Voyage, pointer: Pointer = :mouse) {
+  store_voyage(tab, voyage)
+
+  // Any sooner, and the press could count as a double of the last.
+  wait(1s)
+  leave_title(tab, voyage.elapsed_ms == 0, pointer)
+}
+
 // Presses a button in the atlas, and goes back to the game.
 pub fn click_in_atlas(tab: BrowserTab, button: Str) {
   tab.press("m")
   tab.click(button)
   tab.press("m")
 }
-
-// Opens the page on a voyage that was saved earlier.
-pub fn take_up(voyage: Voyage) -> BrowserTab {
-  tab = open_blank_tab()
-  tab.store(:local, "voyage", json.encode(voyage))
-  tab.visit("/")
-  tab.set_frame_rate(4)
-  tab.click("Continue the voyage")
-  wait(2s)
-  tab
-}
-
-// The same on a touch screen of this size.
-pub fn take_up_by_touch(voyage: Voyage, width: Int, height: Int) -> BrowserTab {
-  tab = open_blank_tab()
-  tab.add_touch_screen()
-  tab.resize(width, height)
-  tab.store(:local, "voyage", json.encode(voyage))
-  tab.visit("/")
-  tab.set_frame_rate(4)
-  tab.tap(css(".title button"))
-  wait(2s)
-  tab
-}
-
-pub type Pointer = mouse | finger
 
 // Presses on whatever is at this point of the window, until `lift`.
 pub fn press_at(tab: BrowserTab, pointer: Pointer, at: (F64, F64)) {
@@ -112,6 +136,12 @@ pub fn lift(tab: BrowserTab, pointer: Pointer) {
   }
 }
 
+pub fn hold_at(tab: BrowserTab, pointer: Pointer, at: (F64, F64), time: Duration) {
+  press_at(tab, pointer, at)
+  wait(time)
+  lift(tab, pointer)
+}
+
 pub fn middle_of(box: BoundingBox) -> (F64, F64) {
   (box.x + box.width / 2.0, box.y + box.height / 2.0)
 }
@@ -123,9 +153,11 @@ pub fn hold(tab: BrowserTab, key: Str, time: Duration) {
 }
 
 // Holds a key for one frame, which is enough to set the sun going.
-pub fn tap(tab: BrowserTab, key: Str) { hold(tab, key, 250ms) }
+pub fn nudge(tab: BrowserTab, key: Str) { hold(tab, key, 250ms) }
 
 pub fn text_of(tab: BrowserTab, selector: Str) -> Text { tab.texts(css(selector)).join(" | ") }
+
+pub fn is_waiting(tab: BrowserTab) -> Bool { tab.has_text(css(".advice"), "The sun waits") }
 
 pub fn map_color(tab: BrowserTab, north: F64, west: F64) -> TestColor {
   map = tab.bounding_box(css(".whole-map"))

@@ -2,8 +2,8 @@
 import json
 import test_tabs { BoundingBox, BrowserTab, becomes_true, css, wait }
 import ./helpers {
-  Pointer, lift, middle_of, press_at, saved_voyage, take_up, take_up_by_touch, tap, text_of,
-  voyage_to,
+  Pointer, follow, is_waiting, lift, middle_of, nudge, phone, press_at, saved_voyage, store_voyage,
+  take_up, text_of, voyage_to,
 }
 import ./rules/fixtures { carrying, choosing, having_built }
 import ./rules/hauls { Haul }
@@ -29,7 +29,7 @@ fn starving() -> Voyage {
 
 test "a finger that steers until the village freezes doesn't set out again as it lifts" {
   set_time_limit(2m)
-  tab = take_up_by_touch(Voyage(Planet(home_seed)), 390, 800)
+  tab = take_up(Voyage(Planet(home_seed)), touch_screen: phone)
   press_at(tab, :finger, (195.0, 551.0))
   wait_for_dialog(tab, 15s)
   expect is_under(tab, "Set out again", (195.0, 551.0))
@@ -44,7 +44,7 @@ test "a finger that steers until the village freezes doesn't set out again as it
 test "a mouse press just after the loss does nothing, and a click a second after sets out again" {
   set_time_limit(2m)
   tab = take_up(starving())
-  tap(tab, "left")
+  nudge(tab, "left")
   wait(100ms)
   press_at(tab, :mouse, middle_of(tab.bounding_box("Set out again")))
   wait(each(300ms, 2s))
@@ -57,7 +57,7 @@ test "a mouse press just after the loss does nothing, and a click a second after
 
 test "Enter tries the year again just after the loss" {
   tab = take_up(starving())
-  tap(tab, "left")
+  nudge(tab, "left")
   wait(100ms)
   tab.press("enter")
   expect tab.count(css("dialog")) == 0 and saved_voyage(tab).atlas.draft.is_second_try
@@ -70,7 +70,7 @@ test "a finger that steers to the ninth landmark doesn't give up the load as it 
     if landmark != :north_spindle { _ = voyage.atlas.chart(landmark) }
   }
 
-  tab = take_up_by_touch(voyage, 844, 390)
+  tab = take_up(voyage, touch_screen: (844, 390))
   press_at(tab, :finger, (768.0, 267.0))
   wait_for_dialog(tab, 2s)
   expect is_under(tab, "Give it up", (768.0, 267.0))
@@ -130,22 +130,17 @@ fn expect_held_presses_do_nothing(tab: BrowserTab, change: fn(), undo: fn()) {
   }
 }
 
-fn go_back_to(tab: BrowserTab, voyage: Voyage) {
-  tab.store(:local, "voyage", json.encode(voyage))
-  tab.press_in("Continue the voyage", "enter")
-}
-
 test "a press does nothing in any dialog that opens by itself while it's down" {
   set_time_limit(3m)
   voyage = on_the_brink_of(each(Interruption.all))
-  tab = take_up_by_touch(voyage, 844, 390)
-  expect_held_presses_do_nothing(tab, () => tap(tab, "up"), () => go_back_to(tab, voyage))
+  tab = take_up(voyage, touch_screen: (844, 390))
+  expect_held_presses_do_nothing(tab, () => nudge(tab, "up"), () => follow(tab, voyage))
 }
 
 test "a press does nothing in the first half second of any dialog that opens by itself" {
   set_time_limit(3m)
   pointer = each(Pointer.all)
-  tab = take_up_by_touch(on_the_brink_of(each(Interruption.all)), 844, 390)
+  tab = take_up(on_the_brink_of(each(Interruption.all)), touch_screen: (844, 390))
   tab.set_frame_rate(60)
   tab.key_down("up")
   wait_for_dialog(tab, 1s)
@@ -175,10 +170,10 @@ test "a press steers at once if a key closes an atlas that has only just opened 
   tab.key_down("up")
   wait_for_dialog(tab, 1s)
   tab.press("m")
-  expect tab.has_text(css(".advice"), "The sun waits")
+  expect is_waiting(tab)
   press_at(tab, :mouse, (640.0, 200.0))
   wait(100ms)
-  expect not tab.has_text(css(".advice"), "The sun waits")
+  expect not is_waiting(tab)
 }
 
 // Presses a key, or Enter on the button that has this label.
@@ -199,7 +194,7 @@ table Detour      | before: List<Text>  | change: Str         | back: Str {
 test "a press does nothing on any screen that a key brings up while it's down" {
   set_time_limit(3m)
   detour = each(Detour.all)
-  tab = take_up_by_touch(choosing(voyage_to(20.0, 1), :bronze), 844, 390)
+  tab = take_up(choosing(voyage_to(20.0, 1), :bronze), touch_screen: (844, 390))
   for key in detour.before { use_key(tab, key) }
 
   expect_held_presses_do_nothing(
@@ -211,10 +206,10 @@ test "a press does nothing on any screen that a key brings up while it's down" {
 
 test "a press does nothing at the title if another tab brings that up while it's down" {
   set_time_limit(2m)
-  tab = take_up_by_touch(voyage_to(20.0, 1), 844, 390)
+  tab = take_up(voyage_to(20.0, 1), touch_screen: (844, 390))
   expect_held_presses_do_nothing(
     tab,
-    () => tab.store(:local, "voyage", json.encode(voyage_to(20.0, 2))),
-    () => go_back_to(tab, voyage_to(20.0, 1)),
+    () => store_voyage(tab, voyage_to(20.0, 2)),
+    () => follow(tab, voyage_to(20.0, 1)),
   )
 }

@@ -1,7 +1,10 @@
 // "Try the year again", as a player meets it.
 import json
-import test_tabs { BrowserTab, css, open_tab, wait }
-import ./helpers { hold, near_kiln, saved_voyage, set_out, take_up, tap, text_of, voyage_to }
+import test_tabs { BrowserTab, css, wait }
+import ./helpers {
+  hold, near_kiln, nudge, open_title, reload, saved_voyage, set_out, store_voyage, take_up, text_of,
+  voyage_to,
+}
 import ./rules/fixtures { choosing, having_built }
 import ./rules/planet { Planet, home_seed }
 import ./rules/sphere { Vector }
@@ -16,12 +19,6 @@ const spent = "This year has had its second try."
 fn freeze(tab: BrowserTab) {
   wait(30s)
   expect text_of(tab, "dialog h2") == "The sunset got away"
-}
-
-fn reload(tab: BrowserTab) {
-  tab.reload()
-  tab.click("Continue the voyage")
-  wait(2s)
 }
 
 fn readings(tab: BrowserTab) -> Text { text_of(tab, "h1, .gauge b, .thermometer p") }
@@ -54,7 +51,7 @@ test "the first year can be tried again once, and so can the next village's" {
   expect lines(tab) == ["Year 1: Under way | 0 km | Second try"]
   hold(tab, "up", 3s)
   expect lines(tab) == ["Year 1: Under way | 46 km · 45 on road | Second try"]
-  tap(tab, "down")
+  nudge(tab, "down")
   freeze(tab)
   for _ in 0..2 {
     expect tab.is_visible(spent) and not tab.is_visible(try_again)
@@ -64,7 +61,7 @@ test "the first year can be tried again once, and so can the next village's" {
 
   tab.click("Set out again")
   expect lines(tab) == ["Year 1: Under way | 0 km"]
-  tap(tab, "down")
+  nudge(tab, "down")
   freeze(tab)
   expect tab.is_focused(try_again) and not tab.is_visible(spent)
 }
@@ -103,7 +100,7 @@ test "a second try can begin in the heat, which does no harm until the village i
   tab.click(try_again)
   wait(3s)
   expect text_of(tab, ".degrees") == "45 °C" and text_of(tab, ".health b") == "100%"
-  tap(tab, "up")
+  nudge(tab, "up")
   expect text_of(tab, ".advice p") == "Too hot! Stop, or drive away from the sun."
 }
 
@@ -150,7 +147,7 @@ test "a save from before there were second tries gets the button from its next n
   set_time_limit(2m)
   tab = take_up(Voyage { ..near_new_year(), year_start: none })
   is_driven = each(false, true)
-  if is_driven { hold(tab, "up", 3s) } else { tap(tab, "down") }
+  if is_driven { hold(tab, "up", 3s) } else { nudge(tab, "down") }
   freeze(tab)
   others = "New planet | Read its atlas | Set out again"
   expect text_of(tab, "dialog button")
@@ -164,14 +161,13 @@ fn frozen() -> Voyage { Voyage { ..voyage_to(20.0, 18), lost_to: :cold } }
 test "a second try that's taken in one tab is gone from another" {
   set_time_limit(2m)
   idle = take_up(frozen())
-  tab = open_tab("/")
-  tab.set_frame_rate(4)
+  tab = open_title()
   tab.click("Continue the voyage")
   expect idle.is_visible(try_again)
   tab.click(try_again)
   wait(100ms)
   expect not idle.is_visible(try_again)
-  tap(tab, "down")
+  nudge(tab, "down")
   freeze(tab)
   idle.click("Continue the voyage")
   expect idle.is_visible(spent) and not idle.is_visible(try_again)
@@ -183,7 +179,7 @@ test "a tab that hasn't yet heard of another's second try takes that up, and doe
   other.try_again()
   _ = other.advance(Planet(home_seed), Vector.zero(), each(1000, 30_000))
   tab = take_up(frozen())
-  tab.store(:local, "voyage", json.encode(other), is_heard: false)
+  store_voyage(tab, other, is_heard: false)
   tab.click(try_again)
   wait(100ms)
   expect saved_voyage(tab) == other
@@ -196,11 +192,11 @@ test "a year has just one second try even while nothing can be saved" {
   set_time_limit(2m)
   tab = take_up(voyage_to(20.0, 18))
   tab.set_storage_full(true)
-  tap(tab, "down")
+  nudge(tab, "down")
   freeze(tab)
   tab.click(try_again)
   expect readings(tab) == "Year 1 | 0% | 100% | 100% | 15 °C | Meadow road | 20° N"
-  tap(tab, "down")
+  nudge(tab, "down")
   freeze(tab)
   expect tab.is_visible(spent) and not tab.is_visible(try_again)
 }

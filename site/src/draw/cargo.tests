@@ -1,6 +1,5 @@
-import json
-import test_tabs { BrowserTab, TestColor, css, open_blank_tab, wait }
-import ../helpers { click_in_atlas, take_up, voyage_to }
+import test_tabs { BrowserTab, TestColor, css, wait }
+import ../helpers { click_in_atlas, follow, open_title, take_up, voyage_to }
 import ../rules/fixtures { carrying, choosing, having_built }
 import ../rules/voyage { Voyage }
 
@@ -17,15 +16,11 @@ fn colors(tab: BrowserTab) -> List<TestColor> {
 
 // The color at each spot, for each of these voyages.
 fn pictures(voyages: [Voyage]) -> List<List<TestColor>> {
-  tab = open_blank_tab()
+  tab = open_title()
   tab.set_reduced_motion(true)
-  tab.visit("/")
   tab.set_frame_rate(2)
   voyages.map(voyage => {
-    tab.store(:local, "voyage", json.encode(voyage))
-    wait(1s)
-    tab.click("Continue the voyage")
-    wait(1s)
+    follow(tab, voyage)
     colors(tab)
   })
 }

@@ -1,6 +1,5 @@
-import json
-import test_tabs { BoundingBox, BrowserTab, css, open_blank_tab, wait }
-import ../helpers { hold, map_color, near_kiln, set_out, take_up, text_of, voyage_to }
+import test_tabs { BoundingBox, BrowserTab, css, wait }
+import ../helpers { hold, map_color, near_kiln, phone, set_out, take_up, text_of, voyage_to }
 import ../rules/fixtures { carrying, having_built }
 import ../rules/hauls { Haul }
 import ../rules/landmark { Landmark }
@@ -174,14 +173,8 @@ test "in any window, the atlas opens with the whole map, its buttons and the hau
 
   // The fifth building opens it. With the South Spindle charted, it has the most to say.
   charted = each(List<Landmark>(), [Landmark.south_spindle])
-  tab = open_blank_tab()
-  tab.add_touch_screen()
-  tab.resize(800, 360)
   voyage = carrying(having_built(near_kiln(charted), Haul.all[1..]), :plates)
-  tab.store(:local, "voyage", json.encode(voyage))
-  tab.visit("/")
-  tab.set_frame_rate(4)
-  tab.tap("Continue the voyage")
+  tab = take_up(voyage, touch_screen: (800, 360))
   hold(tab, "up", 2s)
   for (width, height) in [
     (800, 360), (390, 800), (844, 390), (932, 430), (667, 375), (568, 320), (360, 640), (320, 570),
@@ -209,11 +202,7 @@ test "in any window, the atlas opens with the whole map, its buttons and the hau
 }
 
 test "on a touch screen, the buttons stay clear of a map that's zoomed in" {
-  tab = open_blank_tab()
-  tab.add_touch_screen()
-  tab.resize(390, 800)
-  tab.visit("/")
-  tab.tap("Set out")
+  tab = set_out(touch_screen: phone)
   tab.tap("Atlas")
   whole = tab.bounding_box(css(".whole-map"))
   tab.tap("Zoom in")

@@ -1,8 +1,8 @@
-import json
 import sim { always }
-import test_tabs { BoundingBox, BrowserTab, TestColor, css, open_blank_tab, wait }
+import test_tabs { BoundingBox, BrowserTab, TestColor, css, wait }
 import ../helpers {
-  click_in_atlas, hold, near_kiln, set_out, take_up, tap, text_of, voyage_after, voyage_to,
+  click_in_atlas, follow, hold, near_kiln, nudge, open_title, phone, reload, set_out, take_up,
+  text_of, voyage_after, voyage_to,
 }
 import ../rules/atlas { Stretch }
 import ../rules/fixtures { carrying, choosing }
@@ -141,8 +141,7 @@ test "at the South Spindle the note says counterclockwise, even after a reload o
   hold(tab, "left", 5s)
   hold(tab, "right", 6s)
   expect text_of(tab, ".circuit b") == "-70%" and text_of(tab, ".circling") == counterclockwise
-  tab.reload()
-  tab.click("Continue the voyage")
+  reload(tab)
   for (width, height) in [(1280, 800), (390, 800), (800, 360)] {
     tab.resize(width, height)
     expect tab.is_visible(counterclockwise)
@@ -273,13 +272,8 @@ test "in any window, the title fits, and nothing covers the village or what's ne
   west = sphere.longitude_of(observatory).to_int_clamped(0, 360)
   var voyage = voyage_to(54.0, west)
   if each(false, true) { _ = voyage.atlas.chart(:north_spindle) }
-  tab = open_blank_tab()
-  tab.add_touch_screen()
-  tab.store(:local, "voyage", json.encode(voyage))
-  tab.visit("/")
-  tab.set_frame_rate(4)
-  tab.tap("Continue the voyage")
-  tap(tab, "up")
+  tab = take_up(voyage, touch_screen: phone)
+  nudge(tab, "up")
   tab.press("p")
   tab.press("p")
   for (width, height) in windows {
@@ -309,13 +303,7 @@ test "in any window, the note is by the Circuit gauge, and neither covers anythi
   set_time_limit(2m)
 
   // The South Spindle has the longer note. Its news is still up, and the advice is at its longest.
-  tab = open_blank_tab()
-  tab.add_touch_screen()
-  tab.store(:local, "voyage", json.encode(voyage_to(-84.0, 90)))
-  tab.visit("/")
-  tab.set_frame_rate(4)
-  tab.tap("Continue the voyage")
-  wait(2s)
+  tab = take_up(voyage_to(-84.0, 90), touch_screen: phone)
   hold(tab, "left", 5s)
   hold(tab, "right", 2s)
   tab.press("p")
@@ -364,8 +352,7 @@ test "the goal says to fetch the chosen load, and then to deliver it, even after
   expect text_of(tab, ".goal h2") == "Fetch the hull plates at First Landfall"
   hold(tab, "up", 1s)
   expect text_of(tab, ".goal h2") == "Deliver the hull plates to Old Kiln"
-  tab.reload()
-  tab.click("Continue the voyage")
+  reload(tab)
   expect text_of(tab, ".goal h2") == "Deliver the hull plates to Old Kiln"
   expect text_of(tab, ".goal > :last-child").ends_with("km away, at 3° N")
   click_in_atlas(tab, "Give it up")
@@ -404,16 +391,10 @@ test "in any window, no haul's goal covers anything, with the note at a pole or 
     voyage.atlas.record(Stretch { from: voyage.crawler.place, to, ground, is_road: false })
   }
 
-  tab = open_blank_tab()
-  tab.add_touch_screen()
-  tab.visit("/")
+  tab = open_title(touch_screen: phone)
   tab.set_frame_rate(1)
   for hauling in Haul.all.flat_map(haul => [choosing(voyage, haul), carrying(voyage, haul)]) {
-    tab.store(:local, "voyage", json.encode(hauling))
-
-    // Any sooner, and this tap would count as a double of the last.
-    wait(1s)
-    tab.tap("Continue the voyage")
+    follow(tab, hauling, pointer: :finger)
     expect tab.count(css(".errand")) == 1 and tab.is_visible(counterclockwise) == has_note
     for (width, height) in windows[3..] + [(800, 360), (932, 430)] {
       tab.resize(width, height)

@@ -1,6 +1,6 @@
 import test_tabs { BrowserTab, css, wait }
 import ../helpers {
-  click_in_atlas, hold, near_kiln, saved_voyage, take_up, tap, text_of, voyage_to,
+  click_in_atlas, hold, near_kiln, nudge, reload, saved_voyage, take_up, text_of, voyage_to,
 }
 import ../rules/fixtures { carrying, choosing, having_built }
 import ../rules/village { Village }
@@ -15,12 +15,6 @@ fn choices(tab: BrowserTab) -> List<Haul> {
 }
 
 fn states(tab: BrowserTab) -> List<Text> { tab.texts(css(".hauls .state")) }
-
-fn reload(tab: BrowserTab) {
-  tab.reload()
-  tab.click("Continue the voyage")
-  wait(2s)
-}
 
 test "the atlas lists five hauls, and charting the second end of one opens it" {
   set_time_limit(2m)
@@ -92,7 +86,7 @@ test "a load that's delivered is built for good, and the next can come aboard at
 
   click_in_atlas(tab, "Choose the jars")
   expect saved_voyage(tab).hauls.aboard() is none
-  tap(tab, "up")
+  nudge(tab, "up")
   expect tab.is_visible("The village has taken the jars aboard.")
   tab.press("m")
   expect states(tab)[2] == "Aboard"

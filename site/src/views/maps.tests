@@ -1,6 +1,7 @@
-import json
 import test_tabs { BrowserTab, TestColor, css, wait }
-import ../helpers { hold, map_color, set_out, take_up, text_of, voyage_after, voyage_to }
+import ../helpers {
+  hold, map_color, set_out, store_voyage, take_up, text_of, voyage_after, voyage_to,
+}
 import ../rules/fixtures { carrying, choosing }
 import ../rules/planet { Planet, home_seed }
 import ../rules/sphere
@@ -78,7 +79,7 @@ test "an earlier village's road is on both maps before the next has moved, and g
     tab.click("Leave")
   } else {
     // Another tab saves a voyage that has no such road.
-    tab.store(:local, "voyage", json.encode(Voyage(Planet(home_seed))))
+    store_voyage(tab, Voyage(Planet(home_seed)))
     wait(1s)
     tab.click("Set out")
   }

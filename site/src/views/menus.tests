@@ -1,8 +1,7 @@
-import json
-import test_tabs { BrowserTab, css, open_blank_tab, open_tab, wait }
+import test_tabs { BrowserTab, css, wait }
 import ../helpers {
-  hold, middle_of, press_at, saved_voyage, set_out, take_up, take_up_by_touch, tap, text_of,
-  voyage_after, voyage_to,
+  follow, hold, is_waiting, middle_of, nudge, open_title, phone, press_at, reload, saved_voyage,
+  set_out, store_voyage, take_up, text_of, voyage_after, voyage_to,
 }
 import ../rules/fixtures { having_built, warming }
 import ../rules/hauls { Haul }
@@ -16,11 +15,10 @@ with test_tabs
 test "the day catches up with a village that stands still at dawn, and a reload says the same" {
   set_time_limit(2m)
   tab = take_up(voyage_after(97, 20.0))
-  tap(tab, "down")
+  nudge(tab, "down")
   wait(16s)
   expect text_of(tab, "dialog h2") == "The day caught up with you"
-  tab.reload()
-  tab.click("Continue the voyage")
+  reload(tab)
   expect text_of(tab, "dialog h2") == "The day caught up with you"
 }
 
@@ -28,7 +26,7 @@ test "a village that drives into the night from the dawn side has outrun the daw
   set_time_limit(2m)
   tab = take_up(voyage_after(84, 20.0))
   expect text_of(tab, ".degrees") == "-12 °C"
-  tap(tab, "down")
+  nudge(tab, "down")
   expect text_of(tab, ".advice p") == "Too cold! Drive toward the sun."
   hold(tab, "down", 25s)
   expect text_of(tab, "dialog h2") == "You outran the dawn"
@@ -48,7 +46,7 @@ test "each loss to the weather is headed by what the sun was doing there" {
   var voyage = voyage_after(each(44, 47, 134, 137), each(5.0, -78.0))
   voyage.village.health = 1
   tab = take_up(voyage)
-  tap(tab, "left")
+  nudge(tab, "left")
   heading = match (voyage.degrees() > 40, warming(voyage) > 0.0) {
     (true, true) => "The day caught up with you"
     (true, false) => "You caught up with the day"
@@ -66,7 +64,7 @@ test "a village that starves or sinks is told so" {
   (latitude, west, heading) =
     each((20.0, 1, "The stores ran out"), (25.0, 82, "The ground gave way"))
   tab = take_up(Voyage { ..voyage_to(latitude, west), village: Village { health: 1, stores: 0 } })
-  tap(tab, "left")
+  nudge(tab, "left")
   expect text_of(tab, "dialog h2") == heading
 }
 
@@ -94,7 +92,7 @@ test "a lost village can leave for a new planet, which has none of its years or 
   wait(2s)
   expect text_of(tab, "h1") == "Year 1" and text_of(tab, ".ground") == "Meadow"
   expect saved_voyage(tab).seed != home_seed and saved_voyage(tab).roads.ruts.size == 1
-  expect tab.has_text(css(".advice"), "The sun waits")
+  expect is_waiting(tab)
 }
 
 test "a pause at dawn doesn't say to hang back for a lake or to run ahead for mud" {
@@ -172,8 +170,7 @@ test "a finished atlas that's kept is still there, even after a reload" {
   if each(true, false) { tab.click("Keep it") } else { tab.press("escape") }
   expect not tab.is_visible(question) and tab.is_focused("Set out again")
   expect saved_voyage(tab) == lost_with(9)
-  tab.reload()
-  tab.click("Continue the voyage")
+  reload(tab)
   tab.click("Read its atlas")
   expect tab.count(css(".landmarks .charted")) == 9
 }
@@ -314,8 +311,7 @@ test "a question about the atlas goes if another tab moves on, so it can't be ab
   tab = take_up(lost_with(9))
   tab.click("Set out again")
   expect tab.is_visible(question)
-  other = open_tab("/")
-  other.set_frame_rate(4)
+  other = open_title()
   other.click("Continue the voyage")
   other.click("Set out again")
   other.click("Set out")
@@ -335,9 +331,7 @@ fn expect_all_in_sight(tab: BrowserTab, width: Int, height: Int) {
 
 test "the dialog of a loss opens with its heading and all its buttons in sight on a small phone" {
   set_time_limit(3m)
-  tab = open_blank_tab()
-  if each(true, false) { tab.add_touch_screen() }
-  tab.visit("/")
+  tab = if each(true, false) { open_title(touch_screen: phone) } else { open_title() }
   tab.set_frame_rate(2)
 
   // These are the commonest heading and the longest.
@@ -345,9 +339,7 @@ test "the dialog of a loss opens with its heading and all its buttons in sight o
   burned = Voyage { ..voyage_after(97, 20.0), lost_to: :heat }
   var buttons = List<Int>()
   for lost in [frozen] + each_kind_of(burned) {
-    tab.store(:local, "voyage", json.encode(lost))
-    wait(1s)
-    tab.click("Continue the voyage")
+    follow(tab, lost)
     for (width, height) in [(320, 570), (568, 320)] {
       tab.click("Read its atlas")
       tab.resize(width, height)
@@ -364,7 +356,7 @@ test "the dialog of a loss opens with its heading and all its buttons in sight o
 test "a second tap where the title's button was doesn't discard a village that can try again" {
   set_time_limit(2m)
   lost = lost_with_buildings(8, 4)
-  tab = take_up_by_touch(lost, 390, 800)
+  tab = take_up(lost, touch_screen: phone)
   tab.reload()
   spot = middle_of(tab.bounding_box("Continue the voyage"))
   for _ in 0..2 {
@@ -383,8 +375,7 @@ test "the question about leaving the planet goes if another tab drives on" {
   tab.press("p")
   tab.click("New planet")
   expect tab.is_visible("Leave this planet?")
-  other = open_tab("/")
-  other.set_frame_rate(4)
+  other = open_title()
   other.click("Set out")
   hold(other, "up", 2s)
   other.press("p")
@@ -402,14 +393,14 @@ test "whichever question is open goes unanswered if another tab changes the voya
     (lost_with(1), "New planet"),
     (voyage_to(20.0, 40), "New planet"),
   )
-  tab = take_up_by_touch(voyage, 390, 800)
+  tab = take_up(voyage, touch_screen: phone)
   if voyage.lost_to is none { tab.press("p") }
   tab.click(button)
   expect tab.count(css("dialog")) == 2
 
   // This is lost too, so the question could come back with its dialog.
   other = lost_with(2)
-  tab.store(:local, "voyage", json.encode(other))
+  store_voyage(tab, other)
   wait(1s)
   expect tab.count(css("dialog")) == 0 and tab.is_visible(css(".title"))
   tab.click("Continue the voyage")
@@ -432,7 +423,7 @@ test "a lost village's complete atlas says nothing of rolling on, until its seco
 test "whatever a lost village had finished, its atlas says just that, and that its year never was" {
   set_time_limit(2m)
   (charted, built) = (each(8, 9), each(4, 5))
-  tab = take_up_by_touch(each_kind_of(lost_with_buildings(charted, built))[each(0..2)], 390, 800)
+  tab = take_up(each_kind_of(lost_with_buildings(charted, built))[each(0..2)], touch_screen: phone)
   tab.click("Read its atlas")
   var said = List<Text>()
   if built == 5 { said.push("The village is finished.") }
@@ -443,11 +434,11 @@ test "whatever a lost village had finished, its atlas says just that, and that i
 test "the pause screen opens at its heading on a small phone, and Enter still rolls on" {
   set_time_limit(2m)
   (width, height) = each((320, 570), (568, 320))
-  tab = take_up_by_touch(voyage_to(20.0, 1), width, height)
+  tab = take_up(voyage_to(20.0, 1), touch_screen: (width, height))
   tab.tap("Pause")
   expect tab.bounding_box(css("dialog h2")).y > tab.bounding_box(css("dialog")).y
   tab.press("enter")
-  expect tab.count(css("dialog")) == 0 and tab.has_text(css(".advice"), "The sun waits")
+  expect tab.count(css("dialog")) == 0 and is_waiting(tab)
 }
 
 fn starts_at_its_heading(tab: BrowserTab, screen: Str) -> Bool {
@@ -458,7 +449,7 @@ fn starts_at_its_heading(tab: BrowserTab, screen: Str) -> Bool {
 test "every screen opens at its heading on a small phone" {
   set_time_limit(2m)
   (width, height) = each((320, 570), (568, 320), (360, 640), (667, 375))
-  tab = take_up_by_touch(voyage_to(20.0, 1), width, height)
+  tab = take_up(voyage_to(20.0, 1), touch_screen: (width, height))
   var scrolled = List<Text>()
   for button in ["Atlas", "Pause"] {
     tab.click(button)
@@ -466,7 +457,7 @@ test "every screen opens at its heading on a small phone" {
     tab.press("escape")
   }
 
-  tab.store(:local, "voyage", json.encode(lost_with(1)))
+  store_voyage(tab, lost_with(1))
   if not starts_at_its_heading(tab, ".title") { scrolled.push("the title") }
   for button in ["Continue the voyage", "Set out again", "Keep it", "New planet"] {
     tab.press_in(button, "enter")
