@@ -1,6 +1,6 @@
 import test_tabs { BrowserTab, css, wait }
 import ./helpers { click_in_atlas, hold, set_out, take_up, text_of, voyage_to }
-import ./rules/fixtures { carrying }
+import ./rules/fixtures { carrying, having_charted }
 import ./rules/landmark { Landmark }
 import ./rules/voyage { Voyage }
 
@@ -24,10 +24,8 @@ test "the dashed lines are at the edges of the band" {
 
 test "a beam stands over each landmark until it's charted, even from beyond the horizon" {
   set_time_limit(2m)
-  var voyage = voyage_to(14.0, 26)
   charted = each(Landmark.landfall, Landmark.bell)
-  _ = voyage.atlas.chart(charted)
-  tab = take_up(voyage)
+  tab = take_up(having_charted(voyage_to(14.0, 26), [charted]))
 
   // A beam is green against the red sky. First Landfall's is straight ahead.
   is_lit = [(647.0, 60.0), (940.0, 174.0)].map(((x, y)) => {
@@ -49,8 +47,7 @@ fn pink_beams(tab: BrowserTab) -> List<Bool> {
 
 test "a pink beam stands over the chosen haul's next stop, even before the sun moves again" {
   set_time_limit(2m)
-  var voyage = voyage_to(14.0, 26)
-  for landmark in Landmark.all[..4] { _ = voyage.atlas.chart(landmark) }
+  voyage = having_charted(voyage_to(14.0, 26), [:landfall, :bell, :kiln, :stones])
 
   // The bones go to First Landfall.
   tab = take_up(carrying(voyage, :bones))

@@ -1,11 +1,12 @@
 import test_tabs { BrowserTab, css, wait }
 import ./helpers {
-  Pointer, hold, hold_at, is_waiting, middle_of, open_title, phone, press_at, saved_voyage, set_out,
-  take_up, text_of, voyage_to,
+  Pointer, frozen, hold, hold_at, is_waiting, middle_of, open_title, phone, press_at, saved_voyage,
+  set_out, take_up, text_of, voyage_to,
 }
 import ./rules/planet { Planet, home_seed }
 import ./rules/sphere
 import ./rules/voyage { Voyage }
+import ./rules/fixtures { having_charted }
 
 with test_tabs
 
@@ -229,7 +230,7 @@ fn prod(tab: BrowserTab, pointer: Pointer, at: (F64, F64)) { hold_at(tab, pointe
 test "a double click or tap on the second try doesn't start the sun" {
   set_time_limit(2m)
   pointer = each(Pointer.all)
-  tab = take_up(Voyage { ..voyage_to(20.0, 18), lost_to: :cold }, touch_screen: phone)
+  tab = take_up(frozen(), touch_screen: phone)
   tab.set_frame_rate(20)
   button = middle_of(tab.bounding_box("Try the year again"))
   prod(tab, pointer, button)
@@ -255,9 +256,13 @@ table WayBack    | buttons: List<Text> {
 }
 
 fn come_back(way: WayBack, pointer: Pointer) -> BrowserTab {
-  var voyage = if way == :set_out { Voyage(Planet(home_seed)) } else { voyage_to(20.0, 18) }
-  if way is :second_try | :set_out_again | :after_question { voyage.lost_to = :cold }
-  if way == :after_question { _ = voyage.atlas.chart(:bell) }
+  voyage = match way {
+    :set_out => Voyage(Planet(home_seed))
+    :second_try | :set_out_again => frozen()
+    :after_question => having_charted(frozen(), [:bell])
+    else => voyage_to(20.0, 18)
+  }
+
   tab = take_up(voyage, touch_screen: phone)
   if way is :set_out | :continue_on { tab.reload() }
   for i, button in way.buttons {

@@ -4,7 +4,9 @@ import ./helpers {
   voyage_to,
 }
 import ./rules/crawler { Crawler }
-import ./rules/fixtures { carrying, choosing, having_built }
+import ./rules/fixtures {
+  carrying, choosing, having_built, having_charted, having_left_a_road, lost_to,
+}
 import ./rules/lookout
 import ./rules/village { Village }
 
@@ -36,7 +38,8 @@ test "every part of a saved voyage goes on after a reload, or after another tab'
 
   // No part is as a new voyage has it, apart from `lost_to`, which menus.tests reloads.
   world = Planet(2)
-  trip = voyage_to(20.0, 365)
+  trip = having_left_a_road(having_charted(voyage_to(20.0, 365), [:bell]))
+  groves = world.globe.tiles[trip.crawler.tile].neighbors[..2]
   var was = Voyage {
     seed: 2,
     elapsed_ms: trip.elapsed_ms,
@@ -45,13 +48,10 @@ test "every part of a saved voyage goes on after a reload, or after another tab'
     atlas: trip.atlas,
     roads: trip.roads,
     is_on_road: true,
-    picked: Map.of([7, 8], tile => (tile, 170_000)),
+    picked: Map.of(groves, tile => (tile, 170_000)),
     hauls: carrying(having_built(trip, [:jars, :plates]), :bones).hauls,
     year_start: trip.year_start,
   }
-
-  _ = was.atlas.chart(:bell)
-  was.roads.lay(7, was.crawler.tile, was.crawler.place)
 
   is_from_another_tab = each(false, true)
   tab = if is_from_another_tab { set_out() } else { take_up(was) }
@@ -158,11 +158,7 @@ test "sound stays off after a reload" {
 }
 
 test "a new village starts on the road that the lost one left, and inherits nothing else" {
-  var lost = voyage_to(20.0, 400)
-  _ = lost.atlas.chart(:bell)
-  lost.roads.lay(lost.crawler.tile, 7, lost.crawler.place)
-  lost.village = Village { health: 0, stores: 0 }
-  lost.lost_to = :hunger
+  lost = lost_to(having_left_a_road(having_charted(voyage_to(20.0, 400), [:bell])), :hunger)
   tab = take_up(lost)
   tab.click("Set out again")
   tab.click("Set out")

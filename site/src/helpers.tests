@@ -1,8 +1,10 @@
 import json
 import test_tabs { BoundingBox, BrowserTab, TestColor, css, open_blank_tab, wait }
-import ./rules/atlas { Stretch }
 import ./rules/crawler { Crawler }
-import ./rules/ground { Ground }
+import ./rules/fixtures {
+  having_built, having_charted, having_left_a_road, having_recorded, lost_to,
+}
+import ./rules/hauls { Haul }
 import ./rules/landmark { Landmark }
 import ./rules/planet { Planet, home_seed }
 import ./rules/sphere
@@ -17,13 +19,7 @@ pub fn voyage_to(latitude: F64, west: Size) -> Voyage {
   var from = voyage.crawler.place
   for degree in 1..=west {
     to = sphere.place_at(if degree == west { latitude } else { 20.0 }, F64(degree % 360))
-    voyage.atlas.record(Stretch {
-      from,
-      to,
-      ground: Ground { material: :meadow, degrees: 15 },
-      is_road: false,
-    })
-
+    voyage = having_recorded(voyage, from, to)
     if degree % 360 == 0 {
       crawler = Crawler(planet, to, sun.position(degree * 500))
       voyage.year_start = YearStart { elapsed_ms: degree * 500, crawler, aboard: none }
@@ -44,10 +40,18 @@ pub fn voyage_after(seconds: Size, latitude: F64) -> Voyage {
 
 // A voyage on the baked mud that rings the Old Kiln, two seconds' drive from the kiln itself.
 pub fn near_kiln(charted: [Landmark]) -> Voyage {
-  var voyage = Voyage { ..voyage_to(3.0, 125), elapsed_ms: 58_000 }
-  for landmark in charted { _ = voyage.atlas.chart(landmark) }
+  having_charted(Voyage { ..voyage_to(3.0, 125), elapsed_ms: 58_000 }, charted)
+}
 
-  voyage
+// A village that froze early in its first year, and had charted nothing.
+pub fn frozen() -> Voyage { lost_to(voyage_to(20.0, 18), :cold) }
+
+// A village that starved with this many landmarks and buildings, and left a road. No haul needs the
+// South Spindle, which is the ninth landmark.
+pub fn lost_with(charted: Size, built: Size = 0) -> Voyage {
+  voyage = having_left_a_road(voyage_to(20.0, 40))
+  hauls = having_built(voyage, Haul.all[..built]).hauls
+  lost_to(having_charted(Voyage { ..voyage, hauls }, Landmark.all[..charted]), :hunger)
 }
 
 // The size of an upright phone's screen.

@@ -5,9 +5,8 @@ import ./helpers {
   Pointer, follow, is_waiting, lift, middle_of, nudge, phone, press_at, saved_voyage, store_voyage,
   take_up, text_of, voyage_to,
 }
-import ./rules/fixtures { carrying, choosing, having_built }
+import ./rules/fixtures { carrying, choosing, having_built, having_charted_all_but }
 import ./rules/hauls { Haul }
-import ./rules/landmark { Landmark }
 import ./rules/planet { Planet, home_seed }
 import ./rules/village { Village }
 import ./rules/voyage { Voyage }
@@ -65,11 +64,7 @@ test "Enter tries the year again just after the loss" {
 
 test "a finger that steers to the ninth landmark doesn't give up the load as it lifts" {
   set_time_limit(2m)
-  var voyage = carrying(voyage_to(86.0, 30), :plates)
-  for landmark in Landmark.all {
-    if landmark != :north_spindle { _ = voyage.atlas.chart(landmark) }
-  }
-
+  voyage = having_charted_all_but(carrying(voyage_to(86.0, 30), :plates), :north_spindle)
   tab = take_up(voyage, touch_screen: (844, 390))
   press_at(tab, :finger, (768.0, 267.0))
   wait_for_dialog(tab, 2s)
@@ -87,16 +82,10 @@ type Interruption = loss | ninth_landmark | fifth_building
 
 // Its next step opens the dialog, whichever way that goes.
 fn on_the_brink_of(interruption: Interruption) -> Voyage {
-  var at_kiln = Voyage { ..voyage_to(3.0, 131), elapsed_ms: 61_000 }
+  at_kiln = Voyage { ..voyage_to(3.0, 131), elapsed_ms: 61_000 }
   match interruption {
     :loss => starving()
-    :ninth_landmark => {
-      for landmark in Landmark.all {
-        if landmark != :kiln { _ = at_kiln.atlas.chart(landmark) }
-      }
-
-      choosing(at_kiln, :bronze)
-    }
+    :ninth_landmark => choosing(having_charted_all_but(at_kiln, :kiln), :bronze)
     :fifth_building => carrying(having_built(at_kiln, Haul.all[1..]), :plates)
   }
 }

@@ -2,10 +2,10 @@
 import json
 import test_tabs { BrowserTab, css, wait }
 import ./helpers {
-  hold, near_kiln, nudge, open_title, reload, saved_voyage, set_out, store_voyage, take_up, text_of,
-  voyage_to,
+  frozen, hold, near_kiln, nudge, open_title, reload, saved_voyage, set_out, store_voyage, take_up,
+  text_of, voyage_to,
 }
-import ./rules/fixtures { choosing, having_built }
+import ./rules/fixtures { choosing, having_built, lost_to }
 import ./rules/planet { Planet, home_seed }
 import ./rules/sphere { Vector }
 import ./rules/village { Village, percent }
@@ -120,7 +120,7 @@ test "fruit is drawn again even for a village that was lost in the step that beg
   var lost = voyage_to(25.0, 25)
   _ = lost.advance(Planet(home_seed), Vector.zero(), 2000)
   lost.year_start = YearStart { elapsed_ms: lost.elapsed_ms, crawler: lost.crawler, aboard: none }
-  tab = take_up(Voyage { ..lost, lost_to: :cold })
+  tab = take_up(lost_to(lost, :cold))
   expect tab.color_at(css(".stage"), 690.0, 396.0).r < 100
   tab.click(try_again)
   wait(250ms)
@@ -130,7 +130,7 @@ test "fruit is drawn again even for a village that was lost in the step that beg
 test "the year's landmarks, its building and the chosen haul are kept, even after a reload" {
   set_time_limit(2m)
   village = choosing(having_built(near_kiln([]), [:plates]), :jars)
-  tab = take_up(Voyage { ..village, village: Village { health: 0 }, lost_to: :heat })
+  tab = take_up(lost_to(village, :heat))
   tab.click(try_again)
   for _ in 0..2 {
     expect text_of(tab, ".goal > *")
@@ -155,8 +155,6 @@ test "a save from before there were second tries gets the button from its next n
   expect tab.is_focused(if is_driven { try_again } else { "Set out again" })
   expect tab.count(css("dialog p")) == 2
 }
-
-fn frozen() -> Voyage { Voyage { ..voyage_to(20.0, 18), lost_to: :cold } }
 
 test "a second try that's taken in one tab is gone from another" {
   set_time_limit(2m)

@@ -1,6 +1,6 @@
 import test_tabs { BrowserTab, TestColor, css, wait }
 import ../helpers { click_in_atlas, follow, open_title, take_up, voyage_to }
-import ../rules/fixtures { carrying, choosing, having_built }
+import ../rules/fixtures { carrying, choosing, having_built, lost_to }
 import ../rules/voyage { Voyage }
 
 with test_tabs
@@ -61,7 +61,7 @@ test "a building is still drawn in a second try at the year that built it" {
   set_time_limit(2m)
   bare = voyage_to(20.0, 5)
   seen = [bare, having_built(bare, [:plates])].map(voyage => {
-    tab = take_up(Voyage { ..voyage, lost_to: :cold })
+    tab = take_up(lost_to(voyage, :cold))
     tab.click("Try the year again")
     wait(250ms)
     picture = colors(tab)

@@ -1,9 +1,12 @@
+import ./atlas { Stretch }
 import ./crawler { Crawler }
-import ./ground { Material }
+import ./ground { Ground, Material }
 import ./hauls { Haul }
+import ./landmark { Landmark }
 import ./planet { Planet, Terrain, home_seed }
 import ./sphere { Vector }
 import ./sun
+import ./village { Peril }
 import ./voyage { Voyage }
 
 // The home planet with no groves, and with whatever ground a test needs.
@@ -33,12 +36,43 @@ pub fn warming(voyage: Voyage) -> F64 {
   voyage.crawler.place.dot(sun.position(voyage.elapsed_ms + 1) - voyage.sun())
 }
 
-// The same voyage, once it has charted both ends of a haul and chosen it.
-pub fn choosing(take voyage: Voyage, haul: Haul) -> Voyage {
-  for landmark in [haul.from, haul.to] { _ = voyage.atlas.chart(landmark) }
+// Each of the rest gives the same voyage, once something more has happened to it.
 
-  voyage.choose(haul)
+pub fn having_charted(take voyage: Voyage, landmarks: [Landmark]) -> Voyage {
+  for landmark in landmarks { _ = voyage.atlas.chart(landmark) }
+
   voyage
+}
+
+pub fn having_charted_all_but(voyage: Voyage, last: Landmark) -> Voyage {
+  having_charted(voyage, Landmark.all.filter(landmark => landmark != last))
+}
+
+// The atlas records a move over meadow, though the crawler stays where it is.
+pub fn having_recorded(take voyage: Voyage, from: Vector, to: Vector) -> Voyage {
+  ground = Ground { material: :meadow, degrees: 15 }
+  voyage.atlas.record(Stretch { from, to, ground, is_road: false })
+  voyage
+}
+
+// The crawler's tile is a road. Away from the start, a new village could only have inherited it.
+pub fn having_left_a_road(take voyage: Voyage) -> Voyage {
+  voyage.roads.lay(voyage.crawler.tile, voyage.crawler.tile, voyage.crawler.place)
+  voyage
+}
+
+pub fn lost_to(take voyage: Voyage, peril: Peril) -> Voyage {
+  voyage.village.health = 0
+  if peril == :hunger { voyage.village.stores = 0 }
+  voyage.lost_to = peril
+  voyage
+}
+
+// It has charted both ends of the haul, and chosen it.
+pub fn choosing(voyage: Voyage, haul: Haul) -> Voyage {
+  var chosen = having_charted(voyage, [haul.from, haul.to])
+  chosen.choose(haul)
+  chosen
 }
 
 pub fn carrying(voyage: Voyage, haul: Haul) -> Voyage {

@@ -1,6 +1,6 @@
 import test_tabs { BoundingBox, BrowserTab, css, wait }
 import ../helpers { hold, map_color, near_kiln, phone, set_out, take_up, text_of, voyage_to }
-import ../rules/fixtures { carrying, having_built }
+import ../rules/fixtures { carrying, having_built, having_charted_all_but }
 import ../rules/hauls { Haul }
 import ../rules/landmark { Landmark }
 import ../rules/planet { Planet, home_seed }
@@ -80,10 +80,7 @@ test "reaching a landmark charts it, and the next one is named" {
 }
 
 test "the last landmark completes the atlas, and the village can roll on" {
-  var voyage = voyage_to(14.0, 30)
-  for landmark in Landmark.all[1..] { _ = voyage.atlas.chart(landmark) }
-
-  tab = take_up(voyage)
+  tab = take_up(having_charted_all_but(voyage_to(14.0, 30), :landfall))
   hold(tab, "up", 2s)
   expect tab.is_visible("The atlas is complete")
 

@@ -4,9 +4,7 @@ import ../helpers {
   click_in_atlas, follow, hold, near_kiln, nudge, open_title, phone, reload, set_out, take_up,
   text_of, voyage_after, voyage_to,
 }
-import ../rules/atlas { Stretch }
-import ../rules/fixtures { carrying, choosing }
-import ../rules/ground { Ground }
+import ../rules/fixtures { carrying, choosing, having_charted, having_recorded }
 import ../rules/hauls { Haul }
 import ../rules/planet { Planet, home_seed }
 import ../rules/sphere
@@ -102,16 +100,8 @@ test "the number and the needle cross their mark in the frame that the ground un
 }
 
 test "the Circuit gauge goes below zero for a village that has gone east" {
-  var voyage = voyage_after(1, 20.0)
-  place = sphere.place_at(20.0, 323.0)
-  voyage.atlas.record(Stretch {
-    from: voyage.crawler.place,
-    to: place,
-    ground: Ground { material: :meadow, degrees: 15 },
-    is_road: false,
-  })
-
-  tab = take_up(voyage)
+  voyage = voyage_after(1, 20.0)
+  tab = take_up(having_recorded(voyage, voyage.crawler.place, sphere.place_at(20.0, 323.0)))
   expect text_of(tab, "h1") == "Year 1" and text_of(tab, ".circuit b") == "-10%"
   expect tab.attribute(css(".circuit .bar span"), "style") == "width: 0%;"
 }
@@ -270,9 +260,8 @@ test "in any window, the title fits, and nothing covers the village or what's ne
   // waiting sun has the longest advice.
   observatory = Planet(home_seed).sites[6].place
   west = sphere.longitude_of(observatory).to_int_clamped(0, 360)
-  var voyage = voyage_to(54.0, west)
-  if each(false, true) { _ = voyage.atlas.chart(:north_spindle) }
-  tab = take_up(voyage, touch_screen: phone)
+  charted = each(List<Landmark>(), [Landmark.north_spindle])
+  tab = take_up(having_charted(voyage_to(54.0, west), charted), touch_screen: phone)
   nudge(tab, "up")
   tab.press("p")
   tab.press("p")
@@ -335,12 +324,7 @@ test "in any window, the note is by the Circuit gauge, and neither covers anythi
 }
 
 // A voyage that's 24 km short of First Landfall, and can choose the hull plates.
-fn near_landfall() -> Voyage {
-  var voyage = voyage_to(14.0, 28)
-  for landmark in [Landmark.landfall, :kiln] { _ = voyage.atlas.chart(landmark) }
-
-  voyage
-}
+fn near_landfall() -> Voyage { having_charted(voyage_to(14.0, 28), [:landfall, :kiln]) }
 
 test "the goal says to fetch the chosen load, and then to deliver it, even after a reload" {
   set_time_limit(2m)
@@ -381,14 +365,10 @@ test "in any window, no haul's goal covers anything, with the note at a pole or 
   set_time_limit(5m)
 
   // The atlas is complete, the advice is at its longest, and the South Spindle has the longer note.
-  var voyage = voyage_to(-84.0, 90)
-  for landmark in Landmark.all { _ = voyage.atlas.chart(landmark) }
-
+  var voyage = having_charted(voyage_to(-84.0, 90), Landmark.all)
   has_note = each(true, false)
   if has_note {
-    ground = Ground { material: :scree, degrees: 15 }
-    to = sphere.place_at(-84.0, 330.0)
-    voyage.atlas.record(Stretch { from: voyage.crawler.place, to, ground, is_road: false })
+    voyage = having_recorded(voyage, copy voyage.crawler.place, sphere.place_at(-84.0, 330.0))
   }
 
   tab = open_title(touch_screen: phone)

@@ -2,7 +2,7 @@ import test_tabs { BrowserTab, css, wait }
 import ../helpers {
   click_in_atlas, hold, near_kiln, nudge, reload, saved_voyage, take_up, text_of, voyage_to,
 }
-import ../rules/fixtures { carrying, choosing, having_built }
+import ../rules/fixtures { carrying, choosing, having_built, having_left_a_road, lost_to }
 import ../rules/village { Village }
 
 with test_tabs
@@ -145,9 +145,9 @@ test "the fifth building opens the atlas and finishes the village, which can rol
 
 test "a lost village can't choose or give up, and the next has its roads but no haul or building" {
   set_time_limit(2m)
-  var lost = choosing(having_built(near_kiln([:lighthouse, :bell]), [:plates, :bones]), :bronze)
-  lost.roads.lay(lost.crawler.tile, 7, lost.crawler.place)
-  tab = take_up(Voyage { ..lost, village: Village { health: 0 }, lost_to: :heat })
+  village = choosing(having_built(near_kiln([:lighthouse, :bell]), [:plates, :bones]), :bronze)
+  lost = lost_to(having_left_a_road(village), :heat)
+  tab = take_up(lost)
   tab.click("Read its atlas")
   expect states(tab)[2] == "Open" and choices(tab).is_empty() and tab.is_disabled("Give it up")
   tab.click("Close")

@@ -98,8 +98,12 @@ test "the first try's track is a road on both maps as the second begins" {
 
 test "a road that crosses the map's edge isn't drawn back across the map" {
   var voyage = voyage_to(20.0, 1)
-  voyage.roads.lay(7, 7, sphere.place_at(-5.0, 357.0))
-  voyage.roads.lay(7, 8, sphere.place_at(-5.0, 3.0))
+  (from, to) = (sphere.place_at(-5.0, 357.0), sphere.place_at(-5.0, 3.0))
+  globe = Planet(home_seed).globe
+  for place in [from, to] {
+    voyage.roads.lay(globe.tile_at(from), globe.tile_at(place), place)
+  }
+
   tab = take_up(voyage)
   tab.press("m")
   is_road = [358.0, 2.0, 20.0, 200.0].map(west => map_color(tab, -5.0, west).r < 120)

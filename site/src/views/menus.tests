@@ -1,10 +1,9 @@
 import test_tabs { BrowserTab, css, wait }
 import ../helpers {
-  follow, hold, is_waiting, middle_of, nudge, open_title, phone, press_at, reload, saved_voyage,
-  set_out, store_voyage, take_up, text_of, voyage_after, voyage_to,
+  follow, frozen, hold, is_waiting, lost_with, middle_of, nudge, open_title, phone, press_at,
+  reload, saved_voyage, set_out, store_voyage, take_up, text_of, voyage_after, voyage_to,
 }
-import ../rules/fixtures { having_built, warming }
-import ../rules/hauls { Haul }
+import ../rules/fixtures { having_charted, lost_to, warming }
 import ../rules/landmark { Landmark }
 import ../rules/planet { Planet, home_seed }
 import ../rules/village { Village }
@@ -70,7 +69,7 @@ test "a village that starves or sinks is told so" {
 
 test "the dialog of a loss counts full years, and only its buttons close it" {
   set_time_limit(2m)
-  tab = take_up(Voyage { ..voyage_to(20.0, 400), lost_to: :cold })
+  tab = take_up(lost_to(voyage_to(20.0, 400), :cold))
   summary = "The village lasted 1 full year, and charted 0 of 9 landmarks."
   for key in ["escape", "m", "p"] {
     tab.press(key)
@@ -84,7 +83,7 @@ test "the dialog of a loss counts full years, and only its buttons close it" {
 
 test "a lost village can leave for a new planet, which has none of its years or roads" {
   set_time_limit(2m)
-  tab = take_up(Voyage { ..voyage_to(20.0, 400), lost_to: :cold })
+  tab = take_up(lost_to(voyage_to(20.0, 400), :cold))
   tab.click("New planet")
   expect tab.is_visible("Leave this planet?")
   expect tab.is_visible("Its roads and its atlas will be lost.")
@@ -121,9 +120,7 @@ test "the pause screen explains hauls, and fits on a phone either way up" {
 
 test "the title, the pause screen and the finished atlas speak of the village's own side" {
   set_time_limit(2m)
-  var voyage = voyage_after(each(91, 1), each(20.0, -89.0))
-  for landmark in Landmark.all { _ = voyage.atlas.chart(landmark) }
-
+  voyage = having_charted(voyage_after(each(91, 1), each(20.0, -89.0)), Landmark.all)
   tab = take_up(voyage)
   tab.press("p")
   paused = tab.screen()
@@ -152,15 +149,6 @@ test "the title, the pause screen and the finished atlas speak of the village's 
 }
 
 const question = "Give up the finished atlas?"
-
-// A village that starved with this many landmarks charted, and left a road.
-fn lost_with(charted: Size) -> Voyage {
-  var lost = voyage_to(20.0, 40)
-  for landmark in Landmark.all[..charted] { _ = lost.atlas.chart(landmark) }
-
-  lost.roads.lay(lost.crawler.tile, 7, lost.crawler.place)
-  Voyage { ..lost, village: Village { health: 0, stores: 0 }, lost_to: :hunger }
-}
 
 test "a finished atlas that's kept is still there, even after a reload" {
   set_time_limit(2m)
@@ -195,15 +183,9 @@ test "an unfinished atlas is said to go with its village, and goes unasked after
 
 const village_question = "Give up the finished village?"
 
-// The same, with this many buildings. No haul needs the South Spindle, which is the ninth landmark.
-fn lost_with_buildings(charted: Size, built: Size) -> Voyage {
-  hauls = having_built(voyage_to(20.0, 40), Haul.all[..built]).hauls
-  Voyage { ..lost_with(charted), hauls }
-}
-
 test "a finished village with the South Spindle uncharted is given up only after a yes" {
   set_time_limit(2m)
-  lost = lost_with_buildings(8, 5)
+  lost = lost_with(8, built: 5)
   tab = take_up(lost)
   tab.click("Set out again")
   expect tab.is_visible(village_question) and not tab.is_visible(question)
@@ -215,7 +197,7 @@ test "a finished village with the South Spindle uncharted is given up only after
 }
 
 test "a finished village with a finished atlas is asked about the atlas alone" {
-  tab = take_up(lost_with_buildings(9, 5))
+  tab = take_up(lost_with(9, built: 5))
   tab.click("Set out again")
   expect tab.is_visible(question) and not tab.is_visible(village_question)
   tab.click("Set out")
@@ -225,7 +207,7 @@ test "a finished village with a finished atlas is asked about the atlas alone" {
 test "a second try asks nothing, whatever is finished" {
   set_time_limit(2m)
   (charted, built) = each((8, 5), (9, 5), (8, 4))
-  tab = take_up(lost_with_buildings(charted, built))
+  tab = take_up(lost_with(charted, built: built))
   tab.click("Try the year again")
   expect tab.count(css("dialog")) == 0 and saved_voyage(tab).hauls.built.size == built
   expect text_of(tab, ".tally") == "{charted} of 9 landmarks charted"
@@ -235,7 +217,7 @@ const savable_question = "Give up this village?"
 
 test "a village that can try its year again is given up only after a yes" {
   set_time_limit(2m)
-  lost = each(lost_with_buildings(8, 4), lost_with(1))
+  lost = each(lost_with(8, built: 4), lost_with(1))
   tab = take_up(lost)
   for decline in ["enter", "escape", "click"] {
     tab.click("Set out again")
@@ -252,7 +234,7 @@ test "a village that can try its year again is given up only after a yes" {
 
 test "an unfinished village goes without a question if it has no landmark or no second try" {
   set_time_limit(2m)
-  kinds = each_kind_of(lost_with_buildings(8, 4))
+  kinds = each_kind_of(lost_with(8, built: 4))
   lost = each(lost_with(0), kinds[1], kinds[2])
   tab = take_up(lost)
   tab.click("Set out again")
@@ -289,7 +271,7 @@ test "a double click asks about a finished or savable village, and doesn't answe
   set_time_limit(3m)
   (lost, asked) = each(
     each_kind_of(lost_with(9)).map(lost => (lost, question))
-      + each_kind_of(lost_with_buildings(8, 5)).map(lost => (lost, village_question))
+      + each_kind_of(lost_with(8, built: 5)).map(lost => (lost, village_question))
       + [(lost_with(1), savable_question)]
   )
   tab = take_up(lost)
@@ -335,10 +317,9 @@ test "the dialog of a loss opens with its heading and all its buttons in sight o
   tab.set_frame_rate(2)
 
   // These are the commonest heading and the longest.
-  frozen = Voyage { ..voyage_to(20.0, 18), lost_to: :cold }
-  burned = Voyage { ..voyage_after(97, 20.0), lost_to: :heat }
+  burned = lost_to(voyage_after(97, 20.0), :heat)
   var buttons = List<Int>()
-  for lost in [frozen] + each_kind_of(burned) {
+  for lost in [frozen()] + each_kind_of(burned) {
     follow(tab, lost)
     for (width, height) in [(320, 570), (568, 320)] {
       tab.click("Read its atlas")
@@ -355,7 +336,7 @@ test "the dialog of a loss opens with its heading and all its buttons in sight o
 
 test "a second tap where the title's button was doesn't discard a village that can try again" {
   set_time_limit(2m)
-  lost = lost_with_buildings(8, 4)
+  lost = lost_with(8, built: 4)
   tab = take_up(lost, touch_screen: phone)
   tab.reload()
   spot = middle_of(tab.bounding_box("Continue the voyage"))
@@ -388,7 +369,7 @@ test "whichever question is open goes unanswered if another tab changes the voya
   set_time_limit(2m)
   (voyage, button) = each(
     (lost_with(9), "Set out again"),
-    (lost_with_buildings(8, 5), "Set out again"),
+    (lost_with(8, built: 5), "Set out again"),
     (lost_with(1), "Set out again"),
     (lost_with(1), "New planet"),
     (voyage_to(20.0, 40), "New planet"),
@@ -423,7 +404,7 @@ test "a lost village's complete atlas says nothing of rolling on, until its seco
 test "whatever a lost village had finished, its atlas says just that, and that its year never was" {
   set_time_limit(2m)
   (charted, built) = (each(8, 9), each(4, 5))
-  tab = take_up(each_kind_of(lost_with_buildings(charted, built))[each(0..2)], touch_screen: phone)
+  tab = take_up(each_kind_of(lost_with(charted, built: built))[each(0..2)], touch_screen: phone)
   tab.click("Read its atlas")
   var said = List<Text>()
   if built == 5 { said.push("The village is finished.") }
