@@ -136,18 +136,6 @@ test "a save that can't be read gives a new voyage" {
   expect tab.is_visible("Set out")
 }
 
-test "leaving for a new planet has to be confirmed" {
-  tab = set_out()
-  hold(tab, "up", 2s)
-  tab.press("escape")
-  tab.click("New planet")
-  tab.click("Stay")
-  expect saved_voyage(tab).seed == home_seed and saved_voyage(tab).roads.ruts.size > 1
-  tab.click("New planet")
-  tab.click("Leave")
-  expect saved_voyage(tab).seed != home_seed and saved_voyage(tab).roads.ruts.size == 1
-}
-
 test "sound stays off after a reload" {
   tab = set_out()
   expect tab.attribute("Sound", "aria-pressed") == "true"

@@ -54,6 +54,21 @@ pub fn lost_with(charted: Size, built: Size = 0) -> Voyage {
   lost_to(having_charted(Voyage { ..voyage, hauls }, Landmark.all[..charted]), :hunger)
 }
 
+// Which try at its year a lost village was on. A save from before there were two doesn't say.
+pub type Attempt = first_try | second_try | old_save
+
+pub fn lost_at(attempt: Attempt, lost: Voyage) -> Voyage {
+  match attempt {
+    :first_try => lost
+    :second_try => {
+      var again = copy lost
+      again.try_again()
+      Voyage { ..lost, atlas: again.atlas }
+    }
+    :old_save => Voyage { ..lost, year_start: none }
+  }
+}
+
 // The size of an upright phone's screen.
 pub const phone = (390, 800)
 

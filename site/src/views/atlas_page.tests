@@ -1,5 +1,8 @@
 import test_tabs { BoundingBox, BrowserTab, css, wait }
-import ../helpers { hold, map_color, near_kiln, phone, set_out, take_up, text_of, voyage_to }
+import ../helpers {
+  Attempt, hold, lost_at, lost_with, map_color, near_kiln, phone, set_out, take_up, text_of,
+  voyage_to,
+}
 import ../rules/fixtures { carrying, having_built, having_charted_all_but }
 import ../rules/hauls { Haul }
 import ../rules/landmark { Landmark }
@@ -91,6 +94,30 @@ test "the last landmark completes the atlas, and the village can roll on" {
   hold(tab, "up", 1s)
   expect not tab.is_visible("The atlas is complete")
   expect text_of(tab, ".goal > *") == "9 of 9 landmarks charted"
+}
+
+test "a lost village's complete atlas says nothing of rolling on, until its second try" {
+  set_time_limit(2m)
+  tab = take_up(lost_with(9))
+  tab.click("Read its atlas")
+  expect text_of(tab, ".triumph") == "Every landmark is charted."
+  tab.click("Close")
+  tab.click("Try the year again")
+  tab.press("m")
+  expect text_of(tab, ".triumph")
+    == "Every landmark is charted, and the village will tell of you for as long as it rolls."
+      + " The sunset still needs following, if you'd like to go on."
+}
+
+test "whatever a lost village had finished, its atlas says just that, and that its year never was" {
+  set_time_limit(2m)
+  (charted, built) = (each(8, 9), each(4, 5))
+  tab = take_up(lost_at(each(Attempt.all), lost_with(charted, built: built)), touch_screen: phone)
+  tab.click("Read its atlas")
+  var said = List<Text>()
+  if built == 5 { said.push("The village is finished.") }
+  if charted == 9 { said.push("Every landmark is charted.") }
+  expect tab.texts(css(".triumph")) == said and text_of(tab, ".years b") == "Year 1: Never finished"
 }
 
 test "the sun waits while the atlas is open, and a key let go in there isn't stuck" {

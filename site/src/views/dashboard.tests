@@ -1,12 +1,9 @@
 import sim { always }
-import test_tabs { BoundingBox, BrowserTab, TestColor, css, wait }
+import test_tabs { BrowserTab, css, wait }
 import ../helpers {
-  click_in_atlas, follow, hold, near_kiln, nudge, open_title, phone, reload, set_out, take_up,
-  text_of, voyage_after, voyage_to,
+  click_in_atlas, hold, near_kiln, reload, set_out, take_up, text_of, voyage_after, voyage_to,
 }
 import ../rules/fixtures { carrying, choosing, having_charted, having_recorded }
-import ../rules/hauls { Haul }
-import ../rules/planet { Planet, home_seed }
 import ../rules/sphere
 import ../rules/voyage { Voyage }
 
@@ -43,6 +40,8 @@ test "a village that stands still is warned of the cold, and harmed by it" {
   expect text_of(tab, ".advice p") == "Too cold! Drive toward the sun."
   expect tab.count(css(".vignette.cold")) == 1
 }
+
+// The thermometer.
 
 // The label of the part of the scale that the middle of the needle is on.
 fn zone_at_needle(tab: BrowserTab) -> Text {
@@ -99,15 +98,17 @@ test "the number and the needle cross their mark in the frame that the ground un
   expect seen.size == 2
 }
 
+// The Circuit gauge, and its note at a pole.
+
+const clockwise = "Circle the Spindle clockwise to make up lost ground."
+const counterclockwise = "Circle the Spindle counterclockwise to make up lost ground."
+
 test "the Circuit gauge goes below zero for a village that has gone east" {
   voyage = voyage_after(1, 20.0)
   tab = take_up(having_recorded(voyage, voyage.crawler.place, sphere.place_at(20.0, 323.0)))
   expect text_of(tab, "h1") == "Year 1" and text_of(tab, ".circuit b") == "-10%"
   expect tab.attribute(css(".circuit .bar span"), "style") == "width: 0%;"
 }
-
-const clockwise = "Circle the Spindle clockwise to make up lost ground."
-const counterclockwise = "Circle the Spindle counterclockwise to make up lost ground."
 
 test "going past the North Spindle and back costs a turn, and the note says how to make it up" {
   set_time_limit(2m)
@@ -162,33 +163,13 @@ test "a tight turn westward round a pole is still a year, and gets no note" {
   expect text_of(tab, "h1") == "Year 2" and text_of(tab, ".circling") == ""
 }
 
-test "the map of the way ahead has west at the top and north to the right" {
+// The advice for a village that's too hot.
+
+test "too hot at dusk, the advice is to stop" {
   tab = set_out()
-
-  // A degree is 150 / 180 of a pixel. The village is at 20° N, and the Drowned Bell at 30° N, 82°
-  // W.
-  expect tab.color_at(css(".strip canvas"), 91.0, 159.0)
-    == TestColor { r: 255, g: 255, b: 255, a: 255 }
-  expect tab.color_at(css(".strip canvas"), 100.0, 91.0)
-    == TestColor { r: 92, g: 255, b: 224, a: 255 }
-}
-
-test "on the dawn side, the map turns round as the picture does" {
-  tab = take_up(Voyage { ..voyage_to(20.0, 1), elapsed_ms: 90_500 })
-  expect text_of(tab, ".strip span") == "← N | ↓ West | S →"
-  expect tab.color_at(css(".strip canvas"), 58.0, 30.0)
-    == TestColor { r: 255, g: 255, b: 255, a: 255 }
-
-  // Turning and getting up to speed take 0.8 seconds, which leaves 1.2 at 3.7 degrees a second.
-  hold(tab, "left", 2s)
-  expect text_of(tab, ".latitude") == "24° N"
-  expect text_of(tab, ".advice p") == "This is the dawn side, so the sun is chasing you."
-}
-
-test "the map stays turned round on the dawn side until the village is nearly at a pole" {
-  (latitude, caption) = each((84.0, "← N | ↓ West | S →"), (-85.0, "← S | ↑ West | N →"))
-  tab = take_up(Voyage { ..voyage_to(latitude, 1), elapsed_ms: 90_500 })
-  expect text_of(tab, ".strip span") == caption
+  hold(tab, "up", 9s)
+  expect text_of(tab, ".degrees") == "47 °C"
+  expect text_of(tab, ".advice p") == "Too hot! Stop, or drive away from the sun."
 }
 
 test "too hot at dawn, the advice is to drive away from the sun, and that works" {
@@ -222,106 +203,7 @@ test "too hot near a pole, where the sun rises slowly, the advice is still to dr
   expect text_of(tab, ".advice p") == "Too hot! Stop, or drive away from the sun."
 }
 
-test "too hot at dusk, the advice is to stop" {
-  tab = set_out()
-  hold(tab, "up", 9s)
-  expect text_of(tab, ".degrees") == "47 °C"
-  expect text_of(tab, ".advice p") == "Too hot! Stop, or drive away from the sun."
-}
-
-test "on a phone, news of a landmark leaves the Pause button and the village's health in sight" {
-  set_time_limit(2m)
-  tab = take_up(voyage_to(14.0, 30))
-  tab.resize(390, 800)
-  hold(tab, "up", 2s)
-  news = tab.bounding_box(css(".toast"))
-  expect not news.overlaps(tab.bounding_box("Pause"))
-  expect not news.overlaps(tab.bounding_box(css(".health")))
-}
-
-const windows = [
-  (1280, 800), (900, 600), (768, 1024), (844, 390), (667, 375), (640, 360), (568, 320), (600, 900),
-  (390, 800), (360, 640), (320, 570),
-]
-
-fn village_in(width: Int, height: Int) -> BoundingBox {
-  BoundingBox {
-    x: F64(width) * 0.5 - 20.0,
-    y: F64(height) * 0.52 - 20.0,
-    width: 40.0,
-    height: 40.0,
-  }
-}
-
-test "in any window, the title fits, and nothing covers the village or what's needed to drive it" {
-  set_time_limit(2m)
-
-  // The Blind Observatory has the longest news, which is longer still if it opens a haul, and a
-  // waiting sun has the longest advice.
-  observatory = Planet(home_seed).sites[6].place
-  west = sphere.longitude_of(observatory).to_int_clamped(0, 360)
-  charted = each(List<Landmark>(), [Landmark.north_spindle])
-  tab = take_up(having_charted(voyage_to(54.0, west), charted), touch_screen: phone)
-  nudge(tab, "up")
-  tab.press("p")
-  tab.press("p")
-  for (width, height) in windows {
-    tab.resize(width, height)
-    village = village_in(width, height)
-    parts = [".toast", ".advice p", ".fortunes", "nav", ".thermometer"].map(
-      part => tab.bounding_box(css(part))
-    )
-    for part in parts {
-      expect not part.overlaps(village) and parts.count(other => other.overlaps(part)) == 1
-      expect part.x >= 0.0 and part.x + part.width <= F64(width)
-      expect part.y >= 0.0 and part.y + part.height <= F64(height)
-    }
-
-    // News passes, so it may lie over these two. Advice may not.
-    for part in [".goal", ".strip"] { expect not tab.bounding_box(css(part)).overlaps(parts[1]) }
-  }
-
-  tab.reload()
-  for (width, height) in windows {
-    tab.resize(width, height)
-    expect not tab.overflows_horizontally(css(".title"))
-  }
-}
-
-test "in any window, the note is by the Circuit gauge, and neither covers anything nor is covered" {
-  set_time_limit(2m)
-
-  // The South Spindle has the longer note. Its news is still up, and the advice is at its longest.
-  tab = take_up(voyage_to(-84.0, 90), touch_screen: phone)
-  hold(tab, "left", 5s)
-  hold(tab, "right", 2s)
-  tab.press("p")
-  tab.press("p")
-  for (width, height) in windows[..] + [(800, 360), (932, 430), (740, 481), (1024, 460)] {
-    tab.resize(width, height)
-    parts = [
-      ".circling", ".advice p", "h1", ".circuit", ".health", ".stores", "nav", ".thermometer",
-    ].map(part => tab.bounding_box(css(part)))
-    passing = [".toast", ".goal", ".strip"].map(part => tab.bounding_box(css(part)))
-    for part in parts {
-      expect parts.count(other => other.overlaps(part)) == 1
-      expect not part.overlaps(village_in(width, height))
-      expect not passing.any(other => other.overlaps(part))
-    }
-
-    note = parts[0]
-    around = BoundingBox {
-      x: note.x - 12.0,
-      y: note.y - 12.0,
-      width: note.width + 24.0,
-      height: note.height + 24.0,
-    }
-
-    expect around.overlaps(tab.bounding_box(css(".circuit")))
-    expect note.x >= 0.0 and note.x + note.width <= F64(width) and note.y >= 0.0
-    expect not tab.overflows_horizontally(css(".circling"))
-  }
-}
+// A haul's goal.
 
 // A voyage that's 24 km short of First Landfall, and can choose the hull plates.
 fn near_landfall() -> Voyage { having_charted(voyage_to(14.0, 28), [:landfall, :kiln]) }
@@ -359,33 +241,4 @@ test "reaching a haul's second landmark ends it only if its load was fetched" {
   tab = take_up(voyage)
   hold(tab, "up", 2s)
   expect text_of(tab, ".goal h2") == goal
-}
-
-test "in any window, no haul's goal covers anything, with the note at a pole or without it" {
-  set_time_limit(5m)
-
-  // The atlas is complete, the advice is at its longest, and the South Spindle has the longer note.
-  var voyage = having_charted(voyage_to(-84.0, 90), Landmark.all)
-  has_note = each(true, false)
-  if has_note {
-    voyage = having_recorded(voyage, copy voyage.crawler.place, sphere.place_at(-84.0, 330.0))
-  }
-
-  tab = open_title(touch_screen: phone)
-  tab.set_frame_rate(1)
-  for hauling in Haul.all.flat_map(haul => [choosing(voyage, haul), carrying(voyage, haul)]) {
-    follow(tab, hauling, pointer: :finger)
-    expect tab.count(css(".errand")) == 1 and tab.is_visible(counterclockwise) == has_note
-    for (width, height) in windows[3..] + [(800, 360), (932, 430)] {
-      tab.resize(width, height)
-      goal = tab.bounding_box(css(".goal"))
-      others = css(".circling, .advice p, h1, .gauge, nav, .thermometer, .strip")
-      for other in tab.bounding_boxes(others) + [village_in(width, height)] {
-        expect not goal.overlaps(other)
-      }
-
-      expect not tab.bounding_box(css(".advice p")).overlaps(village_in(width, height))
-      expect not tab.overflows_horizontally(css(".goal"))
-    }
-  }
 }

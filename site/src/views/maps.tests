@@ -9,6 +9,40 @@ import ../rules/voyage { Voyage }
 
 with test_tabs
 
+// On the small map a degree is 150 / 180 of a pixel, and at dusk the village is 160 from the top.
+fn strip_color(tab: BrowserTab, x: F64, y: F64) -> TestColor {
+  tab.color_at(css(".strip canvas"), x, y)
+}
+
+// Which way up the small map is.
+
+test "the map of the way ahead has west at the top and north to the right" {
+  tab = set_out()
+
+  // The village is at 20° N, and the Drowned Bell at 30° N, 82° W.
+  expect strip_color(tab, 91.0, 159.0) == TestColor { r: 255, g: 255, b: 255, a: 255 }
+  expect strip_color(tab, 100.0, 91.0) == TestColor { r: 92, g: 255, b: 224, a: 255 }
+}
+
+test "on the dawn side, the map turns round as the picture does" {
+  tab = take_up(Voyage { ..voyage_to(20.0, 1), elapsed_ms: 90_500 })
+  expect text_of(tab, ".strip span") == "← N | ↓ West | S →"
+  expect strip_color(tab, 58.0, 30.0) == TestColor { r: 255, g: 255, b: 255, a: 255 }
+
+  // Turning and getting up to speed take 0.8 seconds, which leaves 1.2 at 3.7 degrees a second.
+  hold(tab, "left", 2s)
+  expect text_of(tab, ".latitude") == "24° N"
+  expect text_of(tab, ".advice p") == "This is the dawn side, so the sun is chasing you."
+}
+
+test "the map stays turned round on the dawn side until the village is nearly at a pole" {
+  (latitude, caption) = each((84.0, "← N | ↓ West | S →"), (-85.0, "← S | ↑ West | N →"))
+  tab = take_up(Voyage { ..voyage_to(latitude, 1), elapsed_ms: 90_500 })
+  expect text_of(tab, ".strip span") == caption
+}
+
+// The marks of a haul's next stop.
+
 // The middle of the ring on the atlas's map, in whole degrees north and west.
 fn ringed(tab: BrowserTab) -> List<(F64, F64)> {
   map = tab.bounding_box(css(".whole-map"))
@@ -29,11 +63,6 @@ test "the atlas's map marks the next stop as soon as the choice changes" {
   expect ringed(tab) == [(30.0, 82.0)] and text_of(tab, ".name.wanted") == "Drowned Bell"
 }
 
-// On the small map a degree is 150 / 180 of a pixel, and at dusk the village is 160 from the top.
-fn strip_color(tab: BrowserTab, x: F64, y: F64) -> TestColor {
-  tab.color_at(css(".strip canvas"), x, y)
-}
-
 fn is_pink(color: TestColor) -> Bool { color.r > 200 and color.g < 120 and color.b > 180 }
 
 test "the small map rings the next stop, until the haul is given up" {
@@ -51,6 +80,8 @@ test "the small map points west to a stop that's beyond it, on either side of th
   tab = take_up(carrying(voyage_after(seconds, 20.0), :jars))
   expect is_pink(strip_color(tab, x, y))
 }
+
+// Roads.
 
 // Whether the small map and the atlas's have a road at 20° N, 12° W, for a village at the start.
 fn roads_shown(tab: BrowserTab) -> List<Bool> {
