@@ -20,6 +20,9 @@ pub var planet = Planet(home_seed)
 pub var voyage = Voyage(@planet)
 pub var phase = Phase.title
 
+// How many times a saved voyage has been taken up. Only then can a planet lose a road.
+pub var loads = 0
+
 live saved =
   storage.slot("voyage", Voyage(@planet), from_text: read_saved, on.outside_change: load())
 
@@ -31,6 +34,7 @@ fn load() {
   claim if old @saved.found is some(found) { identical(@voyage, found) }
 
   @voyage = @saved.found else return
+  @loads += 1
   if @planet.seed != @voyage.seed { @planet = Planet(@voyage.seed) }
 
   // `show` would save it again, which could overwrite what the other tab has saved since.

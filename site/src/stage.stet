@@ -2,8 +2,9 @@
 import browser
 import vectors { vec2 }
 import viewport
+import ./canvases
 import ./controls
-import ./draw/camera { Camera, Point, driving_shot, orbit_shot }
+import ./draw/camera { Camera, driving_shot, orbit_shot }
 import ./draw/scene { Scene }
 import ./draw/world
 import ./game
@@ -18,30 +19,7 @@ const descent_seconds = 1.4
 // How far the camera has come down from orbit, from 0 to 1.
 var descent = 0.0
 
-// How many times the browser has handed a canvas back blank, as it does after a restart of its
-// graphics. Whatever was painted before then has to be painted again.
-pub var wipes = 0
-
-task count_wipes {
-  window.on_contextrestored(_ => @wipes += 1, capture: true)
-  await sleep(forever)
-}
-
 live size = vec2(F64(viewport.width), F64(viewport.height))
-
-// Gives the canvas as many pixels as the screen has there, within reason, and returns a pen that
-// measures in CSS pixels.
-pub fn fit(canvas: HTMLCanvasElement, extent: Point) -> CanvasRenderingContext2D? {
-  ratio = min(window.device_pixel_ratio, 2.0)
-  (width, height) = ((extent.x * ratio).to_int_clamped(), (extent.y * ratio).to_int_clamped())
-  if canvas.width != width { canvas.width = width }
-  if canvas.height != height { canvas.height = height }
-  pen = try canvas.get_context("2d")
-  pen.set_transform(ratio, 0, 0, ratio, 0, 0)
-  pen.line_cap = :round
-  pen.line_join = :round
-  pen
-}
 
 fn current_camera() -> Camera {
   shot = orbit_shot(@size).blended(driving_shot(@size), @descent)
@@ -67,7 +45,7 @@ fn wish() -> Vector {
 }
 
 fn paint(canvas: HTMLCanvasElement) {
-  pen = fit(canvas, @size) else return
+  pen = canvases.fit(canvas, @size) else return
   seconds = F64(game.voyage.elapsed_ms) / 1000.0
   world.draw(
     Scene { pen, camera: current_camera(), sun: game.voyage.sun(), seconds },
@@ -77,6 +55,8 @@ fn paint(canvas: HTMLCanvasElement) {
 }
 
 // The picture is the same for as long as these are, so a game that's at rest isn't painted again.
+// `lost_to` is for a village that's lost in the step that begins its year. Its second try goes back
+// to that same moment, but ripens the groves.
 live picture_key = (
   game.planet.seed,
   game.voyage.elapsed_ms,
@@ -84,7 +64,7 @@ live picture_key = (
   game.voyage.hauls.errand,
   @descent,
   @size,
-  @wipes,
+  canvases.wipes,
 )
 
 fn animate(canvas: HTMLCanvasElement) {

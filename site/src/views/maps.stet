@@ -2,12 +2,12 @@
 import browser
 import math { pi }
 import vectors { vec2 }
+import ../canvases { fit }
 import ../draw/camera { Point }
 import ../draw/chart
 import ../game
-import ../rules/globe { TileId }
 import ../rules/lookout
-import ../stage { fit }
+import ./map_land
 
 const pole_x = chart.width / 2.0
 const strip_size = vec2(150.0, 190.0)
@@ -19,39 +19,19 @@ const share_ahead = 0.84
 live is_dawn = lookout.is_dawn(game.voyage)
 live haul_stop = lookout.haul_stop(game.planet, game.voyage)
 
-// The painted land is good for as long as these stay the same.
-live sheet_key = (game.planet.seed, stage.wipes)
-
-// That land, its key, and the roads that have been added to it.
-var sheet: ((u32, Int), OffscreenCanvas)? = none
-var painted_roads = Map<TileId, Size>()
-
-fn land_sheet() -> OffscreenCanvas {
-  if @sheet is some((key, kept)) and key == @sheet_key { return kept }
-  painted = chart.paint_sheet(game.planet)
-  @sheet = (@sheet_key, painted)
-  @painted_roads.clear()
-  painted
-}
-
-fn current_sheet() -> OffscreenCanvas {
-  land = land_sheet()
-  chart.paint_roads(land, game.voyage.roads, edit @painted_roads)
-  land
+// Paints a map now, and again whenever its key changes.
+fn keep_painted<Key: Equal + Copy + Owned>(key: fn() -> Key, paint: fn()) {
+  loop {
+    painted = key()
+    paint()
+    await until key() != painted
+  }
 }
 
 fn paint_whole(canvas: HTMLCanvasElement) {
   pen = fit(canvas, vec2(chart.width, chart.height)) else return
-  chart.draw_land(pen, current_sheet(), game.voyage)
+  chart.draw_land(pen, map_land.up_to_date(), game.voyage)
   chart.draw_marks(pen, game.planet, game.voyage, 3.0, pole_x)
-}
-
-fn keep_whole_painted(canvas: HTMLCanvasElement) {
-  loop {
-    painted = @sheet_key
-    paint_whole(canvas)
-    await until @sheet_key != painted
-  }
 }
 
 // The names are laid over the canvas, so that they needn't shrink with it, and the village is laid
@@ -62,7 +42,7 @@ pub view WholeMap(scale: F64) {
       class="whole-map"
       role="img"
       aria-label="The planet's map, with a line for each year"
-      on.mount={await keep_whole_painted(element)}
+      on.mount={await keep_painted(() => map_land.edition, () => paint_whole(element))}
     ></canvas>
     <div class="pins" style.--pin-scale={1.0 / scale.sqrt()}>
       if @haul_stop is some(site) {
@@ -103,7 +83,7 @@ fn paint_strip(canvas: HTMLCanvasElement) {
   pen.rotate(pi / 2.0)
   pen.scale(strip_size.x / chart.height, strip_size.x / chart.height)
   pen.translate(-here.x, 0)
-  land = current_sheet()
+  land = map_land.up_to_date()
   repeat_sideways(pen, () => chart.draw_land(pen, land, game.voyage))
   repeat_sideways(pen, () => {
     chart.draw_marks(pen, game.planet, game.voyage, 6.5, here.x)
@@ -126,21 +106,16 @@ fn repeat_sideways(pen: CanvasRenderingContext2D, draw: fn()) {
   }
 }
 
-live strip_key = (@sheet_key, game.voyage.elapsed_ms / ms_between_strips, game.voyage.hauls.errand)
-
-fn follow_village(canvas: HTMLCanvasElement) {
-  // This begins again after another tab's voyage is taken up, which may have other roads.
-  @sheet = none
-  loop {
-    painted = @strip_key
-    paint_strip(canvas)
-    await until @strip_key != painted
-  }
-}
+live strip_key =
+  (map_land.edition, game.voyage.elapsed_ms / ms_between_strips, game.voyage.hauls.errand)
 
 pub view StripMap() {
   <figure class="strip">
-    <canvas role="img" aria-label="The way ahead" on.mount={await follow_village(element)}></canvas>
+    <canvas
+      role="img"
+      aria-label="The way ahead"
+      on.mount={await keep_painted(() => @strip_key, () => paint_strip(element))}
+    ></canvas>
     <figcaption>
       if @is_dawn {
         <span>"← N"</span><span>"↓ West"</span><span>"S →"</span>
