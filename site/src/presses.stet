@@ -1,7 +1,7 @@
 // Which presses of a mouse or a finger count, whether on a button or on the planet. Keys always do.
 //
 // A new button owes nothing to this file, so long as it changes the screen through game.stet, and
-// asks any question through `ask` in views/menus.stet. Those two call `drop_held`.
+// asks any question through views/questions.stet. Those two call `drop_held`.
 import browser
 
 // The time counts from the next frame, since a new screen may take a while to make.

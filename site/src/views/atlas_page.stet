@@ -1,25 +1,19 @@
 // The village's atlas: the map, the hauls, a line for each year, and the landmarks.
 import extra/zoomable { Zoom, Zoomable }
-import widgets/dialog { Dialog }
-import widgets/shortcuts
 import ../draw/chart
 import ../game
 import ../rules/atlas { Line }
 import ../rules/ground { Material }
 import ../rules/landmark { note }
 import ../rules/lookout
+import ./break_dialog { BreakDialog }
 import ./haul_list { HaulList }
 import ./maps { WholeMap }
 
 pub view AtlasPage() {
   var zoom = Zoom()
 
-  <Dialog
-    class="atlas"
-    aria-label="The atlas"
-    on.close={game.resume()}
-    on.keydown={if shortcuts.keys_of(event) == "m" and not event.repeat { game.resume() }}
-  >
+  <BreakDialog own_key="m" class="atlas" aria-label="The atlas">
     <header>
       <h2>
         if game.voyage.atlas.is_complete() { "The atlas is complete" } else { "The village atlas" }
@@ -40,7 +34,7 @@ pub view AtlasPage() {
       <Years/>
       <Landmarks/>
     </div>
-  </Dialog>
+  </BreakDialog>
 }
 
 view Triumphs() {

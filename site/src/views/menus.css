@@ -57,7 +57,7 @@ h1 {
 .second-try {
   flex-basis: 100%;
 
-  ~ button { flex-grow: 1; }
+  ~ :global(button) { flex-grow: 1; }
 }
 
 .ice { --swatch: linear-gradient(#27649a 50%, #bfdff2 50%); }
