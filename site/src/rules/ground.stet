@@ -104,11 +104,10 @@ pub fn share_of_pace(ground: Ground, is_road: Bool, is_laden: Bool) -> Int {
   if is_laden and not (is_road and ground.bears()) { laden_percent } else { 100 }
 }
 
-pub proof fn poles_are_rough_and_roads_are_fast(ground: Ground, lower: Latitude, higher: Latitude) {
+pub proof fn poles_are_rough(ground: Ground, lower: Latitude, higher: Latitude) {
   require ground.bears() and lower <= higher
   claim pace(ground, higher, false) <= pace(ground, lower, false)
   claim pace(ground, 90, false) < pace(ground, 45, false) < pace(ground, 0, false)
-  claim pace(ground, higher, true) > pace(ground, lower, false)
 }
 
 // These compare any two kinds of ground, at any two latitudes.

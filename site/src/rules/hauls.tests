@@ -92,7 +92,8 @@ test "a building works from the step after the one that builds it" {
   expect voyage.village.health == 50_000 + 2 * 25 + 4 * 25
 }
 
-// The slow model below is written from the ticket's table, and keeps a place for each load.
+// The slow model below keeps a place for each load. Its table is copied from README.md and not from
+// hauls.stet, so that a slip there can't change both.
 table ends_of(haul: Haul) -> (Landmark, Landmark) {
   :plates => (:landfall, :kiln)
   :bronze => (:bell, :stones)

@@ -1,5 +1,6 @@
-// What a voyage has to do as time passes. voyage.stet claims these, and none of them ever runs.
-// Each compares the voyage as it `was` with the voyage as it is `now`.
+// What a voyage has to do: in each step of time, when a haul is chosen or given up, and in a second
+// try. The last part says what it must never do. voyage.stet claims these, and none of them ever
+// runs. Most compare the voyage as it `was` with the voyage as it is `now`.
 //
 // They spell out their own numbers and don't call the voyage's methods, so that a slip there can't
 // change them too.
@@ -134,24 +135,27 @@ pub spec fn is_hauled(planet: Planet, was: Voyage, now: Voyage) -> Bool {
   }
 }
 
-// The village mends if it's fed, in the twilight and on ground that bears it, and is harmed if it
-// isn't. Roads don't come into it. It eats as time passes, and only fruit adds to its stores.
-pub spec fn is_endured(planet: Planet, was: Voyage, now: Voyage, ms: Step) -> Bool {
-  (then, village) = (was.village, now.village)
-  has_fruit = finds_fruit(planet, was, now)
+// The village eats as time passes, and only fruit adds to its stores.
+pub spec fn has_eaten(planet: Planet, was: Voyage, now: Voyage, ms: Step) -> Bool {
+  if finds_fruit(planet, was, now) {
+    now.village.stores >= min(was.village.stores + yield_of_grove(was), 100_000) - ms
+  } else {
+    now.village.stores == max(was.village.stores - ms, 0)
+  }
+}
+
+// Which way health goes. The village mends if it's fed, in the twilight and on ground that bears
+// it, and is harmed if it isn't. Roads and buildings don't come into it, so this would catch a rate
+// in `has_exact_health` that made a harm harmless.
+pub spec fn is_harmed_just_when_unsafe(planet: Planet, was: Voyage, now: Voyage) -> Bool {
   is_safe = -10 <= degrees_aboard(now) <= 40
     and ground_under(planet, now).bears()
-    and (then.stores > 0 or has_fruit)
-  (if is_safe {
-    village.health > then.health or village.health == 100_000
+    and (was.village.stores > 0 or finds_fruit(planet, was, now))
+  if is_safe {
+    now.village.health > was.village.health or now.village.health == 100_000
   } else {
-    village.health < then.health or village.health == 0
-  })
-    and (if has_fruit {
-      village.stores >= min(then.stores + yield_of_grove(was), 100_000) - ms
-    } else {
-      village.stores == max(then.stores - ms, 0)
-    })
+    now.village.health < was.village.health or now.village.health == 0
+  }
 }
 
 spec fn halved_by(hauls: Hauls, haul: Haul, harm: Int) -> Int {
@@ -179,8 +183,8 @@ pub spec fn health_after(
   if harm > 0 { max(health - harm * ms, 0) } else { min(health + recovery * ms, 100_000) }
 }
 
-// The buildings that count are those from before the step.
-pub spec fn is_sheltered(planet: Planet, was: Voyage, now: Voyage, ms: Step) -> Bool {
+// Just how far health goes. The buildings that count are those from before the step.
+pub spec fn has_exact_health(planet: Planet, was: Voyage, now: Voyage, ms: Step) -> Bool {
   is_borne = ground_under(planet, now).bears()
   is_fed = was.village.stores > 0 or finds_fruit(planet, was, now)
   now.village.health
@@ -234,8 +238,9 @@ pub spec fn is_step(planet: Planet, was: Voyage, now: Voyage, wish: Vector, ms: 
     and is_recorded(planet, was, now)
     and is_harvested(planet, was, now)
     and is_surveyed(planet, was, now)
-    and is_endured(planet, was, now, ms)
-    and is_sheltered(planet, was, now, ms)
+    and has_eaten(planet, was, now, ms)
+    and is_harmed_just_when_unsafe(planet, was, now)
+    and has_exact_health(planet, was, now, ms)
     and is_judged(planet, now)
     and is_hauled(planet, was, now)
     and is_remembered(was, now)

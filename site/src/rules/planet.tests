@@ -1,4 +1,4 @@
-import ./voyage { charting_range }
+import ./voyage { landmark_range }
 
 fn reachable(planet: Planet, is_open: fn(Material) -> Bool) -> Set<TileId> {
   var seen = Set<TileId>(), frontier: List<TileId> = [planet.globe.tile_at(start)]
@@ -75,7 +75,7 @@ test "on any planet, groves grow only on meadow, and no island can be charted fr
   islands = planet.sites.filter(site => site.landmark.setting is :lake | :mud)
   for id in reachable(planet, material => material is :meadow | :scree) {
     for corner in planet.globe.tiles[id].corners {
-      expect islands.all(site => (corner - site.place).length() > charting_range)
+      expect islands.all(site => (corner - site.place).length() > landmark_range)
     }
   }
 }

@@ -14,7 +14,7 @@ import ./sun { Course }
 import ./village { Peril, Step, Village, longest_step }
 
 // How near the crawler has to come to a landmark to chart it, or to load or unload there.
-pub const charting_range = 0.05
+pub const landmark_range = 0.05
 
 const ripening_ms = sun.day_ms / 2
 
@@ -218,12 +218,15 @@ fn Voyage.take_step(edit self, planet: Planet, wish: Vector, ms: Step) -> List<E
   claim if laws.is_sound(planet, old self) { laws.is_sound(planet, self) }
   claim laws.is_announced(old self, self, result)
 
-  years = @atlas.lines.size
   @elapsed_ms += ms
   var events = @travel(planet, wish, ms)
+  is_new_year = events.has(:new_year)
   spec moved = self
   events.append(@harvest(planet))
   events.append(@survey(planet))
+
+  // `survey` and `harvest` speak of the voyage as it was after the move. These restate what they
+  // did from the step's start, as the laws do, and so say whether the village is fed in this step.
   prove laws.is_surveyed(planet, old self, self)
   prove laws.finds_fruit(planet, old self, self) == laws.finds_fruit(planet, moved, self)
   prove (@village.stores > 0)
@@ -231,12 +234,17 @@ fn Voyage.take_step(edit self, planet: Planet, wish: Vector, ms: Step) -> List<E
   @endure(planet, ms)
   if @village.health == 0 { @lost_to = @peril(planet) }
 
-  prove laws.is_endured(planet, old self, self, ms)
-  prove laws.is_sheltered(planet, old self, self, ms)
+  // Health and the stores are settled here, while the buildings are still those of the step's
+  // start.
+  prove laws.is_harmed_just_when_unsafe(planet, old self, self)
+    and laws.has_eaten(planet, old self, self, ms)
+  prove laws.has_exact_health(planet, old self, self, ms)
 
   // This comes after the harm and the harvest, so a building works from the next step on.
   events.append(@run_errand(planet))
-  if @atlas.lines.size > years {
+
+  // This comes last, since a load that has just come aboard was aboard when the year began.
+  if is_new_year {
     @year_start = YearStart { elapsed_ms: @elapsed_ms, crawler: @crawler, aboard: @hauls.aboard() }
   }
 
@@ -308,7 +316,7 @@ fn Voyage.harvest(edit self, planet: Planet) -> List<Event> {
 }
 
 fn Voyage.is_at(self, site: Site) -> Bool {
-  sphere.arc(site.place, @crawler.place) < charting_range
+  sphere.arc(site.place, @crawler.place) < landmark_range
 }
 
 fn Voyage.survey(edit self, planet: Planet) -> List<Event> {
