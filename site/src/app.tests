@@ -1,10 +1,30 @@
-import test_tabs { BrowserTab, css, wait }
+import test_tabs { BrowserTab, becomes_true, css, wait }
 import ./helpers { click_in_atlas, hold, set_out, take_up, text_of, voyage_to }
 import ./rules/fixtures { carrying, having_charted }
 import ./rules/landmark { Landmark }
 import ./rules/voyage { Voyage }
 
 with test_tabs
+
+test "README.md's first drive charts First Landfall unharmed, even with a slow hand" {
+  set_time_limit(2m)
+  tab = set_out()
+  expect text_of(tab, ".goal > *")
+    == "0 of 9 landmarks charted | Next: First Landfall | 118 km away, at 14° N"
+  tab.key_down("left")
+  expect becomes_true(2s, () => text_of(tab, ".latitude") == "17° N")
+  wait(each(0ms, 250ms, 500ms))
+  tab.key_up("left")
+  tab.key_down("up")
+  expect becomes_true(10s, () => tab.count(css(".toast")) == 1)
+  tab.key_up("up")
+  expect tab.is_visible(
+    "First Landfall is charted. The ship that brought us. It stood still for one night."
+  )
+  expect text_of(tab, ".health b") == "100%"
+  tab.press("m")
+  expect tab.is_visible("Charted: First Landfall")
+}
 
 test "the day is up the screen, and the night is down it" {
   tab = set_out()
